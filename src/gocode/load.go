@@ -1,0 +1,141 @@
+// Package gocode answers questions about Go source with go/parser and go/types.
+// It decides nothing about bundles: that's left to the Stet program.
+package gocode
+
+import (
+	"errors"
+	"fmt"
+	"go/ast"
+	"go/build"
+	"go/parser"
+	"go/token"
+	"go/types"
+	"io"
+	"slices"
+	"strings"
+)
+
+// Source is a file of the package's folder.
+type Source struct {
+	Name string
+	Text string
+}
+
+// File is a parsed file that's built on this machine.
+type File struct {
+	Source
+	Syntax *ast.File
+}
+
+// Package is the Go package in a folder, with its own tests.
+type Package struct {
+	Files []File
+	// Outside holds the files that can't be checked with the rest: those for other platforms, of
+	// other packages, in assembly or using cgo.
+	Outside []Source
+	Types   *types.Package
+	Info    *types.Info
+	fileSet *token.FileSet
+}
+
+// Parse parses the files that belong to the package, and sets the others aside.
+func Parse(sources []Source) (*Package, error) {
+	p := &Package{fileSet: token.NewFileSet()}
+	for _, source := range sources {
+		isBuilt, err := isBuiltOn(build.Default.GOOS, build.Default.GOARCH, source)
+		if err != nil {
+			return nil, err
+		}
+		if !isBuilt || !strings.HasSuffix(source.Name, ".go") {
+			p.Outside = append(p.Outside, source)
+			continue
+		}
+		syntax, err := parser.ParseFile(p.fileSet, source.Name, source.Text,
+			parser.ParseComments|parser.SkipObjectResolution)
+		if err != nil {
+			return nil, err
+		}
+		if usesCgo(syntax) || isTest(source) && strings.HasSuffix(syntax.Name.Name, "_test") {
+			p.Outside = append(p.Outside, source)
+			continue
+		}
+		p.Files = append(p.Files, File{source, syntax})
+	}
+	if len(p.Files) == 0 {
+		return nil, errors.New("there are no Go files that build here without cgo")
+	}
+	return p, nil
+}
+
+// Load parses and type-checks the package, and fails with its first error.
+func Load(sources []Source) (*Package, error) {
+	p, err := Parse(sources)
+	if err != nil {
+		return nil, err
+	}
+	if problems := p.check(); len(problems) > 0 {
+		return nil, problems[0]
+	}
+	return p, nil
+}
+
+func (p *Package) check() (problems []types.Error) {
+	p.Info = &types.Info{
+		Types:      map[ast.Expr]types.TypeAndValue{},
+		Instances:  map[*ast.Ident]types.Instance{},
+		Defs:       map[*ast.Ident]types.Object{},
+		Uses:       map[*ast.Ident]types.Object{},
+		Selections: map[*ast.SelectorExpr]*types.Selection{},
+	}
+	config := types.Config{
+		Sizes: types.SizesFor("gc", build.Default.GOARCH),
+		Error: func(err error) { problems = append(problems, err.(types.Error)) },
+	}
+	var files []*ast.File
+	for _, file := range p.Files {
+		files = append(files, file.Syntax)
+	}
+	// The error that Check returns is the first of the problems.
+	p.Types, _ = config.Check(".", p.fileSet, files, p.Info)
+	return problems
+}
+
+// BuildScope is the same for files that are always built together, and is empty for those that
+// are in every build.
+func (f File) BuildScope() string {
+	// Only a name with no platform in it matches a platform that doesn't exist.
+	isPortable, _ := isBuiltOn("none", "none", Source{f.Name, "package p"})
+	switch {
+	case !isPortable || f.hasBuildConstraint():
+		return f.Name
+	case isTest(f.Source):
+		return "tests"
+	}
+	return ""
+}
+
+func (f File) hasBuildConstraint() bool {
+	header := f.Text[:f.Syntax.Package-f.Syntax.FileStart]
+	return strings.Contains(header, "//go:build") || strings.Contains(header, "+build")
+}
+
+func isBuiltOn(system, processor string, source Source) (bool, error) {
+	context := build.Default
+	context.GOOS, context.GOARCH, context.CgoEnabled = system, processor, false
+	context.OpenFile = func(string) (io.ReadCloser, error) {
+		return io.NopCloser(strings.NewReader(source.Text)), nil
+	}
+	isBuilt, err := context.MatchFile("", source.Name)
+	if err != nil {
+		return false, fmt.Errorf("%s: %w", source.Name, err)
+	}
+	return isBuilt, nil
+}
+
+func isTest(source Source) bool { return strings.HasSuffix(source.Name, "_test.go") }
+
+func usesCgo(file *ast.File) bool {
+	return slices.ContainsFunc(file.Imports, func(spec *ast.ImportSpec) bool {
+		return spec.Path.Value == `"C"`
+	})
+}

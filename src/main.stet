@@ -1,0 +1,35 @@
+// bundler FOLDER
+//
+// Turns the values that a Go package always passes along together into structs.
+import cli
+import io
+import system
+import ./golang { Golang, InvalidPackage }
+import ./package_folder
+
+// Bundles the parameters that travel together in a Go package.
+data Options { folder: cli.File }
+
+Options is cli.Cli { folder as "FOLDER" }
+
+fn run(options: Options) {
+  folder = io.Folder.open_to_read(options.folder.path())
+  package = Golang.inspect(package_folder.read_sources(folder))
+  Console.print("Checked {package.files.size.with_noun("file", "files")}.")
+}
+
+fn report_error(exit_code: u8, message: Str) -> u8 {
+  io.report(exit_code, "bundler: {system.unquoted_line(message)}")
+}
+
+fn main() -> u8 {
+  options = cli.read<Options>("bundler") catch e { return cli.report(e) }
+  run(options) catch failure {
+    return match failure {
+      InvalidPackage(invalid) => report_error(1, invalid.message)
+      io.Error(reason) => report_error(2, "{reason}")
+    }
+  }
+
+  0
+}

@@ -1,0 +1,37 @@
+// These tests run the real main, and the real Go code, on a simulated machine.
+import server/scenarios { CommandResult, run_command }
+
+fn with_files(files: [(Str, Str)], scene: fn()) {
+  scenarios.run(main, autostart: false, files: files.map(x => (x.0, x.1.bytes)), scene)
+}
+
+test "a package is checked" with scenarios {
+  with_files([("p/a.go", "package p"), ("p/_draft.go", "not Go"), ("p/notes.txt", "")], () => {
+    expect run_command("p") == CommandResult { stdout: "Checked 1 file.\n" }
+  })
+}
+
+test "a package that doesn't compile is refused" with scenarios {
+  files: List<(Str, Str)> = [
+    ("syntax/a.go", "package p\nfunc"),
+    ("types/a.go", "package p\nvar x = y"),
+    ("empty/notes.txt", ""),
+  ]
+
+  with_files(files, () => {
+    expect run_command("syntax") == CommandResult {
+      exit_code: 1,
+      stderr: "bundler: a.go:2:5: expected 'IDENT', found 'EOF'\n",
+    }
+
+    expect run_command("types")
+      == CommandResult { exit_code: 1, stderr: "bundler: a.go:2:9: undefined: y\n" }
+    expect run_command("empty") == CommandResult {
+      exit_code: 1,
+      stderr: "bundler: there are no Go files that build here without cgo\n",
+    }
+
+    expect run_command("missing")
+      == CommandResult { exit_code: 2, stderr: "bundler: \"missing\": no such file or folder\n" }
+  })
+}
