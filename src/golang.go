@@ -3,8 +3,16 @@ package main
 
 import "bundler/src/gocode"
 
-func Inspect(sources []Source) (Package, error) {
-	code, err := gocode.Load(toGoSources(sources))
+func ImportPaths(sources []Source) ([]string, error) {
+	code, err := gocode.Parse(toGoSources(sources))
+	if err != nil {
+		return nil, InvalidPackage{err.Error()}
+	}
+	return code.ImportPaths(), nil
+}
+
+func Inspect(sources []Source, libraries []Library) (Package, error) {
+	code, err := gocode.Load(toGoSources(sources), exportData(libraries))
 	if err != nil {
 		return Package{}, InvalidPackage{err.Error()}
 	}
@@ -20,4 +28,12 @@ func toGoSources(sources []Source) (converted []gocode.Source) {
 		converted = append(converted, gocode.Source(source))
 	}
 	return converted
+}
+
+func exportData(libraries []Library) gocode.ExportData {
+	byPath := gocode.ExportData{}
+	for _, library := range libraries {
+		byPath[library.Path] = library.ExportData
+	}
+	return byPath
 }

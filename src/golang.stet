@@ -2,6 +2,9 @@
 
 pub data Source { name: Text, text: Text }
 
+// An imported package, as the Go compiler describes it.
+pub data Library { path: Text, export_data: List<u8> }
+
 // The package doesn't parse or type-check. The message is Go's, with the file and line.
 pub data InvalidPackage { message: Text }
 
@@ -15,5 +18,6 @@ pub data File {
 pub data Package { files: List<File> }
 
 pub port Golang {
-  inspect(sources: [Source]) readonly -> Package fails InvalidPackage
+  import_paths(sources: [Source]) readonly -> List<Text> fails InvalidPackage
+  inspect(sources: [Source], libraries: [Library]) readonly -> Package fails InvalidPackage
 }

@@ -5,6 +5,7 @@ import cli
 import io
 import system
 import ./golang { Golang, InvalidPackage }
+import ./libraries
 import ./package_folder
 
 // Bundles the parameters that travel together in a Go package.
@@ -14,7 +15,9 @@ Options is cli.Cli { folder as "FOLDER" }
 
 fn run(options: Options) {
   folder = io.Folder.open_to_read(options.folder.path())
-  package = Golang.inspect(package_folder.read_sources(folder))
+  sources = package_folder.read_sources(folder)
+  imported = libraries.load(options.folder.path(), Golang.import_paths(sources))
+  package = Golang.inspect(sources, imported)
   Console.print("Checked {package.files.size.with_noun("file", "files")}.")
 }
 
@@ -27,6 +30,7 @@ fn main() -> u8 {
   run(options) catch failure {
     return match failure {
       InvalidPackage(invalid) => report_error(1, invalid.message)
+      libraries.Unavailable(unavailable) => report_error(2, unavailable.message)
       io.Error(reason) => report_error(2, "{reason}")
     }
   }

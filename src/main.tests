@@ -1,4 +1,5 @@
 // These tests run the real main, and the real Go code, on a simulated machine.
+import exec { Exec, Script }
 import server/scenarios { CommandResult, run_command }
 
 fn with_files(files: [(Str, Str)], scene: fn()) {
@@ -33,5 +34,15 @@ test "a package that doesn't compile is refused" with scenarios {
 
     expect run_command("missing")
       == CommandResult { exit_code: 2, stderr: "bundler: \"missing\": no such file or folder\n" }
+  })
+}
+
+test "an import that go can't find is reported" with scenarios {
+  with_files([("p/a.go", "package p\nimport _ \"lost\"")], () => {
+    Exec.register("go", Script { steps: [:stderr("package lost is\n\tnot in std\n")], code: 1 })
+    expect run_command("p") == CommandResult {
+      exit_code: 2,
+      stderr: "bundler: go list failed: package lost is not in std\n",
+    }
   })
 }

@@ -7,6 +7,7 @@ import (
 	"fmt"
 	"go/ast"
 	"go/build"
+	"go/importer"
 	"go/parser"
 	"go/token"
 	"go/types"
@@ -68,18 +69,18 @@ func Parse(sources []Source) (*Package, error) {
 }
 
 // Load parses and type-checks the package, and fails with its first error.
-func Load(sources []Source) (*Package, error) {
+func Load(sources []Source, libraries ExportData) (*Package, error) {
 	p, err := Parse(sources)
 	if err != nil {
 		return nil, err
 	}
-	if problems := p.check(); len(problems) > 0 {
+	if problems := p.check(libraries); len(problems) > 0 {
 		return nil, problems[0]
 	}
 	return p, nil
 }
 
-func (p *Package) check() (problems []types.Error) {
+func (p *Package) check(libraries ExportData) (problems []types.Error) {
 	p.Info = &types.Info{
 		Types:      map[ast.Expr]types.TypeAndValue{},
 		Instances:  map[*ast.Ident]types.Instance{},
@@ -88,8 +89,9 @@ func (p *Package) check() (problems []types.Error) {
 		Selections: map[*ast.SelectorExpr]*types.Selection{},
 	}
 	config := types.Config{
-		Sizes: types.SizesFor("gc", build.Default.GOARCH),
-		Error: func(err error) { problems = append(problems, err.(types.Error)) },
+		Importer: importer.ForCompiler(p.fileSet, "gc", libraries.open),
+		Sizes:    types.SizesFor("gc", build.Default.GOARCH),
+		Error:    func(err error) { problems = append(problems, err.(types.Error)) },
 	}
 	var files []*ast.File
 	for _, file := range p.Files {
