@@ -1,7 +1,13 @@
 // The Go side of golang.stet. stet adds its types and a main function to this package.
 package main
 
-import "bundler/src/gocode"
+import (
+	"go/ast"
+	"go/token"
+	"go/types"
+
+	"bundler/src/gocode"
+)
 
 func ImportPaths(sources []Source) ([]string, error) {
 	code, err := gocode.Parse(toGoSources(sources))
@@ -16,11 +22,7 @@ func Inspect(sources []Source, libraries []Library) (Package, error) {
 	if err != nil {
 		return Package{}, InvalidPackage{err.Error()}
 	}
-	var facts Package
-	for _, file := range code.Files {
-		facts.Files = append(facts.Files, File{Source(file.Source), file.BuildScope()})
-	}
-	return facts, nil
+	return describe(code), nil
 }
 
 func toGoSources(sources []Source) (converted []gocode.Source) {
@@ -36,4 +38,96 @@ func exportData(libraries []Library) gocode.ExportData {
 		byPath[library.Path] = library.ExportData
 	}
 	return byPath
+}
+
+// describer copies what gocode knows into the records that golang.stet declares.
+type describer struct {
+	Package
+	code        *gocode.Package
+	usage       *gocode.Usage
+	typeIDs     gocode.TypeIDs
+	functionIDs map[*types.Func]int
+	variableIDs map[*types.Var]int
+}
+
+func describe(code *gocode.Package) Package {
+	d := describer{
+		code:        code,
+		usage:       code.FindUsage(),
+		functionIDs: map[*types.Func]int{},
+		variableIDs: map[*types.Var]int{},
+	}
+	for _, file := range code.Files {
+		d.Files = append(d.Files, File{Source(file.Source), file.BuildScope()})
+	}
+	for _, function := range d.usage.Functions {
+		d.addFunction(function)
+	}
+	for _, call := range d.usage.Calls {
+		d.addCall(call)
+	}
+	return d.Package
+}
+
+func (d *describer) addFunction(function *gocode.Function) {
+	id := len(d.Functions)
+	d.functionIDs[function.Object] = id
+	list := function.Syntax.Type.Params
+	described := Function{
+		Name:          function.Name(),
+		File:          function.File,
+		ParameterList: d.span(list.Opening+1, list.Closing),
+	}
+	for position, parameter := range function.Parameters() {
+		variable := d.variableID(parameter.Object, id)
+		d.Variables[variable].Position = &position
+		described.Parameters = append(described.Parameters, Parameter{
+			Variable:   variable,
+			NameSpan:   d.span(parameter.Name.Pos(), parameter.Name.End()),
+			TypeSpan:   d.span(parameter.Type.Pos(), parameter.Type.End()),
+			CanBeField: d.usage.CanBeField(parameter),
+		})
+	}
+	d.Functions = append(d.Functions, described)
+}
+
+func (d *describer) addCall(call gocode.Call) {
+	syntax := call.Syntax
+	described := Call{
+		File:         call.File,
+		Callee:       d.functionIDs[call.Callee],
+		ArgumentList: d.span(syntax.Lparen+1, syntax.Rparen),
+	}
+	for i, expression := range syntax.Args {
+		argument := Argument{Span: d.span(expression.Pos(), expression.End())}
+		if i == len(syntax.Args)-1 && syntax.Ellipsis.IsValid() {
+			argument.Span = d.span(expression.Pos(), syntax.Ellipsis+token.Pos(len("...")))
+		} else if local := d.code.Local(ast.Unparen(expression)); local != nil && call.Caller != nil {
+			variable := d.variableID(local, d.functionIDs[call.Caller])
+			argument.Variable = &variable
+		}
+		described.Arguments = append(described.Arguments, argument)
+	}
+	d.Calls = append(d.Calls, described)
+}
+
+func (d *describer) variableID(object *types.Var, function int) int {
+	if id, isKnown := d.variableIDs[object]; isKnown {
+		return id
+	}
+	described := Variable{
+		Name:     object.Name(),
+		Function: function,
+		TypeID:   d.typeIDs.Of(object.Type()),
+	}
+	for _, use := range d.usage.Uses[object] {
+		described.Uses = append(described.Uses, d.span(use.Pos(), use.End()))
+	}
+	d.variableIDs[object] = len(d.Variables)
+	d.Variables = append(d.Variables, described)
+	return d.variableIDs[object]
+}
+
+func (d *describer) span(start, end token.Pos) Span {
+	return Span{d.code.Offset(start), d.code.Offset(end)}
 }

@@ -15,7 +15,46 @@ pub data File {
   build_scope: Text,
 }
 
-pub data Package { files: List<File> }
+// Positions in a Package's lists.
+pub type FileId = Size
+pub type FunctionId = Size
+pub type VariableId = Size
+
+// A range of bytes in a file.
+pub data Span { start: Size, end: Size } where start <= end
+
+// A declared function or method.
+pub data Function {
+  name: Text,  // A method's includes its type, as in Studio.book.
+  file: FileId,
+  parameter_list: Span,  // what's between the parentheses
+  parameters: List<Parameter>,
+}
+
+// In `start, end int`, both parameters have the same type_span.
+pub data Parameter { variable: VariableId, name_span: Span, type_span: Span, can_be_field: Bool }
+
+// A parameter of a declared function, or another of its variables that it passes to one.
+pub data Variable {
+  name: Text,
+  function: FunctionId,
+  position: Size?,  // among the function's parameters, if it's one
+  type_id: Size,    // equal for identical types
+  uses: List<Span>,
+}
+
+// A direct call of a declared function or method.
+pub data Call { file: FileId, callee: FunctionId, argument_list: Span, arguments: List<Argument> }
+
+// It has a variable if it's nothing but that variable's name.
+pub data Argument { span: Span, variable: VariableId? }
+
+pub data Package {
+  files: List<File>,
+  functions: List<Function>,
+  variables: List<Variable>,
+  calls: List<Call>,
+}
 
 pub port Golang {
   import_paths(sources: [Source]) readonly -> List<Text> fails InvalidPackage

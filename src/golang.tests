@@ -1,4 +1,5 @@
 // These tests call the real Go code, in its sandbox.
+import ./samples { inspect }
 
 test "files are sorted by the builds that they're in" {
   package = Golang.inspect(
@@ -27,4 +28,52 @@ test "each import that needs export data is listed once" {
   ]
 
   expect Golang.import_paths(sources) == ["fmt", "testing", "time"]
+}
+
+// Writes each call with the variables that it passes, and `?` for any other argument.
+fn describe_calls(package: Package) -> List<Text> {
+  package.calls.map(call => {
+    names = call.arguments.map(argument => {
+      if argument.variable is some(id) { copy package.variables[id].name } else { "?" }
+    })
+
+    "{package.functions[call.callee].name}({names.join(" ")})"
+  })
+}
+
+test "calls are matched with their functions, and arguments with their variables" {
+  package = inspect(`
+    type Box[T any] struct{ size int }
+    func (b *Box[T]) put(a, c int) {}
+    func pick[T any](x T, rest ...int) int { return 0 }
+    var global = pick(1)
+    func run(a int, box Box[string], more []int, pick2 func(int)) {
+      local := 1
+      box.put((a), local)
+      pick[int](a+1, global, box.size)
+      pick(a, more...)
+      pick2(a)
+    }
+    `)
+
+  expect describe_calls(package) == ["pick(?)", "Box.put(a local)", "pick(? ? ?)", "pick(a ?)"]
+}
+
+test "a variable's uses leave out others of the same name" {
+  package = inspect(`func f(a int) { _ = struct{ a int }{a: a}.a; { a := a; _ = a } }`)
+  expect package.variables[0].uses.size == 2
+}
+
+test "some parameters can't become fields" {
+  package = inspect(`
+    func same[T any](x T) T { return x }
+    func unnamed(int, string) {}
+    func f[T any](plain, _, reused int, generic []T, inferred func(int) int, rest ...int) {
+      reused, other := 1, 2
+      f[T](plain, other, reused, generic, same)
+    }
+    `)
+
+  fields = package.functions.flat_map(function => function.parameters.filter(it => it.can_be_field))
+  expect fields.map(field => package.variables[field.variable].name) == ["plain"]
 }

@@ -141,3 +141,6 @@ func usesCgo(file *ast.File) bool {
 		return spec.Path.Value == `"C"`
 	})
 }
+
+// Offset gives a position as a number of bytes from the start of its file.
+func (p *Package) Offset(position token.Pos) int { return p.fileSet.File(position).Offset(position) }

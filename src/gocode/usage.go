@@ -1,0 +1,180 @@
+package gocode
+
+import (
+	"go/ast"
+	"go/token"
+	"go/types"
+)
+
+// Function is a declared function or method.
+type Function struct {
+	File   int
+	Syntax *ast.FuncDecl
+	Object *types.Func
+}
+
+// Parameter is one parameter of a Function. An unnamed one has an empty Name, just before its Type.
+type Parameter struct {
+	Object *types.Var
+	Name   *ast.Ident
+	Type   ast.Expr
+}
+
+// Call is a direct call of a Function.
+type Call struct {
+	File   int
+	Syntax *ast.CallExpr
+	Caller *types.Func // nil in the initializer of a package's variable
+	Callee *types.Func
+}
+
+// Usage says how the package uses its own functions and their variables.
+type Usage struct {
+	Functions []*Function
+	Calls     []Call
+	Uses      map[*types.Var][]*ast.Ident
+	code      *Package
+	// needsVariable holds the variables that a field couldn't stand in for.
+	needsVariable map[*types.Var]bool
+}
+
+func (p *Package) FindUsage() *Usage {
+	u := &Usage{
+		code:          p,
+		Uses:          map[*types.Var][]*ast.Ident{},
+		needsVariable: map[*types.Var]bool{},
+	}
+	for index, file := range p.Files {
+		for _, declaration := range file.Syntax.Decls {
+			var caller *types.Func
+			if syntax, isFunction := declaration.(*ast.FuncDecl); isFunction {
+				caller = p.Info.Defs[syntax.Name].(*types.Func)
+				u.Functions = append(u.Functions, &Function{index, syntax, caller})
+			}
+			ast.Inspect(declaration, func(node ast.Node) bool {
+				u.visit(node, index, caller)
+				return true
+			})
+		}
+	}
+	return u
+}
+
+func (u *Usage) visit(node ast.Node, file int, caller *types.Func) {
+	switch node := node.(type) {
+	case *ast.Ident:
+		if local := u.code.Local(node); local != nil {
+			u.Uses[local] = append(u.Uses[local], node)
+		}
+	case *ast.CallExpr:
+		if callee := u.code.declaredFunction(u.code.calledName(node)); callee != nil {
+			u.addCall(Call{file, node, caller, callee})
+		}
+	case *ast.AssignStmt:
+		// `date, err := parse()` may reuse date, but a field can't be on the left of :=.
+		for _, target := range node.Lhs {
+			if local := u.code.Local(target); local != nil && node.Tok == token.DEFINE {
+				u.needsVariable[local] = true
+			}
+		}
+	}
+}
+
+func (u *Usage) addCall(call Call) {
+	u.Calls = append(u.Calls, call)
+
+	// Go infers a generic function's type arguments from a parameter, but not from a field.
+	parameters := call.Callee.Signature().Params()
+	for i, argument := range call.Syntax.Args {
+		if _, isGeneric := u.code.Info.Instances[finalName(argument)]; isGeneric && i < parameters.Len() {
+			u.needsVariable[parameters.At(i)] = true
+		}
+	}
+}
+
+// CanBeField reports whether a field of a package-level struct could replace the parameter.
+func (u *Usage) CanBeField(parameter Parameter) bool {
+	_, isVariadic := parameter.Type.(*ast.Ellipsis)
+	name := parameter.Name.Name
+	return name != "" && name != "_" && !isVariadic && !u.needsVariable[parameter.Object] &&
+		!hasTypeParameter(parameter.Object.Type()) &&
+		// The context package asks that a Context never be put in a struct.
+		types.Unalias(parameter.Object.Type()).String() != "context.Context"
+}
+
+// Local returns the local variable that an expression names, or nil.
+func (p *Package) Local(expression ast.Expr) *types.Var {
+	name, _ := expression.(*ast.Ident)
+	variable, _ := p.Info.Uses[name].(*types.Var)
+	if variable == nil || variable.IsField() || variable.Parent() == variable.Pkg().Scope() {
+		return nil
+	}
+	return variable
+}
+
+// declaredFunction returns the Function's object that a name refers to, or nil.
+func (p *Package) declaredFunction(name *ast.Ident) *types.Func {
+	function, _ := p.Info.Uses[name].(*types.Func)
+	if function == nil || function.Pkg() != p.Types {
+		return nil
+	}
+	if receiver := function.Signature().Recv(); receiver != nil && types.IsInterface(receiver.Type()) {
+		return nil
+	}
+	return function.Origin()
+}
+
+// calledName returns the name that a call calls, or nil. A method expression, as in
+// `Studio.book(studio)`, is a function value with a signature of its own, so it has none.
+func (p *Package) calledName(call *ast.CallExpr) *ast.Ident {
+	selector, _ := ast.Unparen(call.Fun).(*ast.SelectorExpr)
+	if selection := p.Info.Selections[selector]; selection != nil && selection.Kind() == types.MethodExpr {
+		return nil
+	}
+	return finalName(call.Fun)
+}
+
+// finalName returns the f of `f`, `x.f` or `f[T]`, or nil.
+func finalName(expression ast.Expr) *ast.Ident {
+	switch expression := ast.Unparen(expression).(type) {
+	case *ast.Ident:
+		return expression
+	case *ast.SelectorExpr:
+		return expression.Sel
+	case *ast.IndexExpr:
+		return finalName(expression.X)
+	case *ast.IndexListExpr:
+		return finalName(expression.X)
+	}
+	return nil
+}
+
+// Name includes a method's type, as in Studio.book.
+func (f *Function) Name() string {
+	if f.Syntax.Recv == nil {
+		return f.Object.Name()
+	}
+	return f.receiverType().Obj().Name() + "." + f.Object.Name()
+}
+
+func (f *Function) receiverType() *types.Named {
+	receiver := types.Unalias(f.Object.Signature().Recv().Type())
+	if pointer, isPointer := receiver.(*types.Pointer); isPointer {
+		receiver = types.Unalias(pointer.Elem())
+	}
+	return receiver.(*types.Named).Origin()
+}
+
+func (f *Function) Parameters() (parameters []Parameter) {
+	objects := f.Object.Signature().Params()
+	for _, field := range f.Syntax.Type.Params.List {
+		names := field.Names
+		if len(names) == 0 {
+			names = []*ast.Ident{{NamePos: field.Type.Pos()}}
+		}
+		for _, name := range names {
+			parameters = append(parameters, Parameter{objects.At(len(parameters)), name, field.Type})
+		}
+	}
+	return parameters
+}
