@@ -40,6 +40,12 @@ func exportData(libraries []Library) gocode.ExportData {
 	return byPath
 }
 
+var effects = map[gocode.Effect]Effect{
+	gocode.Inert: EffectInert,
+	gocode.Reads: EffectReads,
+	gocode.Acts:  EffectActs,
+}
+
 // describer copies what gocode knows into the records that golang.stet declares.
 type describer struct {
 	Package
@@ -99,7 +105,10 @@ func (d *describer) addCall(call gocode.Call) {
 		ArgumentList: d.span(syntax.Lparen+1, syntax.Rparen),
 	}
 	for i, expression := range syntax.Args {
-		argument := Argument{Span: d.span(expression.Pos(), expression.End())}
+		argument := Argument{
+			Span:   d.span(expression.Pos(), expression.End()),
+			Effect: effects[d.usage.Effect(expression)],
+		}
 		if i == len(syntax.Args)-1 && syntax.Ellipsis.IsValid() {
 			argument.Span = d.span(expression.Pos(), syntax.Ellipsis+token.Pos(len("...")))
 		} else if local := d.code.Local(ast.Unparen(expression)); local != nil && call.Caller != nil {

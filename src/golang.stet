@@ -47,7 +47,12 @@ pub data Variable {
 pub data Call { file: FileId, callee: FunctionId, argument_list: Span, arguments: List<Argument> }
 
 // It has a variable if it's nothing but that variable's name.
-pub data Argument { span: Span, variable: VariableId? }
+pub data Argument { span: Span, effect: Effect, variable: VariableId? }
+
+pub type Effect =
+  | inert  // It has the same value whenever it's evaluated.
+  | reads  // It reads something that can change, or it may panic.
+  | acts   // It calls a function or receives from a channel.
 
 pub data Package {
   files: List<File>,

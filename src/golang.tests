@@ -77,3 +77,45 @@ test "some parameters can't become fields" {
   fields = package.functions.flat_map(function => function.parameters.filter(it => it.can_be_field))
   expect fields.map(field => package.variables[field.variable].name) == ["plain"]
 }
+
+// The effect of passing `argument`, in a function that also has `statement`.
+fn effect_of(statement: Str, argument: Str) -> Effect {
+  declarations = `
+    type T struct{ n int; row [2]int }
+    func (t *T) bump() int { t.n++; return t.n }
+    func (t T) peek() int { return t.n }
+    var global int
+    func sink(any) {}
+    func f(n int, t T, p *T, xs []int, c chan int) (result int) {
+    `
+
+  inspect("{declarations} sink({argument})\n{statement}\nreturn }").calls[0].arguments[0].effect
+}
+
+test effect_of {
+  "", "nil"                     => :inert
+  "", "-n + 2*t.n"              => :inert
+  "", "len(t.row)"              => :inert
+  "", `func() { p.bump() }`     => :inert
+  "", "global"                  => :reads
+  "", "result"                  => :reads
+  "", "p.n"                     => :reads
+  "", "xs[0]"                   => :reads
+  "", "1 / n"                   => :reads
+  "", "int64(len(c))"           => :reads
+  "", "t.peek"                  => :reads
+  "", "t.peek()"                => :acts
+  "", "<-c"                     => :acts
+  "", "append(xs, 1)"           => :acts
+  "", `[]T{{n: 1 + p.bump()}}`  => :acts
+  "n = 1", "n"                  => :reads
+  "n, m := 1, 2; _ = m", "n"    => :reads
+  `defer func() { n++ }()`, "n" => :reads
+  `for n = range xs {}`, "n"    => :reads
+  "_ = &(t.row[0])", "t"        => :reads
+  "_ = t.row[:]", "t"           => :reads
+  "t.bump()", "t"               => :reads
+  "t.peek()", "t"               => :inert
+  "p.n = p.bump()", "p"         => :inert
+  "xs[0] = 1", "xs"             => :inert
+}

@@ -33,6 +33,8 @@ type Usage struct {
 	Functions []*Function
 	Calls     []Call
 	Uses      map[*types.Var][]*ast.Ident
+	// IsChanged holds the local variables that may get another value after their first.
+	IsChanged map[*types.Var]bool
 	code      *Package
 	// needsVariable holds the variables that a field couldn't stand in for.
 	needsVariable map[*types.Var]bool
@@ -42,6 +44,7 @@ func (p *Package) FindUsage() *Usage {
 	u := &Usage{
 		code:          p,
 		Uses:          map[*types.Var][]*ast.Ident{},
+		IsChanged:     map[*types.Var]bool{},
 		needsVariable: map[*types.Var]bool{},
 	}
 	for index, file := range p.Files {
@@ -53,6 +56,7 @@ func (p *Package) FindUsage() *Usage {
 			}
 			ast.Inspect(declaration, func(node ast.Node) bool {
 				u.visit(node, index, caller)
+				u.noteChanges(node)
 				return true
 			})
 		}
