@@ -51,15 +51,18 @@ type describer struct {
 	Package
 	code        *gocode.Package
 	usage       *gocode.Usage
+	pins        *gocode.Pins
 	typeIDs     gocode.TypeIDs
 	functionIDs map[*types.Func]int
 	variableIDs map[*types.Var]int
 }
 
 func describe(code *gocode.Package) Package {
+	usage := code.FindUsage()
 	d := describer{
 		code:        code,
-		usage:       code.FindUsage(),
+		usage:       usage,
+		pins:        usage.FindPins(),
 		functionIDs: map[*types.Func]int{},
 		variableIDs: map[*types.Var]int{},
 	}
@@ -83,6 +86,9 @@ func (d *describer) addFunction(function *gocode.Function) {
 		Name:          function.Name(),
 		File:          function.File,
 		ParameterList: d.span(list.Opening+1, list.Closing),
+	}
+	if pin := Pin(d.pins.Of(function)); pin != Pin(gocode.Unpinned) {
+		described.Pin = &pin
 	}
 	for position, parameter := range function.Parameters() {
 		variable := d.variableID(parameter.Object, id)

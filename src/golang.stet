@@ -29,6 +29,19 @@ pub data Function {
   file: FileId,
   parameter_list: Span,  // what's between the parentheses
   parameters: List<Parameter>,
+  pin: Pin?,
+}
+
+// Why a function has to keep its signature.
+pub table Pin         | reason: Str {
+  satisfies_interface | "it satisfies an interface"
+  used_as_value       | "it's used as a value"
+  given_results       | "it's called with the results of another call"
+  generated           | "it appears in a generated file"
+  named_outside       | "a file that isn't checked with the package names it"
+  linked              | "the compiler or the linker relies on it"
+  reflected           | "other packages may reach it through an interface or reflection"
+  exported            | "it's exported"
 }
 
 // In `start, end int`, both parameters have the same type_span.

@@ -119,3 +119,61 @@ test effect_of {
   "p.n = p.bump()", "p"         => :inert
   "xs[0] = 1", "xs"             => :inert
 }
+
+fn pin_of_book(files: [(Str, Str)]) -> Pin? {
+  package = Golang.inspect(files.map(((name, text)) => Source { name, text }), [])
+  function = package.functions.first_where(it => it.name.lower_ascii().ends_with("book"))
+    else panic("each sample declares book")
+
+  function.pin
+}
+
+// The pin of a method `book`, in a package that also has these declarations.
+fn method_pin(declarations: Str) -> Pin? {
+  studio = `package p; type S struct{}; func (S) book(a, b int) {}`
+  pin_of_book([("a.go", "{studio}; {declarations}")])
+}
+
+test method_pin {
+  `func f(s *S) { s.book(1, 2); defer (s.book)(1, 2) }`   => none
+  `type I interface{ book(a, b int) }`                    => :satisfies_interface
+  `type I interface{ book(a, b string) }`                 => none
+  `type I interface{ book(a, b int); other() }`           => :satisfies_interface
+  `type I[T any] interface{ book(a, b T) }`               => :satisfies_interface
+  `func f(x any) { _ = x.(interface{ book(int, int) }) }` => :satisfies_interface
+  `func f[T interface{ book(int, int) }](x T) {}`         => :satisfies_interface
+  `var f = S{}.book`                                      => :used_as_value
+  `type W struct{ S }; var f = W.book`                    => :used_as_value
+  `func f() { S.book(S{}, 1, 2) }`                        => :used_as_value
+  `func two() (a, b int) { S{}.book(two()); return }`     => :given_results
+}
+
+// The pin of a function `book`, in a folder that also has this file.
+fn function_pin(name: Str, text: Str) -> Pin? {
+  pin_of_book([("a.go", `package p; func book(a, b int) {}`), (name, text)])
+}
+
+test function_pin {
+  "b.go", "package p; var f = book"                            => :used_as_value
+  "b_test.go", "package p; var f = book"                       => :used_as_value
+  "b_test.go", "package p_test; var book int"                  => none
+  "b_plan9.go", "package p; var f = book"                      => :named_outside
+  "b_plan9.go", "package p // book"                            => none
+  "b.s", "CALL ·book(SB)"                                      => :named_outside
+  "b.go", "package p\nimport _ \"unsafe\"\n//go:linkname book" => :linked
+  "b.go", "// Code generated by x. DO NOT EDIT.\npackage p; func f() \{ book(1, 2) }" => :generated
+}
+
+// The pin of the only function in a file.
+fn own_pin(text: Str) -> Pin? { pin_of_book([("a.go", text)]) }
+
+test own_pin {
+  `package p; func Book(a, b int) {}`                          => :exported
+  `package main; func Book(a, b int) {}`                       => none
+  `package main; type S int; func (S) Book(a, b int) {}`       => :reflected
+  `package p; func book[T any](a, b T) {}; var f = book[int]`  => :used_as_value
+  `package p; type S[T any] int; func (S[T]) book() {}; var f = S[int](0).book` => :used_as_value
+  "package p; func book(a, b int)"                             => :linked
+  "package p\n//go:wasmexport book\nfunc book(a, b int32) \{}" => :linked
+  "package p\n//go:noinline\nfunc book(a, b int) \{}"          => none
+}

@@ -110,7 +110,8 @@ func (u *Usage) CanBeField(parameter Parameter) bool {
 func (p *Package) Local(expression ast.Expr) *types.Var {
 	name, _ := expression.(*ast.Ident)
 	variable, _ := p.Info.Uses[name].(*types.Var)
-	if variable == nil || variable.IsField() || variable.Parent() == variable.Pkg().Scope() {
+	if variable == nil || variable.IsField() || variable.Pkg() != p.Types ||
+		variable.Parent() == p.Types.Scope() {
 		return nil
 	}
 	return variable

@@ -1,0 +1,183 @@
+package gocode
+
+import (
+	"go/ast"
+	"go/scanner"
+	"go/token"
+	"go/types"
+	"strings"
+)
+
+// Pin is a reason why a function has to keep its signature. The names are those in golang.stet.
+type Pin string
+
+const (
+	Unpinned           Pin = ""
+	SatisfiesInterface Pin = "satisfies_interface"
+	UsedAsValue        Pin = "used_as_value"
+	GivenResults       Pin = "given_results"
+	Generated          Pin = "generated"
+	NamedOutside       Pin = "named_outside"
+	Linked             Pin = "linked"
+	Reflected          Pin = "reflected"
+	Exported           Pin = "exported"
+)
+
+// Pins knows which functions have to keep their signatures.
+type Pins struct {
+	code             *Package
+	byUse            map[*types.Func]Pin
+	interfaceMethods map[string][]*types.Func
+	outsideNames     map[string]bool
+	linkedNames      map[string]bool
+}
+
+func (u *Usage) FindPins() *Pins {
+	p := u.code
+	return &Pins{p, u.pinsByUse(), p.interfaceMethods(), p.outsideNames(), p.linkedNames()}
+}
+
+func (pins *Pins) Of(function *Function) Pin {
+	object, name := function.Object, function.Object.Name()
+	isMethod := function.Syntax.Recv != nil
+	switch {
+	case isMethod && pins.matchesInterface(object):
+		return SatisfiesInterface
+	case pins.byUse[object] != Unpinned:
+		return pins.byUse[object]
+	case ast.IsGenerated(pins.code.Files[function.File].Syntax):
+		return Generated
+	case pins.outsideNames[name]:
+		return NamedOutside
+	case function.Syntax.Body == nil || pins.linkedNames[name] || hasDirective(function.Syntax):
+		return Linked
+	case object.Exported() && isMethod:
+		return Reflected
+	case object.Exported() && pins.code.Types.Name() != "main":
+		return Exported
+	}
+	return Unpinned
+}
+
+func (u *Usage) pinsByUse() map[*types.Func]Pin {
+	p := u.code
+	pins := map[*types.Func]Pin{}
+	isCalled := map[*ast.Ident]bool{}
+	for _, call := range u.Calls {
+		isCalled[p.calledName(call.Syntax)] = true
+		if ast.IsGenerated(p.Files[call.File].Syntax) {
+			pins[call.Callee] = Generated
+		}
+		if arguments := call.Syntax.Args; len(arguments) == 1 {
+			if _, isSeveral := p.Info.TypeOf(arguments[0]).(*types.Tuple); isSeveral {
+				pins[call.Callee] = GivenResults
+			}
+		}
+	}
+	for name := range p.Info.Uses {
+		if function := p.declaredFunction(name); function != nil && !isCalled[name] {
+			pins[function] = UsedAsValue
+		}
+	}
+	return pins
+}
+
+// matchesInterface asks only for one matching method, and not whether the receiver has the
+// interface's others, since a type that embeds the receiver may supply those.
+func (pins *Pins) matchesInterface(method *types.Func) bool {
+	own := method.Signature()
+	for _, candidate := range pins.interfaceMethods[method.Id()] {
+		wanted := candidate.Signature()
+		isGeneric := hasTypeParameter(own) || hasTypeParameter(wanted)
+		if types.Identical(own, wanted) || isGeneric && own.Params().Len() == wanted.Params().Len() {
+			return true
+		}
+	}
+	return false
+}
+
+// interfaceMethods finds the methods of each interface that the package writes or imports.
+func (p *Package) interfaceMethods() map[string][]*types.Func {
+	methods := map[string][]*types.Func{}
+	isAdded := map[*types.Interface]bool{}
+	add := func(t types.Type) {
+		if found, isInterface := t.Underlying().(*types.Interface); isInterface && !isAdded[found] {
+			isAdded[found] = true
+			for i := range found.NumMethods() {
+				method := found.Method(i)
+				methods[method.Id()] = append(methods[method.Id()], method)
+			}
+		}
+	}
+	for _, expression := range p.Info.Types {
+		add(expression.Type)
+	}
+	for _, library := range p.Types.Imports() {
+		for _, visible := range append([]*types.Package{library}, library.Imports()...) {
+			for _, name := range visible.Scope().Names() {
+				add(visible.Scope().Lookup(name).Type())
+			}
+		}
+	}
+	return methods
+}
+
+// outsideNames finds the names by which the Outside files could refer to the package's functions.
+func (p *Package) outsideNames() map[string]bool {
+	found := map[string]bool{}
+	for _, source := range p.Outside {
+		seesAll := p.sharesScopeWith(source)
+		for _, name := range identifiers(source) {
+			if seesAll || token.IsExported(name) {
+				found[name] = true
+			}
+		}
+	}
+	return found
+}
+
+// sharesScopeWith reports whether an Outside file is part of this package in some other build.
+func (p *Package) sharesScopeWith(source Source) bool {
+	names := identifiers(source) // A Go file's first is the name of its package.
+	return !strings.HasSuffix(source.Name, ".go") || len(names) > 0 && names[0] == p.Types.Name()
+}
+
+// identifiers works on assembly too, since it skips whatever isn't Go.
+func identifiers(source Source) (names []string) {
+	var tokens scanner.Scanner
+	tokens.Init(token.NewFileSet().AddFile("", -1, len(source.Text)), []byte(source.Text), nil, 0)
+	for _, kind, text := tokens.Scan(); kind != token.EOF; _, kind, text = tokens.Scan() {
+		if kind == token.IDENT {
+			names = append(names, text)
+		}
+	}
+	return names
+}
+
+func (p *Package) linkedNames() map[string]bool {
+	found := map[string]bool{}
+	for _, file := range p.Files {
+		for _, group := range file.Syntax.Comments {
+			for _, comment := range group.List {
+				if words := strings.Fields(comment.Text); len(words) > 1 && words[0] == "//go:linkname" {
+					found[words[1]] = true
+				}
+			}
+		}
+	}
+	return found
+}
+
+// hasDirective looks for one that may depend on the signature, such as //go:wasmexport.
+func hasDirective(function *ast.FuncDecl) bool {
+	if function.Doc == nil {
+		return false
+	}
+	for _, comment := range function.Doc.List {
+		word := strings.Fields(comment.Text)[0]
+		if strings.HasPrefix(word, "//go:") && word != "//go:noinline" && word != "//go:generate" {
+			return true
+		}
+	}
+	return false
+}
