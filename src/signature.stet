@@ -1,0 +1,131 @@
+// A function's new parameter list. Whatever the search proposes has to be accepted here, so this
+// module is where the rules about signatures are kept.
+import ./golang { Effect, Package }
+
+// Parameters of one function that are replaced by one struct.
+pub data Pack {
+  positions: List<Size>,  // in the order of the struct's fields
+  anchor: Size,           // the one of them whose place the struct takes
+}
+
+pub type Signature {
+  pub readonly is_pinned: Bool,
+  // The effects of the arguments of each call to the function.
+  pub readonly calls: List<List<Effect>>,
+  pub readonly packs: List<Pack>,
+}
+  // A pinned function keeps its signature.
+  claim if @is_pinned { @packs.is_empty() }
+  // No parameter joins two bundles.
+  claim every later in 0..@packs.size {
+    every earlier in 0..later {
+      every position in @packs[later].positions { not @packs[earlier].positions.has(position) }
+    }
+  }
+  claim every effects in @calls { keeps_order(@packs, effects) }
+
+pub fn Signature.new(is_pinned: Bool, take calls: List<List<Effect>>) -> Signature {
+  claim result.is_pinned == is_pinned and result.calls == old calls and result.packs.is_empty()
+
+  Signature { is_pinned, calls, packs: [] }
+}
+
+// Returns the unchanged signature of each function.
+pub fn all_of(package: Package) -> List<Signature> {
+  var calls = List.filled(package.functions.size, Set<List<Effect>>())
+  for call in package.calls {
+    calls[call.callee].add(call.arguments.map(argument => argument.effect))
+  }
+
+  List.filled_by(
+    calls.size,
+    id => Signature.new(package.functions[id].pin is not none, calls[id].keys()),
+  )
+}
+
+table order_matters(first: Effect, second: Effect) -> Bool {
+  :acts  | :acts or :reads => true
+  :reads | :acts           => true
+  _      | _               => false
+}
+
+// Where the value that was at `position` is now passed.
+fn place(packs: [Pack], position: Size) -> Size {
+  if packs.first_where(pack => pack.positions.has(position)) is some(pack) {
+    pack.anchor
+  } else {
+    position
+  }
+}
+
+// A struct's literal lists its fields in the old order, so values with the same place are fine.
+fn keeps_order(packs: [Pack], effects: [Effect]) -> Bool {
+  every later in 0..effects.size {
+    every earlier in 0..later {
+      not order_matters(effects[earlier], effects[later])
+        or place(packs, earlier) <= place(packs, later)
+    }
+  }
+}
+
+pub fn Signature.is_free(self, position: Size) -> Bool {
+  not @is_pinned and @packs.all(pack => not pack.positions.has(position))
+}
+
+// Packs these parameters, in the first of their places that keeps every call's side effects in
+// order. Returns false if there's no such place, or one of them isn't free.
+pub fn Signature.pack(edit self, positions: [Size]) -> Bool {
+  claim @is_pinned == old @is_pinned and @calls == old @calls
+  claim if not result { @packs == old @packs }
+  claim if result {
+    @packs.size == old @packs.size + 1 and @packs[..old @packs.size] == old @packs
+  }
+
+  claim if result { @packs[old @packs.size].positions == positions }
+
+  if @is_pinned or not positions.all(position => @is_free(position)) { return false }
+  for anchor in positions.sorted() {
+    packs = @packs + [Pack { positions, anchor }]
+    if @calls.all(effects => keeps_order(packs, effects)) {
+      @packs = packs
+      return true
+    }
+  }
+
+  false
+}
+
+// Returns the old positions of `count` values, in the order in which they're now written.
+pub fn Signature.new_order(self, count: Size) -> List<Size> {
+  // No value is lost or repeated.
+  claim result.size == count and every position in 0..count { result.has(position) }
+
+  // An argument with side effects changes places only with arguments that can't notice.
+  claim every effects in @calls {
+    every second in 0..result.size {
+      every first in 0..second {
+        if result[second] < result[first] < effects.size {
+          (effects[result[first]] != :acts or effects[result[second]] == :inert)
+            and (effects[result[second]] != :acts or effects[result[first]] == :inert)
+        }
+      }
+    }
+  }
+
+  var order: List<Size> = List.filled_by(count, position => position)
+  order.sort_by(position => (place(@packs, position), position))
+  order
+}
+
+// One of the new parameters or arguments. A pack is given by its index in `packs`.
+pub type Slot = single(position: Size) | packed(pack: Size, positions: List<Size>)
+
+// Groups `count` parameters or arguments as they're now written.
+pub fn Signature.slots(self, count: Size) -> List<Slot> {
+  @new_order(count).chunks_by(position => place(@packs, position)).map(run => {
+    match @packs.find_where(pack => pack.positions.has(run[0])) {
+      some(pack) => Slot.packed(pack, run)
+      none => Slot.single(run[0])
+    }
+  })
+}
