@@ -68,8 +68,12 @@ fn keeps_order(packs: [Pack], effects: [Effect]) -> Bool {
   }
 }
 
+pub fn Signature.is_packed(self, position: Size) -> Bool {
+  @packs.any(pack => pack.positions.has(position))
+}
+
 pub fn Signature.is_free(self, position: Size) -> Bool {
-  not @is_pinned and @packs.all(pack => not pack.positions.has(position))
+  not @is_pinned and not @is_packed(position)
 }
 
 // Packs these parameters, in the first of their places that keeps every call's side effects in
