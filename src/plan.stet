@@ -1,0 +1,141 @@
+// Ranks the groups by how many arguments they'd remove, and chooses which become structs.
+import ./golang { FunctionId, Package }
+import ./groups { Carrier, Group, GroupSize }
+import ./signature { Signature }
+
+// A function that takes a bundle. `pack` is an index in its signature's packs.
+pub data Receiver { function: FunctionId, pack: Size, parameters: Carrier }
+
+// A group that can become a struct. Carriers list their variables in the order of its fields.
+pub data Bundle {
+  carriers: List<Carrier>,
+  receivers: List<Receiver>,       // in the order that they're declared
+  home: Receiver,                  // The struct is declared above this one.
+  out_of_order: List<FunctionId>,  // These would take it too, but for their calls' side effects.
+  removed_arguments: Int,
+}
+
+// The bundles are ranked, best first. There's a signature for each of the package's functions.
+pub data Plan { bundles: List<Bundle>, signatures: List<Signature> }
+
+// A bundle, with the signatures that its receivers would get.
+data Candidate { bundle: Bundle, signatures: List<(FunctionId, Signature)> }
+
+// Choosing a bundle changes the groups that it overlaps, so each round searches again.
+pub fn make(package: Package, min_size: GroupSize) -> Plan {
+  var call_counts = List.filled(package.functions.size, 0)
+  for call in package.calls { call_counts[call.callee] += 1 }
+
+  var bundles = List<Bundle>(), signatures = signature.all_of(package)
+  loop {
+    candidates = groups.find(package, signatures, min_size)
+      .filter_map(group => propose(package, signatures, call_counts, group))
+      .sorted_by(candidate => rank(candidate.bundle))
+    if candidates.is_empty() { break }
+
+    for index in unbeaten(
+      candidates.map(it => it.bundle.receivers.map(receiver => receiver.function))
+    ) {
+      bundles.push(candidates[index].bundle)
+      for (function, packed) in candidates[index].signatures { signatures[function] = packed }
+    }
+  }
+
+  Plan { bundles: bundles.sorted_by(rank), signatures }
+}
+
+// Lower is better. A tie goes to the bundle with more fields, and then to the one declared first.
+fn rank(bundle: Bundle) -> (Int, Int, Int) {
+  first = bundle.receivers[0].parameters
+  (-bundle.removed_arguments, -first.size, first[0])
+}
+
+// Takes the functions of each candidate, best first. Returns the candidates that share none with a
+// better one. The others wait for the next round, even if the better one has to wait too.
+fn unbeaten(ranked: [List<FunctionId>]) -> List<Size> {
+  claim if not ranked.is_empty() { result.has(0) }
+  claim every kept in result { kept < ranked.size and is_unbeaten(ranked, kept) }
+
+  var chosen = List<Size>(), wanted = Set<FunctionId>()
+  for index, functions in ranked {
+    invariant if index > 0 { chosen.has(0) } else { wanted.is_empty() }
+    invariant every done in 0..index {
+      every function in ranked[done] { wanted.has(function) }
+    }
+
+    invariant every kept in chosen { kept < index and is_unbeaten(ranked, kept) }
+
+    if functions.all(function => not wanted.has(function)) { chosen.push(index) }
+    wanted.extend(functions)
+  }
+
+  chosen
+}
+
+spec fn is_unbeaten(ranked: [List<FunctionId>], index: Size) -> Bool {
+  every better in 0..index {
+    every function in ranked[better] { not ranked[index].has(function) }
+  }
+}
+
+// Returns none unless at least two functions can take the group.
+fn propose(
+  package: Package,
+  signatures: [Signature],
+  call_counts: [Int],
+  group: Group,
+) -> Candidate? {
+  carriers = in_declared_order(group)
+  var packed = Map<FunctionId, Signature>(), receivers = List<Receiver>()
+  var out_of_order = List<FunctionId>()
+  for carrier in carriers {
+    positions = field_positions(package, carrier) else continue
+    function = package.variables[carrier[0]].function
+    var proposed = copy (packed.get(function) else signatures[function])
+    if not positions.all(position => proposed.is_free(position)) { continue }
+
+    if proposed.pack(positions) {
+      receivers.push(Receiver { function, pack: proposed.packs.size - 1, parameters: carrier })
+      packed[function] = proposed
+    } else {
+      out_of_order.push_unique(function)
+    }
+  }
+
+  if packed.size < 2 { return none }
+  home = try find_home(package, receivers)
+  calls = receivers.sum(receiver => call_counts[receiver.function])
+  removed_arguments = calls * (home.parameters.size - 1)
+  Candidate {
+    bundle: Bundle { carriers, receivers, home, out_of_order, removed_arguments },
+    signatures: packed.map((function, proposed) => (function, copy proposed)),
+  }
+}
+
+// Sorts the carriers, and puts each one's variables in the order that the first has them.
+// Parameters are numbered as they're declared, and before all other variables.
+fn in_declared_order(group: Group) -> List<Carrier> {
+  carriers = group.carriers.sorted_by(carrier => carrier.sorted().reversed())
+  fields = List.filled_by(carriers[0].size, field => field).sorted_by(field => carriers[0][field])
+  carriers.map(carrier => fields.map(field => carrier[field]))
+}
+
+// Returns none unless each variable is a parameter that can become a field.
+fn field_positions(package: Package, carrier: Carrier) -> List<Size>? {
+  var positions = List<Size>()
+  for id in carrier {
+    variable = package.variables[id]
+    position = try variable.position
+    if not package.functions[variable.function].parameters[position].can_be_field { return none }
+    positions.push(position)
+  }
+
+  positions
+}
+
+// Finds the first receiver whose file is in every build that any of the others is in.
+fn find_home(package: Package, receivers: [Receiver]) -> Receiver? {
+  scopes = receivers.map(it => package.files[package.functions[it.function].file].build_scope[..])
+  if scopes.find("") is some(index) { return receivers[index] }
+  if scopes.all(scope => scope == scopes[0]) { receivers[0] } else { none }
+}

@@ -1,0 +1,90 @@
+import ./golang { Golang, Source }
+import ./samples { inspect }
+
+// Writes each bundle as its score and its receivers, such as "2: f(a b) g(x y)".
+fn describe(package: Package) -> List<Text> {
+  make(package, 2).bundles.map(bundle => {
+    receivers = bundle.receivers.map(receiver => {
+      names = receiver.parameters.map(id => package.variables[id].name)
+      "{package.functions[receiver.function].name}({names.join(" ")})"
+    })
+
+    "{bundle.removed_arguments}: {receivers.join(" ")}"
+  })
+}
+
+fn bundles_in(declarations: Str) -> List<Text> { describe(inspect(declarations)) }
+
+const overlapping = `
+  func f(a, b, c, d int) { g(a, b, c); h(c, d) }
+  func g(a, b, c int) {}
+  func h(c, d int) {};
+  `
+
+test "of two overlapping groups, the one that removes more arguments wins" {
+  expect bundles_in(overlapping) == ["2: f(a b c) g(a b c)"]
+
+  // With three calls to h, its group takes c. What's left of the other is still worth a struct.
+  expect bundles_in(overlapping + `func main() { h(1, 2); h(3, 4) }`)
+    == ["3: f(c d) h(c d)", "1: f(a b) g(a b)"]
+}
+
+test "a tie goes to the group with more fields" {
+  expect bundles_in(overlapping + `func main() { h(1, 2) }`) == ["2: f(a b c) g(a b c)"]
+}
+
+test "a group has to reach two functions" {
+  expect bundles_in(`func f(a, b int) { f(a, b) }`).is_empty()
+  expect bundles_in(`
+    func main() { x, y := 1, 2; f(x, y); g(y, x) }
+    func f(a, b int) {}
+    func g(b, a int) {}
+    `)
+    == ["2: f(a b) g(a b)"]
+}
+
+test "a function can take the same struct twice" {
+  expect bundles_in(`
+    func line(x1, y1, x2, y2 int) { dot(x1, y1); dot(x2, y2) }
+    func dot(x, y int) {}
+    `)
+    == ["2: line(x1 y1) line(x2 y2) dot(x y)"]
+}
+
+test "pinned functions and calls with side effects stay out of a bundle" {
+  package = inspect(`
+    func next() int { return 0 }
+    func main() { mixed(next(), next(), next()); _ = pinned }
+    func mixed(a, x, b int) { f(a, b) }
+    func pinned(a, b int) { f(a, b); g(a, b) }
+    func f(a, b int) {}
+    func g(a, b int) {}
+    `)
+
+  expect describe(package) == ["3: f(a b) g(a b)"]
+  expect make(package, 2).bundles[0].out_of_order.map(id => package.functions[id].name) == ["mixed"]
+}
+
+// The file that would declare the struct, if f is in one file and g in another.
+fn home_file(file_of_f: Str, file_of_g: Str) -> Text? {
+  constraint = if file_of_g == "tagged.go" { "//go:build !plan9\n\n" } else { "" }
+  package = Golang.inspect(
+    [
+      Source { name: file_of_f, text: `package p; func f(a, b int) { g(a, b) }` },
+      Source { name: file_of_g, text: constraint + `package p; func g(a, b int) {}` },
+    ],
+    [],
+  )
+
+  bundles = make(package, 2).bundles
+  home = (try bundles.first()).home
+  package.files[package.functions[home.function].file].source.name
+}
+
+test home_file {
+  "a.go", "b.go"           => "a.go"
+  "a_test.go", "b.go"      => "b.go"
+  "a_test.go", "b_test.go" => "a_test.go"
+  "a.go", "tagged.go"      => "a.go"
+  "a_test.go", "tagged.go" => none
+}
