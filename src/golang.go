@@ -75,6 +75,7 @@ func describe(code *gocode.Package) Package {
 	for _, call := range d.usage.Calls {
 		d.addCall(call)
 	}
+	d.Names = code.Names()
 	return d.Package
 }
 
@@ -86,6 +87,7 @@ func (d *describer) addFunction(function *gocode.Function) {
 		Name:          function.Name(),
 		File:          function.File,
 		ParameterList: d.span(list.Opening+1, list.Closing),
+		Names:         function.Names(),
 	}
 	if pin := Pin(d.pins.Of(function)); pin != Pin(gocode.Unpinned) {
 		described.Pin = &pin

@@ -30,6 +30,7 @@ pub data Function {
   parameter_list: Span,  // what's between the parentheses
   parameters: List<Parameter>,
   pin: Pin?,
+  names: List<Text>,  // every identifier in its declaration
 }
 
 // Why a function has to keep its signature.
@@ -72,6 +73,7 @@ pub data Package {
   functions: List<Function>,
   variables: List<Variable>,
   calls: List<Call>,
+  names: List<Text>,  // every identifier in the folder's files
 }
 
 pub port Golang {

@@ -2,7 +2,6 @@ package gocode
 
 import (
 	"go/ast"
-	"go/scanner"
 	"go/token"
 	"go/types"
 	"strings"
@@ -140,18 +139,6 @@ func (p *Package) outsideNames() map[string]bool {
 func (p *Package) sharesScopeWith(source Source) bool {
 	names := identifiers(source) // A Go file's first is the name of its package.
 	return !strings.HasSuffix(source.Name, ".go") || len(names) > 0 && names[0] == p.Types.Name()
-}
-
-// identifiers works on assembly too, since it skips whatever isn't Go.
-func identifiers(source Source) (names []string) {
-	var tokens scanner.Scanner
-	tokens.Init(token.NewFileSet().AddFile("", -1, len(source.Text)), []byte(source.Text), nil, 0)
-	for _, kind, text := tokens.Scan(); kind != token.EOF; _, kind, text = tokens.Scan() {
-		if kind == token.IDENT {
-			names = append(names, text)
-		}
-	}
-	return names
 }
 
 func (p *Package) linkedNames() map[string]bool {

@@ -1,0 +1,43 @@
+package gocode
+
+import (
+	"go/ast"
+	"go/scanner"
+	"go/token"
+	"slices"
+)
+
+// Names lists the identifiers in all of the folder's files, even those that aren't built here.
+func (p *Package) Names() (names []string) {
+	for _, file := range p.Files {
+		names = append(names, identifiers(file.Source)...)
+	}
+	for _, source := range p.Outside {
+		names = append(names, identifiers(source)...)
+	}
+	slices.Sort(names)
+	return slices.Compact(names)
+}
+
+// Names lists the identifiers in the function's declaration.
+func (f *Function) Names() (names []string) {
+	for node := range ast.Preorder(f.Syntax) {
+		if name, isName := node.(*ast.Ident); isName {
+			names = append(names, name.Name)
+		}
+	}
+	slices.Sort(names)
+	return slices.Compact(names)
+}
+
+// identifiers works on assembly too, since it skips whatever isn't Go.
+func identifiers(source Source) (names []string) {
+	var tokens scanner.Scanner
+	tokens.Init(token.NewFileSet().AddFile("", -1, len(source.Text)), []byte(source.Text), nil, 0)
+	for _, kind, text := tokens.Scan(); kind != token.EOF; _, kind, text = tokens.Scan() {
+		if kind == token.IDENT {
+			names = append(names, text)
+		}
+	}
+	return names
+}

@@ -1,0 +1,64 @@
+// Chooses names for the structs, their fields and their variables, which clash with no others.
+import unicode
+import ./golang { Package }
+import ./plan { Bundle }
+
+pub data StructNames {
+  stem: Text,       // dateVenue
+  type_name: Text,  // dateVenueParams
+  fields: List<Text>,
+}
+
+pub fn name_structs(package: Package, bundles: [Bundle]) -> List<StructNames> {
+  var taken = Set.of(package.names), named = List<StructNames>()
+  for bundle in bundles {
+    fields = name_fields(package, bundle)
+    stem = with_initial(fields[0], unicode.lower) + with_initial(fields[1], unicode.upper)
+    type_name = unused("{stem}Params", name => taken.has(name))
+    taken.add(type_name)
+    named.push(StructNames { stem, type_name, fields })
+  }
+
+  named
+}
+
+// A function's first struct is `params`, if that's free, and any others are named for their fields.
+pub fn name_variable(names: StructNames, is_taken: fn(Str) -> Bool) -> Text {
+  if is_taken("params") { unused(names.stem, is_taken) } else { "params" }
+}
+
+// Each field gets the name that its value most often has. A tie goes to the longer name.
+fn name_fields(package: Package, bundle: Bundle) -> List<Text> {
+  var fields = List<Text>()
+  for field in 0..bundle.home.parameters.size {
+    var counts = Map<Text, Int>()
+    for carrier in bundle.carriers { counts.increment(package.variables[carrier[field]].name) }
+
+    names = counts.keys().sorted_by(name => (-counts[name], -name.size))
+    fields.push(
+      if names.first_where(name => not fields.has(name)) is some(name) {
+        copy name
+      } else {
+        unused(names[0], name => fields.any(other => other == name))
+      }
+    )
+  }
+
+  fields
+}
+
+// Returns the first of name, name2, name3 and so on that isn't taken.
+fn unused(name: Str, is_taken: fn(Str) -> Bool) -> Text {
+  var candidate = copy name, number = 1
+  while is_taken(candidate) {
+    number += 1
+    candidate = "{name}{number}"
+  }
+
+  candidate
+}
+
+fn with_initial(name: Str, change_case: fn(Str) -> Text) -> Text {
+  initial_size = name.char_list()[0].utf8_size()
+  change_case(name[..initial_size]) + name[initial_size..]
+}

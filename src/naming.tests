@@ -1,0 +1,38 @@
+import ./plan
+import ./samples { inspect }
+
+fn names_in(declarations: Str) -> List<Text> {
+  package = inspect(declarations)
+  name_structs(package, plan.make(package, 2).bundles)
+    .map(it => "{it.type_name}: {it.fields.join(" ")}")
+}
+
+test "a field has its value's commonest name, or else its longest" {
+  expect names_in(`
+    func f(day, v int) { g(day, v) }
+    func g(day, venue int) { h(day, venue) }
+    func h(weddingDate, place int) {}
+    `)
+    == ["dayVenueParams: day venue"]
+}
+
+test "two fields never share a name" {
+  expect names_in(`func f(aa, b int) { g(aa, b) }; func g(b, aa int) {}`) == ["aaBParams: aa b"]
+}
+
+test "a struct's name is new to the package, and isn't exported" {
+  expect names_in(`
+    func f(Été, b int) { g(Été, b) }
+    func g(Été, b int) { étéBParams := 1; _ = étéBParams }
+    func h(Été, b string) { i(Été, b) }
+    func i(Été, b string) {}
+    `)
+    == ["étéBParams2: Été b", "étéBParams3: Été b"]
+}
+
+test "a variable is params unless that's taken" {
+  names = StructNames { stem: "aB", type_name: "aBParams", fields: ["a", "b"] }
+  expect name_variable(names, _ => false) == "params"
+  expect name_variable(names, name => name == "params") == "aB"
+  expect name_variable(names, name => name is "params" | "aB") == "aB2"
+}
