@@ -6,9 +6,9 @@ fn with_files(files: [(Str, Str)], scene: fn()) {
   scenarios.run(main, autostart: false, files: files.map(x => (x.0, x.1.bytes)), scene)
 }
 
-test "a package is checked" with scenarios {
+test "only the files that Go would read are read" with scenarios {
   with_files([("p/a.go", "package p"), ("p/_draft.go", "not Go"), ("p/notes.txt", "")], () => {
-    expect run_command("p") == CommandResult { stdout: "Checked 1 file.\n" }
+    expect run_command("p") == CommandResult { stdout: "There's nothing to bundle.\n" }
   })
 }
 
@@ -44,5 +44,47 @@ test "an import that go can't find is reported" with scenarios {
       exit_code: 2,
       stderr: "bundler: go list failed: package lost is not in std\n",
     }
+  })
+}
+
+const studio = `
+  package studio
+
+  func Book(date, venue string, start, end int) { reserve(date, venue, start, end) }
+
+  func reserve(day, venue string, from, to int) { quote(day, venue, from, to); hours(from, to) }
+
+  func quote(date, place string, start, end int) {}
+
+  func hours(start, end int) {}
+
+  func rebook(start int, note string, end int) { hours(start, end); pad(start, end) }
+
+  func pad(start, end int) { rebook(next(), string(rune(next())), next()) }
+
+  func next() int { return 0 }
+  `
+
+test "the report ranks the structs, and says why a function is left alone" with scenarios {
+  with_files([("p/a.go", studio)], () => {
+    expect run_command("p") == CommandResult {
+      stdout: `
+        dateVenueParams{date, venue, start, end} removes 6 arguments
+          taken by reserve, quote
+        startEndParams{start, end} removes 3 arguments
+          taken by hours, pad
+          not by rebook: it would reorder side effects
+        Book keeps its signature: it's exported
+
+        `,
+    }
+  })
+}
+
+test "--min-size leaves out smaller groups" with scenarios {
+  with_files([("p/a.go", studio)], () => {
+    expect run_command("--min-size 1 p").exit_code == 2
+    expect run_command("--min-size 5 p") == CommandResult { stdout: "There's nothing to bundle.\n" }
+    expect not run_command("--min-size 4 p").stdout.contains("startEnd")
   })
 }
