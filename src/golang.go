@@ -25,6 +25,17 @@ func Inspect(sources []Source, libraries []Library) (Package, error) {
 	return describe(code), nil
 }
 
+func Tidy(revised, unchanged []Source, libraries []Library) (tidied []Source, _ error) {
+	sources, err := gocode.Tidy(toGoSources(revised), toGoSources(unchanged), exportData(libraries))
+	if err != nil {
+		return nil, InvalidPackage{err.Error()}
+	}
+	for _, source := range sources {
+		tidied = append(tidied, Source(source))
+	}
+	return tidied, nil
+}
+
 func toGoSources(sources []Source) (converted []gocode.Source) {
 	for _, source := range sources {
 		converted = append(converted, gocode.Source(source))

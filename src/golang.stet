@@ -79,4 +79,9 @@ pub data Package {
 pub port Golang {
   import_paths(sources: [Source]) readonly -> List<Text> fails InvalidPackage
   inspect(sources: [Source], libraries: [Library]) readonly -> Package fails InvalidPackage
+
+  // Returns the revised files, formatted and without unused imports. Fails unless the whole package
+  // then type-checks.
+  tidy(revised: [Source], unchanged: [Source], libraries: [Library]) readonly -> List<Source>
+    fails InvalidPackage
 }

@@ -177,3 +177,22 @@ test own_pin {
   "package p\n//go:wasmexport book\nfunc book(a, b int32) \{}" => :linked
   "package p\n//go:noinline\nfunc book(a, b int) \{}"          => none
 }
+
+// Tidies a file beside one that uses unsafe, the one package that needs no export data.
+fn tidied(text: Str, neighbor: Str) -> Text {
+  uses_unsafe = Source { name: neighbor, text: `package p; import "unsafe"; var _ unsafe.Pointer` }
+  Golang.tidy([Source { name: "a.go", text }], [uses_unsafe], [])[0].text
+}
+
+test tidied {
+  `package p; import "unsafe"; var x=1`, "b.go"                         => "package p\n\nvar x = 1\n"
+  `package p; import (u "unsafe"; . "unsafe")`, "b.go"                  => "package p\n"
+  `package p; import (u "unsafe"; v "unsafe"); var _ v.Pointer`, "b.go" => "package p\n\nimport (\n\tv \"unsafe\"\n)\n\nvar _ v.Pointer\n"
+  `package p; import u "unsafe"`, "b_test.go"                           => "package p\n\nimport _ \"unsafe\"\n"
+}
+
+test "a revision that doesn't type-check is refused" {
+  expect tidied("package p; var x = y", "b.go") fails InvalidPackage {
+    message: "a.go:3:9: undefined: y",
+  }
+}

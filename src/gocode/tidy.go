@@ -1,0 +1,107 @@
+package gocode
+
+import (
+	"fmt"
+	"go/ast"
+	"go/format"
+	"go/token"
+	"go/types"
+	"slices"
+	"strings"
+)
+
+// Tidy formats the revised files and drops the imports that they no longer use. It fails unless
+// they then type-check, together with the unchanged ones.
+func Tidy(revised, unchanged []Source, libraries ExportData) ([]Source, error) {
+	revised, err := formatted(revised)
+	if err != nil {
+		return nil, err
+	}
+	p, err := Parse(slices.Concat(revised, unchanged))
+	if err != nil {
+		return nil, err
+	}
+	unused := p.unusedImports(p.check(libraries))
+	for _, file := range p.Files {
+		if i := slices.Index(revised, file.Source); i >= 0 {
+			revised[i].Text = p.withoutImports(file, unused)
+		}
+	}
+	if revised, err = formatted(revised); err != nil {
+		return nil, err
+	}
+	if _, err := Load(slices.Concat(revised, unchanged), libraries); err != nil {
+		return nil, err
+	}
+	return revised, nil
+}
+
+func formatted(sources []Source) (results []Source, _ error) {
+	for _, source := range sources {
+		text, err := format.Source([]byte(source.Text))
+		if err != nil {
+			return nil, fmt.Errorf("%s:%w", source.Name, err)
+		}
+		results = append(results, Source{source.Name, string(text)})
+	}
+	return results, nil
+}
+
+// unusedImports relies on the package having had no errors before it was revised, so that an error
+// in an import can only be that it's unused.
+func (p *Package) unusedImports(problems []types.Error) map[*ast.ImportSpec]bool {
+	unused := map[*ast.ImportSpec]bool{}
+	for _, file := range p.Files {
+		for _, spec := range file.Syntax.Imports {
+			unused[spec] = slices.ContainsFunc(problems, func(problem types.Error) bool {
+				return spec.Pos() <= problem.Pos && problem.Pos < spec.End()
+			})
+		}
+	}
+	return unused
+}
+
+// withoutImports takes a formatted file, where each import has its own line. It works from the end
+// of the file, so that the offsets ahead of it stay valid.
+func (p *Package) withoutImports(file File, unused map[*ast.ImportSpec]bool) string {
+	text := file.Text
+	deleteLines := func(node ast.Node) {
+		start, end := p.Offset(node.Pos()), p.Offset(node.End())
+		text = text[:strings.LastIndexByte(text[:start], '\n')] + text[end+strings.IndexByte(text[end:], '\n'):]
+	}
+	isKept := func(spec ast.Spec) bool {
+		return !unused[spec.(*ast.ImportSpec)] || !p.staysImported(file, spec.(*ast.ImportSpec), unused)
+	}
+	for _, declaration := range slices.Backward(file.Syntax.Decls) {
+		imports, isGeneral := declaration.(*ast.GenDecl)
+		if !isGeneral || imports.Tok != token.IMPORT {
+			continue
+		}
+		if !slices.ContainsFunc(imports.Specs, isKept) {
+			deleteLines(imports)
+			continue
+		}
+		for _, each := range slices.Backward(imports.Specs) {
+			if spec := each.(*ast.ImportSpec); !isKept(spec) {
+				deleteLines(spec)
+			} else if unused[spec] {
+				// Nothing else imports it, and its init functions still have to run.
+				text = text[:p.Offset(spec.Pos())] + "_ " + text[p.Offset(spec.Path.Pos()):]
+			}
+		}
+	}
+	return text
+}
+
+// staysImported reports whether the package would still import spec's path whenever file is built.
+func (p *Package) staysImported(file File, spec *ast.ImportSpec, unused map[*ast.ImportSpec]bool) bool {
+	for _, other := range p.Files {
+		for _, candidate := range other.Syntax.Imports {
+			if !unused[candidate] && importPath(candidate) == importPath(spec) &&
+				(other.BuildScope() == "" || other.BuildScope() == file.BuildScope()) {
+				return true
+			}
+		}
+	}
+	return false
+}
