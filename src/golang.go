@@ -97,6 +97,7 @@ func (d *describer) addFunction(function *gocode.Function) {
 	described := Function{
 		Name:          function.Name(),
 		File:          function.File,
+		Start:         d.code.Offset(function.Start()),
 		ParameterList: d.span(list.Opening+1, list.Closing),
 		Names:         function.Names(),
 	}

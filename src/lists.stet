@@ -70,7 +70,7 @@ pub fn join(items: [Item], layout: Layout) -> List<Piece> {
         item.before.join(" "),
         item.after.join(" ") + if index + 1 < items.size { "," } else { "" },
       )
-      :line_each => (on_own_lines(item.before), ",{item.after.join("\n")}\n")
+      :line_each => (on_own_lines(item.before), ",{at_line_end(item.after)}\n")
     }
 
     pieces += [:text(before)] + item.pieces + [:text(after)]
@@ -80,6 +80,13 @@ pub fn join(items: [Item], layout: Layout) -> List<Piece> {
 }
 
 pub fn on_own_lines(comments: [Text]) -> Text { comments.map(comment => "{comment}\n").join("") }
+
+pub fn at_line_end(comments: [Text]) -> Text {
+  copy comments
+    .map(comment => comment + if ends_line(comment) { "\n" } else { " " })
+    .join("")
+    .trim_end()
+}
 
 // An item that replaces several, and keeps their comments.
 pub fn merge(items: [Item], take text: Text) -> Item {

@@ -162,6 +162,14 @@ func (f *Function) Name() string {
 	return f.receiverType().Obj().Name() + "." + f.Object.Name()
 }
 
+// Start is where the declaration begins, counting its doc comment.
+func (f *Function) Start() token.Pos {
+	if f.Syntax.Doc != nil {
+		return f.Syntax.Doc.Pos()
+	}
+	return f.Syntax.Pos()
+}
+
 func (f *Function) receiverType() *types.Named {
 	receiver := types.Unalias(f.Object.Signature().Recv().Type())
 	if pointer, isPointer := receiver.(*types.Pointer); isPointer {

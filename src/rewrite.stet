@@ -1,0 +1,199 @@
+// Carries out a plan: declares the structs, and changes the signatures and calls to use them.
+import ./edits { Edit, Piece }
+import ./golang { Call, Function, FunctionId, Package, Parameter, Source, Span, VariableId }
+import ./groups { Carrier }
+import ./lists { CommaList, Item }
+import ./naming { StructNames }
+import ./plan { Plan, Receiver }
+
+type BundleId = Size
+
+type Rewriter {
+  package: read Package,
+  plan: read Plan,
+  names: [StructNames],
+  edits: List<List<Edit>>,  // for each file
+  // What each pack of each function's signature receives.
+  packs: Map<(FunctionId, Size), (BundleId, Receiver)> = Map(),
+  // The name of the struct that has these variables' values.
+  holders: Map<(BundleId, Carrier), Text> = Map(),
+  new_names: Set<(FunctionId, Text)> = Set(),
+}
+
+// Returns the files that change, not yet formatted.
+pub fn revise(package: Package, plan: Plan, names: [StructNames]) -> List<Source> {
+  var rewriter = Rewriter {
+    package,
+    plan,
+    names,
+    edits: List.filled(package.files.size, List<Edit>()),
+  }
+
+  for id, bundle in plan.bundles {
+    rewriter.declare_struct(id)
+    for receiver in bundle.receivers { rewriter.use_fields(id, receiver) }
+  }
+
+  for id, signature in plan.signatures {
+    if not signature.packs.is_empty() { rewriter.rewrite_signature(id) }
+  }
+
+  for call in package.calls {
+    if not plan.signatures[call.callee].packs.is_empty() { rewriter.rewrite_call(call) }
+  }
+
+  var revised = List<Source>()
+  for id, file in package.files {
+    if rewriter.edits[id].is_empty() { continue }
+    revised.push(Source { ..file.source, text: edits.apply(file.source.text, rewriter.edits[id]) })
+  }
+
+  revised
+}
+
+// The fields are written as the home function's parameters were, comments and all.
+fn Rewriter.declare_struct(edit self, id: BundleId) {
+  home = @plan.bundles[id].home
+  function = @package.functions[home.function]
+  text = @package.files[function.file].source.text
+  items = split_parameters(text, function).items
+  names = @names[id]
+
+  var declaration = "// {names.type_name} holds values that are passed along together.\n"
+  declaration.add("type {names.type_name} struct \{\n")
+  for field, position in @plan.signatures[home.function].packs[home.pack].positions {
+    span = function.parameters[position].type_span
+    declaration.add(lists.on_own_lines(items[position].before))
+    declaration.add(
+      "{names.fields[field]} {text[span.start..span.end]} {lists.at_line_end(items[position].after)}\n"
+    )
+  }
+
+  @edits[function.file].push(edits.insertion(function.start, "{declaration}}\n\n"))
+}
+
+// Names the struct that a function receives, and replaces each use of its old parameters.
+fn Rewriter.use_fields(edit self, id: BundleId, receiver: Receiver) {
+  @packs[(receiver.function, receiver.pack)] = (id, receiver)
+  holder = @add_holder(id, receiver.parameters)
+  file = @package.functions[receiver.function].file
+  for field, variable in receiver.parameters {
+    for span in @package.variables[variable].uses {
+      @edits[file].push(Edit { span, pieces: [:text("{holder}.{@names[id].fields[field]}")] })
+    }
+  }
+}
+
+// Returns the name of a new variable, which will hold the carrier's values.
+fn Rewriter.add_holder(edit self, id: BundleId, carrier: Carrier) -> Text {
+  function = @package.variables[carrier[0]].function
+  name = naming.name_variable(@names[id], candidate => {
+    @package.functions[function].names.any(old_name => old_name == candidate)
+      or @new_names.has((function, copy candidate))
+      or @names.any(it => it.type_name == candidate)
+  })
+
+  @new_names.add((function, name))
+  @holders[(id, carrier)] = name
+  name
+}
+
+fn Rewriter.rewrite_signature(edit self, id: FunctionId) {
+  function = @package.functions[id]
+  list = split_parameters(@package.files[function.file].source.text, function)
+  slots = @plan.signatures[id].slots(function.parameters.size)
+  var items = List<Item>()
+  for index, slot in slots {
+    items.push(match slot {
+      :single(position) => {
+        span = function.parameters[position].type_span
+        is_type_next = slots.get(index + 1) is some(:single(next))
+          and function.parameters[next].type_span == span
+        var item = list.items[position]
+        if not is_type_next { item.pieces += [:text(" "), :source(span)] }
+        item
+      }
+      :packed(pack, positions) => {
+        (bundle, receiver) = @packs[(id, pack)]
+        is_home = receiver == @plan.bundles[bundle].home  // Its comments are in the struct.
+        replaced: List<Item> = if is_home {
+          []
+        } else {
+          positions.map(position => list.items[position])
+        }
+
+        lists.merge(
+          replaced,
+          "{@holders[(bundle, receiver.parameters)]} {@names[bundle].type_name}",
+        )
+      }
+    })
+  }
+
+  @edits[function.file].push(Edit {
+    span: function.parameter_list,
+    pieces: lists.join(items, list.layout),
+  })
+}
+
+// Each item is just a parameter's name, since several may share a type.
+fn split_parameters(text: Str, function: Function) -> CommaList {
+  var spans = List<Span>()
+  for position, parameter in function.parameters {
+    is_type_later = function.parameters.get(position + 1)?.type_span == parameter.type_span
+    end = if is_type_later { parameter.name_span.end } else { parameter.type_span.end }
+    spans.push(Span { start: parameter.name_span.start, end })
+  }
+
+  var list = lists.split(text, function.parameter_list, spans)
+  for position, parameter in function.parameters {
+    edit item = list.items[position]
+    item.pieces = [:source(parameter.name_span)]
+    if spans[position] != parameter.name_span {
+      item.after =
+        lists.comments_in(text[parameter.name_span.end..parameter.type_span.start]) + item.after
+    }
+  }
+
+  list
+}
+
+fn Rewriter.rewrite_call(edit self, call: Call) {
+  text = @package.files[call.file].source.text
+  list = lists.split(text, call.argument_list, call.arguments.map(argument => argument.span))
+  items = @plan.signatures[call.callee].slots(call.arguments.size).map(slot => match slot {
+    :single(position) => copy list.items[position]
+    :packed(pack, positions) => @struct_argument(call, pack, positions, list)
+  })
+
+  @edits[call.file].push(Edit { span: call.argument_list, pieces: lists.join(items, list.layout) })
+}
+
+// Passes on a struct that already has these values, or else builds one. A literal lists them in
+// the order of `positions`, which is the order in which they were evaluated.
+fn Rewriter.struct_argument(
+  self,
+  call: Call,
+  pack: Size,
+  positions: [Size],
+  list: CommaList,
+) -> Item {
+  (bundle, _) = @packs[(call.callee, pack)]
+  by_field = @plan.signatures[call.callee].packs[pack].positions
+  carrier = by_field.filter_map(position => call.arguments[position].variable)
+  if @holders.get((bundle, carrier)) is some(holder) {
+    return lists.merge(positions.map(position => list.items[position]), holder)
+  }
+
+  values = positions.map(position => {
+    field = by_field.find(position) else panic("a slot holds only its pack's positions")
+    item = list.items[position]
+    Item { ..item, pieces: [Piece.text("{@names[bundle].fields[field]}: ")] + item.pieces }
+  })
+
+  Item {
+    pieces: [Piece.text("{@names[bundle].type_name}\{")]
+      + lists.join(values, list.layout)
+      + [Piece.text("}")],
+  }
+}

@@ -1,0 +1,110 @@
+import ./golang { Golang }
+import ./naming
+import ./plan
+import ./samples { inspect }
+
+// The revised declarations, formatted and type-checked, with two spaces for each tab.
+fn revised(declarations: Str) -> Text {
+  package = inspect(declarations)
+  chosen = plan.make(package, 2)
+  sources = revise(package, chosen, naming.name_structs(package, chosen.bundles))
+  Golang.tidy(sources, [], [])[0].text.trim_prefix("package main").trim().replace("\t", "  ")
+}
+
+test "a struct is built where its values meet, and then passed on whole" {
+  expect revised(`
+    func main() { book(1, "hall", true) }
+
+    // book is documented.
+    func book(date int, venue string, isPaid bool) { quote(venue, 5, date) }
+
+    func quote(place string, rate, date int) { println(place, rate*date) }
+    `)
+    == `
+      func main() { book(dateVenueParams{date: 1, venue: "hall"}, true) }
+
+      // dateVenueParams holds values that are passed along together.
+      type dateVenueParams struct {
+        date  int
+        venue string
+      }
+
+      // book is documented.
+      func book(params dateVenueParams, isPaid bool) { quote(params, 5) }
+
+      func quote(params dateVenueParams, rate int) { println(params.venue, rate*params.date) }
+      `
+}
+
+test "a literal lists its values in the order that they were evaluated" {
+  expect revised(`
+    func f(a, b int) { g(b, a) }
+    func g(b, a int) int { return g(g(1, 2), <-c) }
+    var c chan int
+    `)
+    .contains(`return g(aBParams{b: g(aBParams{b: 1, a: 2}), a: <-c})`)
+}
+
+test "values that are swapped get a new struct" {
+  expect revised(`func f(a, b int) { g(a, b); g(b, a) }; func g(a, b int) {}`)
+    .contains(`{ g(params); g(aBParams{a: params.b, b: params.a}) }`)
+}
+
+test "other parameters keep their types, and variadic arguments their place" {
+  text = revised(`
+    func f(x, a, y, z, b int, rest ...int) { g(a, b, rest...); g(a, b); g(a, b, 1, 2) }
+    func g(a, b int, rest ...int) {}
+    `)
+
+  expect text.contains(`func f(x int, params aBParams, y, z int, rest ...int)`)
+  expect text.contains(`g(params, rest...)`) and text.contains(`g(params, 1, 2)`)
+}
+
+test "a new variable hides no name that its function uses" {
+  expect revised(`
+    var params int
+    func line(x1, y1, x2, y2 int) { dot(x1, y1); dot(x2, y2); _ = params }
+    func dot(x, y int) {}
+    `)
+    .contains(`func line(x1Y1 x1Y1Params, x1Y12 x1Y1Params) { dot(x1Y1); dot(x1Y12); _ = params }`)
+}
+
+test "comments stay with their parameters and arguments" {
+  expect revised(`
+    func f(
+      // which day
+      date int,
+      venue /* short */ string, // where
+      rate int, // per hour
+    ) {
+      g(date /* same */, venue)
+      g(1, // first
+        "hall")
+    }
+
+    func g(date int, venue string /* again */) {}
+    `)
+    == `
+      // dateVenueParams holds values that are passed along together.
+      type dateVenueParams struct {
+        // which day
+        date  int
+        venue string /* short */ // where
+      }
+
+      func f(
+        params dateVenueParams,
+        rate int, // per hour
+      ) {
+        g(params /* same */)
+        g(
+          dateVenueParams{
+            date:  1, // first
+            venue: "hall",
+          },
+        )
+      }
+
+      func g(params dateVenueParams /* again */) {}
+      `
+}
