@@ -4,6 +4,7 @@ stet 55 sha384:26ddffcae810c9e652173bd82c143449b901fbec22662ef3d37be99e9c436ea6b
 limits src/main.stet
   // Imported packages are read from Go's build cache, wherever `go list` says that it is.
   may read anything
+  may edit $1
   may run go list -export -f *
   only src/libraries may use programs, system.any_path, exec.any_argument
 

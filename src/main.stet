@@ -1,33 +1,67 @@
-// bundler [--min-size N] FOLDER
+// bundler [--dry-run] [--min-size N] FOLDER
 //
 // Turns the values that a Go package always passes along together into structs.
 import cli
+import exec
 import io
 import system
-import ./golang { Golang, InvalidPackage }
+import ./golang { Golang, InvalidPackage, Library, Source }
 import ./groups { GroupSize }
 import ./libraries
 import ./naming
 import ./package_folder
 import ./plan
 import ./report
+import ./rewrite
 
-// Bundles the parameters that travel together in a Go package.
+// Bundles the parameters that travel together in a Go package, and revises its files in place.
 data Options {
   folder: cli.File,
+  dry_run: Bool,            // print the report, but change no file
   min_size: GroupSize = 2,  // bundle only groups of at least N values
 }
 
-Options is cli.Cli { folder as "FOLDER" }
+Options is cli.Cli { folder as "FOLDER", dry_run as "-n --dry-run" }
+
+// The revised package doesn't compile, which is a fault of this program's.
+data BadRevision { message: Text }
 
 fn run(options: Options) {
-  folder = io.Folder.open_to_read(options.folder.path())
+  claim if options.dry_run {
+    package_folder.save never called and package_folder.finish_saving never called
+  }
+
+  claim never uses files except [
+    files.read,
+    package_folder.save,
+    package_folder.finish_saving,
+    io.Folder.open_to_edit,
+    io.Folder.lock,
+    exec.run,
+  ]
+  claim before package_folder.save(_, _, saved) { Golang.tidy returned saved }
+
+  path = options.folder.path()
+  folder = if options.dry_run { io.Folder.open_to_read(path) } else { io.Folder.open_to_edit(path) }
+  _lock = folder.lock(shared: options.dry_run)
+  if not options.dry_run { package_folder.finish_saving(folder) }
+
   sources = package_folder.read_sources(folder)
-  imported = libraries.load(options.folder.path(), Golang.import_paths(sources))
+  imported = libraries.load(path, Golang.import_paths(sources))
   package = Golang.inspect(sources, imported)
   chosen = plan.make(package, options.min_size)
   names = naming.name_structs(package, chosen.bundles)
+  if not chosen.bundles.is_empty() {
+    revised = tidy(rewrite.revise(package, chosen, names), sources, imported)
+    if not options.dry_run { package_folder.save(folder, sources, revised) }
+  }
+
   io.write_stdout(report.describe(package, chosen.bundles, names, options.min_size))
+}
+
+fn tidy(revised: [Source], originals: [Source], imported: [Library]) -> List<Source> {
+  unchanged = originals.filter(source => revised.all(other => other.name != source.name))
+  Golang.tidy(revised, unchanged, imported) catch e { fail BadRevision { message: e.message } }
 }
 
 fn report_error(exit_code: u8, message: Str) -> u8 {
@@ -40,7 +74,10 @@ fn main() -> u8 {
     return match failure {
       InvalidPackage(invalid) => report_error(1, invalid.message)
       libraries.Unavailable(unavailable) => report_error(2, unavailable.message)
+      package_folder.Conflict(conflict) => report_error(2, "{conflict}")
       io.Error(reason) => report_error(2, "{reason}")
+      BadRevision(bad) =>
+        report_error(3, "nothing was saved, as the revision wouldn't compile: {bad.message}")
     }
   }
 

@@ -1,6 +1,9 @@
 // These tests run the real main, and the real Go code, on a simulated machine.
 import exec { Exec, Script }
-import server/scenarios { CommandResult, run_command }
+import server/scenarios {
+  CommandResult, check_all_or_nothing, check_concurrent, read_file, run_command,
+}
+import ./golang { Golang }
 
 fn with_files(files: [(Str, Str)], scene: fn()) {
   scenarios.run(main, autostart: false, files: files.map(x => (x.0, x.1.bytes)), scene)
@@ -86,5 +89,60 @@ test "--min-size leaves out smaller groups" with scenarios {
     expect run_command("--min-size 1 p").exit_code == 2
     expect run_command("--min-size 5 p") == CommandResult { stdout: "There's nothing to bundle.\n" }
     expect not run_command("--min-size 4 p").stdout.contains("startEnd")
+  })
+}
+
+const caller = "package p\r\nfunc f(a, b int) \{ g(a, b) }\r\n"
+const callee = `package p; func g(a, b int) {}`
+const bystander = `package p;   var x=1`
+
+fn with_three_files(scene: fn()) {
+  with_files([("p/f.go", caller), ("p/g.go", callee), ("p/x.go", bystander)], scene)
+}
+
+test "only the files that change are saved, and none in a dry run" with scenarios {
+  with_three_files(() => {
+    printed = CommandResult { stdout: "aBParams\{a, b} removes 1 argument\n  taken by f, g\n" }
+    expect run_command("--dry-run p") == printed
+    expect read_file("p/f.go") == caller and read_file("p/g.go") == callee
+
+    expect run_command("p") == printed
+    expect read_file("p/g.go") == "package p\n\nfunc g(params aBParams) \{}\n"
+    expect read_file("p/x.go") == bystander
+  })
+}
+
+test "nothing is saved if the revision doesn't compile" with scenarios {
+  with_three_files(() => {
+    Golang.tidy.answer_next(InvalidPackage { message: "g.go:1:1: oops" })
+    expect run_command("p") == CommandResult {
+      exit_code: 3,
+      stderr: "bundler: nothing was saved, as the revision wouldn't compile: g.go:1:1: oops\n",
+    }
+
+    expect read_file("p/g.go") == callee
+  })
+}
+
+// With no group that large, the first read only finishes an interrupted run.
+test "whatever fails, the package is the old one or the new one" with scenarios {
+  with_three_files(() => check_all_or_nothing("p", reads: ["--min-size 9 p", "--dry-run p"]))
+}
+
+test "two runs at once act as if one ran after the other" with scenarios {
+  with_three_files(() => check_concurrent(each("p", "--dry-run p"), "p"))
+}
+
+test "an edit that follows an interrupted run isn't overwritten" with scenarios {
+  files: List<(Str, Str)> = [
+    ("p/g.go", "edited"),
+    ("p/.bundler-committed/old/g.go", callee),
+    ("p/.bundler-committed/new/g.go", "revised"),
+  ]
+
+  with_files(files, () => {
+    expect run_command("--dry-run p").stderr.contains("the last run was interrupted")
+    expect run_command("p").stderr.contains("g.go was edited after a run was interrupted")
+    expect read_file("p/g.go") == "edited"
   })
 }
