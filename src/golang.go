@@ -149,6 +149,10 @@ func (d *describer) variableID(object *types.Var, function int) int {
 		Function: function,
 		TypeID:   d.typeIDs.Of(object.Type()),
 	}
+	if place, exists := d.usage.SettledAt(object); exists {
+		offset := d.code.Offset(place)
+		described.SettledAt = &offset
+	}
 	for _, use := range d.usage.Uses[object] {
 		described.Uses = append(described.Uses, d.span(use.Pos(), use.End()))
 	}

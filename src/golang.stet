@@ -56,6 +56,8 @@ pub data Variable {
   position: Size?,  // among the function's parameters, if it's one
   type_id: Size,    // equal for identical types
   uses: List<Span>,
+  // The first place where a new statement could read it, unless it may change after that.
+  settled_at: Size?,
 }
 
 // A direct call of a declared function or method.

@@ -17,6 +17,8 @@ type Rewriter {
   packs: Map<(FunctionId, Size), (BundleId, Receiver)> = Map(),
   // The name of the struct that has these variables' values.
   holders: Map<(BundleId, Carrier), Text> = Map(),
+  // What a packed parameter has become, such as params.date.
+  spellings: Map<VariableId, Text> = Map(),
   new_names: Set<(FunctionId, Text)> = Set(),
 }
 
@@ -36,6 +38,10 @@ pub fn revise(package: Package, plan: Plan, names: [StructNames]) -> List<Source
 
   for id, signature in plan.signatures {
     if not signature.packs.is_empty() { rewriter.rewrite_signature(id) }
+  }
+
+  for (bundle, carrier), places in rewriter.find_meetings() {
+    if places.size > 1 { rewriter.build_once(bundle, carrier, places) }
   }
 
   for call in package.calls {
@@ -78,9 +84,12 @@ fn Rewriter.use_fields(edit self, id: BundleId, receiver: Receiver) {
   holder = @add_holder(id, receiver.parameters)
   file = @package.functions[receiver.function].file
   for field, variable in receiver.parameters {
+    spelling = "{holder}.{@names[id].fields[field]}"
     for span in @package.variables[variable].uses {
-      @edits[file].push(Edit { span, pieces: [:text("{holder}.{@names[id].fields[field]}")] })
+      @edits[file].push(Edit { span, pieces: [:text(spelling)] })
     }
+
+    @spellings[variable] = spelling
   }
 }
 
@@ -96,6 +105,61 @@ fn Rewriter.add_holder(edit self, id: BundleId, carrier: Carrier) -> Text {
   @new_names.add((function, name))
   @holders[(id, carrier)] = name
   name
+}
+
+// Finds the variables that calls would build a struct from, and where each of those calls is.
+fn Rewriter.find_meetings(self) -> Map<(BundleId, Carrier), List<Size>> {
+  var meetings = Map<(BundleId, Carrier), List<Size>>()
+  for call in @package.calls {
+    for index, pack in @plan.signatures[call.callee].packs {
+      (bundle, _) = @packs[(call.callee, index)]
+      carrier = passed_variables(call, pack.positions) else continue
+      if not @holders.has((bundle, carrier)) {
+        meetings.get_or_insert((bundle, carrier), []).push(call.argument_list.start)
+      }
+    }
+  }
+
+  meetings
+}
+
+// Returns none unless each of these arguments is a variable.
+fn passed_variables(call: Call, positions: [Size]) -> Carrier? {
+  carrier = positions.filter_map(position => call.arguments[position].variable)
+  if carrier.size == positions.size { carrier } else { none }
+}
+
+// Builds one struct for several calls, just after the last of its variables is declared. That's
+// only right if none of them changes. Otherwise each call is left to build its own.
+fn Rewriter.build_once(edit self, id: BundleId, carrier: Carrier, call_places: [Size]) {
+  var met_at: Size = 0
+  for variable in carrier {
+    met_at = max(met_at, @package.variables[variable].settled_at else return)
+  }
+
+  if call_places.any(place => place < met_at) { return }  // as inside a `var (…)`
+
+  var values = List<Text>()
+  for field, variable in carrier {
+    values.push(
+      "{@names[id].fields[field]}: {@spellings.get(variable) else @package.variables[variable].name}"
+    )
+  }
+
+  holder = @add_holder(id, carrier)
+  statement = "{holder} := {@names[id].type_name}\{{values.join(", ")}}"
+  file = @package.functions[@package.variables[carrier[0]].function].file
+  @edits[file].push(new_line_after(@package.files[file].source.text, met_at, statement))
+}
+
+// A comment at the end of the line stays with the code that it's about.
+fn new_line_after(text: Str, at: Size, statement: Str) -> Edit {
+  (rest, _) = text[at..].cut('\n')
+  if rest.is_blank() or rest.trim().starts_with("//") {
+    edits.insertion(at + rest.size, "\n{statement}")
+  } else {
+    edits.insertion(at, "\n{statement};")
+  }
 }
 
 fn Rewriter.rewrite_signature(edit self, id: FunctionId) {
@@ -180,8 +244,8 @@ fn Rewriter.struct_argument(
 ) -> Item {
   (bundle, _) = @packs[(call.callee, pack)]
   by_field = @plan.signatures[call.callee].packs[pack].positions
-  carrier = by_field.filter_map(position => call.arguments[position].variable)
-  if @holders.get((bundle, carrier)) is some(holder) {
+  if passed_variables(call, by_field) is some(carrier)
+      and @holders.get((bundle, carrier)) is some(holder) {
     return lists.merge(positions.map(position => list.items[position]), holder)
   }
 

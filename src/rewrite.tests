@@ -108,3 +108,54 @@ test "comments stay with their parameters and arguments" {
       func g(params dateVenueParams /* again */) {}
       `
 }
+
+const chain = `func f(a, b int) { g(a, b) }; func g(a, b int) {};`
+
+test "variables that several calls pass are put in one struct, where they first meet" {
+  text = revised(
+    chain + `
+      func main() {
+        x := 1
+        if x > 0 {
+          y := 2 // the last
+          f(x, y)
+          defer func() { g(x, y) }()
+        }
+      }
+      `
+  )
+
+  expect text.contains(`
+        y := 2 // the last
+        params := aBParams{a: x, b: y}
+        f(params)
+        defer func() { g(params) }()
+    `)
+}
+
+test "a function that keeps its signature builds the struct first" {
+  expect revised(chain + `func pinned(x, y int) { f(x, y); g(x, y) }; var _ = pinned`).contains(`
+    func pinned(x, y int) {
+      params := aBParams{a: x, b: y}
+      f(params)
+      g(params)
+    }
+    `)
+}
+
+test "a struct can be built once from another's fields" {
+  expect revised(`func f(a, b int) { g(a, b); g(b, a); g(b, a) }; func g(a, b int) {}`)
+    .contains(`aB := aBParams{a: params.b, b: params.a}`)
+}
+
+test "each call builds its own struct where one for all could be stale or out of reach" {
+  body = each(
+    `x, y := 1, 2; f(x, y); y++; g(x, y)`,
+    `x, y := 1, 2; p := &x; f(x, y); *p = 3; g(x, y)`,
+    `if x, y := 1, 2; x < y { f(x, y); g(x, y) }`,
+    `for x, y := range []int{1} { f(x, y); g(x, y) }`,
+    `var (x, y = 1, 2; _ = func() { f(x, y) }); g(x, y)`,
+  )
+
+  expect revised("{chain} func main() \{ {body} }").count(`aBParams{a: x, b: y})`) == 2
+}

@@ -38,6 +38,7 @@ type Usage struct {
 	code      *Package
 	// needsVariable holds the variables that a field couldn't stand in for.
 	needsVariable map[*types.Var]bool
+	readableAt    map[*types.Var]token.Pos
 }
 
 func (p *Package) FindUsage() *Usage {
@@ -45,6 +46,7 @@ func (p *Package) FindUsage() *Usage {
 		code:          p,
 		Uses:          map[*types.Var][]*ast.Ident{},
 		IsChanged:     map[*types.Var]bool{},
+		readableAt:    map[*types.Var]token.Pos{},
 		needsVariable: map[*types.Var]bool{},
 	}
 	for index, file := range p.Files {
@@ -57,6 +59,7 @@ func (p *Package) FindUsage() *Usage {
 			ast.Inspect(declaration, func(node ast.Node) bool {
 				u.visit(node, index, caller)
 				u.noteChanges(node)
+				u.noteDeclarations(node)
 				return true
 			})
 		}
