@@ -1,10 +1,51 @@
 #!/bin/sh
-# Runs the built program, $PROGRAM, on a small module. It starts in an empty folder.
+# Runs the built program, $PROGRAM, on packages with real imports. It starts in an empty folder.
 set -e
+tests=$(dirname "$0")
 
+# The example becomes the expected files, and prints what it did before.
+cp -r "$tests/../examples/booking" booking
+go run -C booking . > before
+"$PROGRAM" booking > report
+diff - report <<'END'
+dateVenueParams{date, venue, start, end} removes 15 arguments
+  taken by quote, Studio.book, confirm
+Studio.Reserve keeps its signature: it satisfies an interface
+END
+diff -r -x go.mod "$tests/booking.expected" booking
+go run -C booking . | diff before -
+
+# This library imports from its own module, has tests, and satisfies an imported interface.
 mkdir -p studio/money
 printf 'module studio\n\ngo 1.23\n' > studio/go.mod
-echo 'package money; type Cents int' > studio/money/money.go
-echo 'package studio; import ("studio/money"; "time"); var a, b = money.Cents(1), time.Hour' \
-  > studio/studio.go
-[ "$("$PROGRAM" studio)" = "There's nothing to bundle." ]
+echo 'package money; type Cents int; var Fee Cents' > studio/money/money.go
+cat > studio/a.go <<'END'
+package studio
+import ("context"; "io"; "studio/money")
+type album struct{ io.Closer }
+func (album) WriteAt(p []byte, at int64) (int, error) { return store(p, at), nil }
+func store(p []byte, at int64) int { return len(p) }
+func charge(ctx context.Context, price, tax money.Cents) money.Cents { return total(ctx, price, tax) }
+func raise() money.Cents { money.Fee++; return 0 }
+func late(a, x, b money.Cents) { total(nil, a, b) }
+func remind() { late(raise(), money.Fee, raise()) }
+END
+cat > studio/b.go <<'END'
+package studio
+import ("context"; cash "studio/money")
+func total(ctx context.Context, price, tax cash.Cents) cash.Cents { return price + tax }
+END
+cat > studio/c_test.go <<'END'
+package studio
+import ("testing"; "studio/money")
+func twice(price, tax money.Cents) int { return 2 * int(charge(nil, price, tax)) }
+func TestCharge(t *testing.T) { if twice(1, 2) != 6 { t.Fail() } }
+END
+"$PROGRAM" studio > report
+diff - report <<'END'
+priceTaxParams{price, tax} removes 4 arguments
+  taken by charge, total, twice
+  not by late: it would reorder side effects
+album.WriteAt keeps its signature: it satisfies an interface
+END
+go test -C studio .
