@@ -170,7 +170,7 @@ fn own_pin(text: Str) -> Pin? { pin_of_book([("a.go", text)]) }
 test own_pin {
   `package p; func Book(a, b int) {}`                          => :exported
   `package main; func Book(a, b int) {}`                       => none
-  `package main; type S int; func (S) Book(a, b int) {}`       => :reflected
+  `package p; type S int; func (S) Book(a, b int) {}`          => :reflected
   `package p; func book[T any](a, b T) {}; var f = book[int]`  => :used_as_value
   `package p; type S[T any] int; func (S[T]) book() {}; var f = S[int](0).book` => :used_as_value
   "package p; func book(a, b int)"                             => :linked
@@ -195,4 +195,47 @@ test "a revision that doesn't type-check is refused" {
   expect tidied("package p; var x = y", "b.go") fails InvalidPackage {
     message: "a.go:3:9: undefined: y",
   }
+}
+
+// The pin of an exported method in a program that runs this statement.
+fn exported_method_pin(statement: Str) -> Pin? {
+  declarations = `
+    package main
+    type S struct{}
+    func (*S) Book(a, b int) {}
+    type Desk struct{ studio *S; note any }
+    func open() (*S, error) { return &S{}, nil }
+    func show(n int, values ...any) {}
+    func keep[T any](T) {}
+    `
+
+  own_pin("{declarations}\nfunc run(s *S) \{ {statement} }")
+}
+
+test exported_method_pin {
+  `s, err := open(); show(1, err, len([2]S{})); _ = s` => none
+  `_ = []*Desk{{s, 1}, {studio: s, note: 2}}; _ = map[*S]any{s: 1}[s]` => none
+  `show(1, 2, s)`                                 => :reflected
+  `show(1, []Desk{})`                             => :reflected
+  `show(1, open)`                                 => :reflected
+  `panic(s)`                                      => :reflected
+  `_ = any(s)`                                    => :reflected
+  `var _ any = s`                                 => :reflected
+  `var x any; x, _ = open(); _ = x`               => :reflected
+  `_ = func() (any, error) { return open() }`     => :reflected
+  `_ = []*Desk{{nil, s}}`                         => :reflected
+  `_ = Desk{note: s}`                             => :reflected
+  `_ = map[any]int{s: 1}`                         => :reflected
+  `map[any]int{}[s] = 1`                          => :reflected
+  `_ = append([]any{}, s)`                        => :reflected
+  `make(chan any) <- s`                           => :reflected
+  `var x any; for _, x = range []*S{s} {}; _ = x` => :reflected
+  `keep(s)`                                       => :reflected
+}
+
+test "a file for another platform might put any type in an interface" {
+  expect pin_of_book([
+    ("a.go", `package main; type S int; func (S) Book() {}`),
+    ("a_plan9.go", "package main"),
+  ]) == :reflected
 }

@@ -4,6 +4,7 @@ import (
 	"go/ast"
 	"go/token"
 	"go/types"
+	"slices"
 	"strings"
 )
 
@@ -29,11 +30,22 @@ type Pins struct {
 	interfaceMethods map[string][]*types.Func
 	outsideNames     map[string]bool
 	linkedNames      map[string]bool
+	// isClosed says that only the checked files can put the package's values in an interface.
+	isClosed   bool
+	boxedTypes map[*types.Named]bool
 }
 
 func (u *Usage) FindPins() *Pins {
 	p := u.code
-	return &Pins{p, u.pinsByUse(), p.interfaceMethods(), p.outsideNames(), p.linkedNames()}
+	return &Pins{
+		code:             p,
+		byUse:            u.pinsByUse(),
+		interfaceMethods: p.interfaceMethods(),
+		outsideNames:     p.outsideNames(),
+		linkedNames:      p.linkedNames(),
+		isClosed:         p.Types.Name() == "main" && !slices.ContainsFunc(p.Outside, p.sharesScopeWith),
+		boxedTypes:       p.boxedTypes(),
+	}
 }
 
 func (pins *Pins) Of(function *Function) Pin {
@@ -50,7 +62,7 @@ func (pins *Pins) Of(function *Function) Pin {
 		return NamedOutside
 	case function.Syntax.Body == nil || pins.linkedNames[name] || hasDirective(function.Syntax):
 		return Linked
-	case object.Exported() && isMethod:
+	case object.Exported() && isMethod && (!pins.isClosed || pins.boxedTypes[function.receiverType()]):
 		return Reflected
 	case object.Exported() && pins.code.Types.Name() != "main":
 		return Exported
