@@ -12,6 +12,7 @@ type Rewriter {
   package: read Package,
   plan: read Plan,
   names: [StructNames],
+  type_names: Set<Text>,
   edits: List<List<Edit>>,  // for each file
   // What each pack of each function's signature receives.
   packs: Map<(FunctionId, Size), (BundleId, Receiver)> = Map(),
@@ -28,6 +29,7 @@ pub fn revise(package: Package, plan: Plan, names: [StructNames]) -> List<Source
     package,
     plan,
     names,
+    type_names: Set.of(names.map(it => copy it.type_name)),
     edits: List.filled(package.files.size, List<Edit>()),
   }
 
@@ -99,7 +101,7 @@ fn Rewriter.add_holder(edit self, id: BundleId, carrier: Carrier) -> Text {
   name = naming.name_variable(@names[id], candidate => {
     @package.functions[function].names.any(old_name => old_name == candidate)
       or @new_names.has((function, copy candidate))
-      or @names.any(it => it.type_name == candidate)
+      or @type_names.has(candidate)
   })
 
   @new_names.add((function, name))

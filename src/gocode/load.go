@@ -25,7 +25,8 @@ type Source struct {
 // File is a parsed file that's built on this machine.
 type File struct {
 	Source
-	Syntax *ast.File
+	Syntax      *ast.File
+	isGenerated bool
 }
 
 // Package is the Go package in a folder, with its own tests.
@@ -60,7 +61,7 @@ func Parse(sources []Source) (*Package, error) {
 			p.Outside = append(p.Outside, source)
 			continue
 		}
-		p.Files = append(p.Files, File{source, syntax})
+		p.Files = append(p.Files, File{source, syntax, ast.IsGenerated(syntax)})
 	}
 	if len(p.Files) == 0 {
 		return nil, errors.New("there are no Go files that build here without cgo")

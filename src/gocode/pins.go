@@ -56,7 +56,7 @@ func (pins *Pins) Of(function *Function) Pin {
 		return SatisfiesInterface
 	case pins.byUse[object] != Unpinned:
 		return pins.byUse[object]
-	case ast.IsGenerated(pins.code.Files[function.File].Syntax):
+	case pins.code.Files[function.File].isGenerated:
 		return Generated
 	case pins.outsideNames[name]:
 		return NamedOutside
@@ -76,7 +76,7 @@ func (u *Usage) pinsByUse() map[*types.Func]Pin {
 	isCalled := map[*ast.Ident]bool{}
 	for _, call := range u.Calls {
 		isCalled[p.calledName(call.Syntax)] = true
-		if ast.IsGenerated(p.Files[call.File].Syntax) {
+		if p.Files[call.File].isGenerated {
 			pins[call.Callee] = Generated
 		}
 		if arguments := call.Syntax.Args; len(arguments) == 1 {

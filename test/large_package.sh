@@ -1,0 +1,9 @@
+#!/bin/sh
+# Bundles a package of about 80,000 lines and 7,000 functions, which takes a few seconds.
+set -e
+
+go build -o generator "$(dirname "$0")/generator/main.go"
+mkdir large
+./generator 1 2000 > large/main.go
+timeout 120 "$PROGRAM" large > report
+[ "$(grep -c ' removes ' report)" -ge 1000 ]
