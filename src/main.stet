@@ -5,6 +5,7 @@ import cli
 import exec
 import io
 import system
+import ./earlier_runs
 import ./golang { Golang, InvalidPackage, Library, Source }
 import ./groups { GroupSize }
 import ./libraries
@@ -48,7 +49,9 @@ fn run(options: Options) {
 
   sources = package_folder.read_sources(folder)
   imported = libraries.load(path, Golang.import_paths(sources))
-  package = Golang.inspect(sources, imported)
+  var package = Golang.inspect(sources, imported)
+  earlier_runs.exclude_their_structs(edit package)
+
   chosen = plan.make(package, options.min_size)
   names = naming.name_structs(package, chosen.bundles)
   if not chosen.bundles.is_empty() {

@@ -146,3 +146,17 @@ test "an edit that follows an interrupted run isn't overwritten" with scenarios 
     expect read_file("p/g.go") == "edited"
   })
 }
+
+test "a second run doesn't put a struct inside another" with scenarios {
+  source = `
+    package p
+    func f(a, b, c int) { g(a, b, c); h(a, b); h(1, 2) }
+    func g(a, b, c int) {}
+    func h(a, b int) {}
+    `
+
+  with_files([("p/a.go", source)], () => {
+    expect run_command("p").stdout == "aBParams\{a, b} removes 3 arguments\n  taken by f, g, h\n"
+    expect run_command("p").stdout == "There's nothing to bundle.\n"
+  })
+}

@@ -1,4 +1,5 @@
 // Carries out a plan: declares the structs, and changes the signatures and calls to use them.
+import ./earlier_runs
 import ./edits { Edit, Piece }
 import ./golang { Call, Function, FunctionId, Package, Parameter, Source, Span, VariableId }
 import ./groups { Carrier }
@@ -67,7 +68,7 @@ fn Rewriter.declare_struct(edit self, id: BundleId) {
   items = split_parameters(text, function).items
   names = @names[id]
 
-  var declaration = "// {names.type_name} holds values that are passed along together.\n"
+  var declaration = "{earlier_runs.struct_comment(names.type_name)}\n"
   declaration.add("type {names.type_name} struct \{\n")
   for field, position in @plan.signatures[home.function].packs[home.pack].positions {
     span = function.parameters[position].type_span

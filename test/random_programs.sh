@@ -16,4 +16,5 @@ for seed in ${SEEDS:-1 2 3}; do
   go run "$seed/main.go" > after
   cmp before after
   grep -o note "$seed/main.go" | cmp comments -
+  "$PROGRAM" "$seed" | grep -q "nothing to bundle"
 done

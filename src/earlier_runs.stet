@@ -1,0 +1,25 @@
+// Recognizes the structs that earlier runs declared, by their comment. If one of them became a
+// field of another, its values would have joined two bundles.
+import ./golang { Package }
+
+const comment_end = " holds values that are passed along together."
+
+pub fn struct_comment(type_name: Str) -> Text { "// {type_name}{comment_end}" }
+
+pub fn exclude_their_structs(edit package: Package) {
+  var type_names = Set<Text>()
+  for file in package.files {
+    for line in file.source.text.lines() {
+      if line.strip_suffix(comment_end) is some(start) { type_names.add(start.trim_prefix("// ")) }
+    }
+  }
+
+  for edit function in package.functions {
+    text = package.files[function.file].source.text
+    for edit parameter in function.parameters {
+      if type_names.has(text[parameter.type_span.start..parameter.type_span.end]) {
+        parameter.can_be_field = false
+      }
+    }
+  }
+}
