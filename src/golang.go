@@ -98,6 +98,7 @@ func (d *describer) addFunction(function *gocode.Function) {
 		Name:          function.Name(),
 		File:          function.File,
 		Start:         d.code.Offset(function.Start()),
+		IsExported:    d.code.Exports(function),
 		ParameterList: d.span(list.Opening+1, list.Closing),
 		Names:         function.Names(),
 	}

@@ -31,6 +31,7 @@ pub data Function {
   parameter_list: Span,  // what's between the parentheses
   parameters: List<Parameter>,
   pin: Pin?,
+  is_exported: Bool,  // to other packages, which none of a program's functions are
   names: List<Text>,  // every identifier in its declaration
 }
 
@@ -43,7 +44,7 @@ pub table Pin         | reason: Str {
   named_outside       | "a file that isn't checked with the package names it"
   linked              | "the compiler or the linker relies on it"
   reflected           | "other packages may reach it through an interface or reflection"
-  exported            | "it's exported"
+  exported            | "it's exported, and --exported wasn't given"
 }
 
 // In `start, end int`, both parameters have the same type_span.
@@ -77,6 +78,19 @@ pub data Package {
   variables: List<Variable>,
   calls: List<Call>,
   names: List<Text>,  // every identifier in the folder's files
+}
+
+// Frees the functions that are pinned only because they're exported.
+pub fn Package.unpin_exported(edit self) {
+  claim @functions.size == old @functions.size
+  claim every id in 0..@functions.size {
+    @functions[id].pin
+      == if (old @functions)[id].pin == :exported { none } else { (old @functions)[id].pin }
+  }
+
+  for edit function in @functions {
+    if function.pin == :exported { function.pin = none }
+  }
 }
 
 pub port Golang {

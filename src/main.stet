@@ -1,4 +1,4 @@
-// bundler [--dry-run] [--min-size N] FOLDER
+// bundler [--dry-run] [--exported] [--min-size N] FOLDER
 //
 // Turns the values that a Go package always passes along together into structs.
 import cli
@@ -18,7 +18,8 @@ import ./rewrite
 // Bundles the parameters that travel together in a Go package, and revises its files in place.
 data Options {
   folder: cli.File,
-  dry_run: Bool,            // print the report, but change no file
+  dry_run: Bool,  // print the report, but change no file
+  exported: Bool,  // also change a library's exported functions, which breaks their outside callers
   min_size: GroupSize = 2,  // bundle only groups of at least N values
 }
 
@@ -51,6 +52,7 @@ fn run(options: Options) {
   imported = libraries.load(path, Golang.import_paths(sources))
   var package = Golang.inspect(sources, imported)
   earlier_runs.exclude_their_structs(edit package)
+  if options.exported { package.unpin_exported() }
 
   chosen = plan.make(package, options.min_size)
   names = naming.name_structs(package, chosen.bundles)

@@ -77,7 +77,7 @@ test "the report ranks the structs, and says why a function is left alone" with 
         startEndParams{start, end} removes 3 arguments
           taken by hours, pad
           not by rebook: it would reorder side effects
-        Book keeps its signature: it's exported
+        Book keeps its signature: it's exported, and --exported wasn't given
 
         `,
     }
@@ -158,5 +158,24 @@ test "a second run doesn't put a struct inside another" with scenarios {
   with_files([("p/a.go", source)], () => {
     expect run_command("p").stdout == "aBParams\{a, b} removes 3 arguments\n  taken by f, g, h\n"
     expect run_command("p").stdout == "There's nothing to bundle.\n"
+  })
+}
+
+test "--exported gives a library's functions a struct that its callers can build" with scenarios {
+  source = `
+    package p
+    func Book(date, _v int) { quote(date, _v); Held(date, _v) }
+    func quote(date, _v int) {}
+    func Held(date, _v int) {}
+    var _ = Held
+    `
+
+  with_files([("p/a.go", source)], () => {
+    expect run_command("--exported p").stdout == `
+      DateX_vParams{Date, X_v} removes 1 argument
+        taken by Book, quote
+      Held keeps its signature: it's used as a value
+
+      `
   })
 }

@@ -12,9 +12,11 @@ pub data StructNames {
 pub fn name_structs(package: Package, bundles: [Bundle]) -> List<StructNames> {
   var taken = Set.of(package.names), named = List<StructNames>()
   for bundle in bundles {
-    fields = name_fields(package, bundle)
+    // Other packages have to be able to build the struct of a function that they can call.
+    is_exported = bundle.receivers.any(receiver => package.functions[receiver.function].is_exported)
+    fields = name_fields(package, bundle, is_exported)
     stem = with_initial(fields[0], unicode.lower) + with_initial(fields[1], unicode.upper)
-    type_name = unused("{stem}Params", name => taken.has(name))
+    type_name = unused(spelled("{stem}Params", is_exported), name => taken.has(name))
     taken.add(type_name)
     named.push(StructNames { stem, type_name, fields })
   }
@@ -28,11 +30,13 @@ pub fn name_variable(names: StructNames, is_taken: fn(Str) -> Bool) -> Text {
 }
 
 // Each field gets the name that its value most often has. A tie goes to the longer name.
-fn name_fields(package: Package, bundle: Bundle) -> List<Text> {
+fn name_fields(package: Package, bundle: Bundle, is_exported: Bool) -> List<Text> {
   var fields = List<Text>()
   for field in 0..bundle.home.parameters.size {
     var counts = Map<Text, Int>()
-    for carrier in bundle.carriers { counts.increment(package.variables[carrier[field]].name) }
+    for carrier in bundle.carriers {
+      counts.increment(spelled(package.variables[carrier[field]].name, is_exported))
+    }
 
     names = counts.keys().sorted_by(name => (-counts[name], -name.size))
     fields.push(
@@ -56,6 +60,12 @@ fn unused(name: Str, is_taken: fn(Str) -> Bool) -> Text {
   }
 
   candidate
+}
+
+fn spelled(name: Str, is_exported: Bool) -> Text {
+  if not is_exported { return name }
+  capitalized = with_initial(name, unicode.upper)
+  if unicode.is_upper(capitalized.char_list()[0]) { capitalized } else { "X{name}" }
 }
 
 fn with_initial(name: Str, change_case: fn(Str) -> Text) -> Text {

@@ -64,10 +64,15 @@ func (pins *Pins) Of(function *Function) Pin {
 		return Linked
 	case object.Exported() && isMethod && (!pins.isClosed || pins.boxedTypes[function.receiverType()]):
 		return Reflected
-	case object.Exported() && pins.code.Types.Name() != "main":
+	case pins.code.Exports(function):
 		return Exported
 	}
 	return Unpinned
+}
+
+// Exports reports whether other packages can call the function by name.
+func (p *Package) Exports(function *Function) bool {
+	return function.Object.Exported() && p.Types.Name() != "main"
 }
 
 func (u *Usage) pinsByUse() map[*types.Func]Pin {
