@@ -3,12 +3,20 @@ import ./naming
 import ./plan
 import ./samples { inspect }
 
+fn count_arguments(package: Package) -> Int { package.calls.sum(call => call.arguments.size) }
+
 // The revised declarations, formatted and type-checked, with two spaces for each tab.
 fn revised(declarations: Str) -> Text {
   package = inspect(declarations)
   chosen = plan.make(package, 2)
   sources = revise(package, chosen, naming.name_structs(package, chosen.bundles))
-  Golang.tidy(sources, [], [])[0].text.trim_prefix("package main").trim().replace("\t", "  ")
+  tidied = Golang.tidy(sources, [], [])
+
+  // The numbers that the groups were ranked by have to come true.
+  expect count_arguments(package) - count_arguments(Golang.inspect(tidied, []))
+    == chosen.bundles.sum(bundle => bundle.removed_arguments)
+
+  tidied[0].text.trim_prefix("package main").trim().replace("\t", "  ")
 }
 
 test "a struct is built where its values meet, and then passed on whole" {

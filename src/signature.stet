@@ -32,6 +32,11 @@ pub fn Signature.new(is_pinned: Bool, take calls: List<List<Effect>>) -> Signatu
 
 // Returns the unchanged signature of each function.
 pub fn all_of(package: Package) -> List<Signature> {
+  claim result.size == package.functions.size
+  claim every id in 0..result.size {
+    result[id].is_pinned == (package.functions[id].pin is not none)
+  }
+
   var calls = List.filled(package.functions.size, Set<List<Effect>>())
   for call in package.calls {
     calls[call.callee].add(call.arguments.map(argument => argument.effect))
