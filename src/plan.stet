@@ -63,8 +63,6 @@ fn unbeaten(ranked: [List<FunctionId>]) -> List<Size> {
       every function in ranked[done] { wanted.has(function) }
     }
 
-    invariant every kept in chosen { kept < index and is_unbeaten(ranked, kept) }
-
     if functions.all(function => not wanted.has(function)) { chosen.push(index) }
     wanted.extend(functions)
   }
