@@ -1,5 +1,5 @@
 #!/bin/sh
-# Bundles a package of about 80,000 lines and 7,000 functions, which takes a few seconds.
+# Bundles a package of about 230,000 lines and 7,000 functions, which takes some ten seconds.
 set -e
 
 go build -o generator "$(dirname "$0")/generator/main.go"

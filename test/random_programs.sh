@@ -13,6 +13,7 @@ for seed in ${SEEDS:-1 2 3}; do
 
   "$PROGRAM" "$seed" > report
   [ "$(grep -c ' removes ' report)" -ge 50 ]
+  [ "$(grep -c ':= [a-zA-Z]*Params[0-9]*{' "$seed/main.go")" -ge 100 ]  # structs that are built once
   go run "$seed/main.go" > after
   cmp before after
   grep -o note "$seed/main.go" | cmp comments -
