@@ -3,7 +3,6 @@
 set -e
 
 go build -o generator "$(dirname "$0")/generator/main.go"
-mkdir large
-./generator 1 2000 > large/main.go
+./generator 1 2000 large
 timeout 120 "$PROGRAM" large > report
 [ "$(grep -c ' removes ' report)" -ge 1000 ]

@@ -1,21 +1,24 @@
 #!/bin/sh
-# Bundles random Go programs, and checks that each still prints the same values in the same order.
+# Bundles random Go packages, and checks that each still prints the same values in the same order.
 # To try others, set SEEDS.
 set -e
 
+# A library is run by the program that imports it.
+run() { if [ -d "$1/user" ]; then go run -C "$1" ./user; else go run -C "$1" .; fi; }
+
 go build -o generator "$(dirname "$0")/generator/main.go"
-for seed in ${SEEDS:-1 2 3}; do
+for seed in ${SEEDS:-1 2 3 4}; do
   echo "seed $seed"
-  mkdir "$seed"
-  ./generator "$seed" 150 > "$seed/main.go"
-  go run "$seed/main.go" > before
-  grep -o note "$seed/main.go" > comments
+  ./generator "$seed" 150 "$seed"
+  run "$seed" > before
+  grep -o note "$seed"/*.go | sort > comments
 
   "$PROGRAM" "$seed" > report
   [ "$(grep -c ' removes ' report)" -ge 50 ]
-  [ "$(grep -c ':= [a-zA-Z]*Params[0-9]*{' "$seed/main.go")" -ge 100 ]  # structs that are built once
-  go run "$seed/main.go" > after
+  [ "$(cat "$seed"/*.go | grep -c ':= [a-zA-Z]*Params[0-9]*{')" -ge 100 ]  # structs built once
+  run "$seed" > after
   cmp before after
-  grep -o note "$seed/main.go" | cmp comments -
+  go build -C "$seed" -tags lean -o /dev/null .
+  grep -o note "$seed"/*.go | sort | cmp comments -
   "$PROGRAM" "$seed" | grep -q "nothing to bundle"
 done

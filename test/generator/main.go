@@ -1,20 +1,19 @@
-// generator SEED CHAINS prints a random Go program, made of that many chains of functions. Each
-// function prints the values that it receives, and each side effect prints itself as it happens.
+// generator SEED CHAINS FOLDER writes a random Go package, made of that many chains of functions.
+// Each function prints the values that it receives, and each side effect prints itself as it
+// happens. For an even seed the package is a library, and FOLDER/user is a program that imports it.
 package main
 
 import (
 	"fmt"
 	"math/rand"
 	"os"
+	"path/filepath"
 	"slices"
 	"strconv"
 	"strings"
 )
 
-const prelude = `package main
-
-import "fmt"
-
+const prelude = `
 var clock int
 
 func tick() int { clock++; fmt.Println("tick", clock); return clock }
@@ -37,6 +36,11 @@ func set[T any](place *T, value T) int { *place = value; return 0 }
 func fill(row []int) int { row[1] = tick(); return 0 }
 
 type studio struct{}
+
+// Generic functions hide this T with their own.
+type T int
+
+type desk[T ~int] struct{}
 `
 
 // Each type's format makes a value of it from an int.
@@ -47,6 +51,7 @@ var formats = map[string]string{
 	"big":     "big{%s}",
 	"counter": "counter(%s)",
 	"record":  "record{row: big{%s}}",
+	"T":       "T(%s)",
 }
 
 // Expressions of type int, and statements, that change the variable $ of each type. Those under ""
@@ -83,7 +88,8 @@ type function struct {
 	name       string
 	parameters []variable
 	result     string // the name of its result, which may be empty
-	isMethod   bool
+	receiver   string // its type, if this is a method
+	isGeneric  bool
 	isVariadic bool
 }
 
@@ -93,54 +99,106 @@ func oneIn(n int) bool { return random.Intn(n) == 0 }
 
 func pick[T any](choices ...T) T { return choices[random.Intn(len(choices))] }
 
+// Builds with the tag `lean` leave this file out, so the others can't use a struct that's in it.
+const optionalFile = "a.go"
+
+var files = map[string]*strings.Builder{optionalFile: {}, "b.go": {}, "c.go": {}, "main.go": {}}
+
+// The statements that start the chains, and those by which another package shows their signatures.
+var starts, outsideUses strings.Builder
+
 func main() {
-	random = rand.New(rand.NewSource(int64(number(os.Args[1]))))
-	fmt.Print(prelude)
-	var calls []string
+	seed, folder := number(os.Args[1]), os.Args[3]
+	random = rand.New(rand.NewSource(int64(seed)))
 	for id := range number(os.Args[2]) {
-		calls = append(calls, printChain(id))
+		addChain(id)
 	}
-	fmt.Printf("\nfunc main() {\n%s\n}\n", strings.Join(calls, "\n"))
+
+	name, start := "main", "main"
+	if seed%2 == 0 {
+		name, start = "random", "Start"
+		save(folder, "user/main.go", fmt.Sprintf(
+			"package main\nimport (\"fmt\"; \"random\")\nfunc main() {\nrandom.Start()\n%s}\n", &outsideUses))
+	}
+	fmt.Fprintf(files["main.go"], "%s\nfunc %s() {\n%s}\n", prelude, start, &starts)
+	for file, text := range files {
+		constraint := map[string]string{optionalFile: "//go:build !lean\n\n"}[file]
+		save(folder, file, fmt.Sprintf("%spackage %s\n\nimport \"fmt\"\n%s", constraint, name, text))
+	}
+	// Before Go 1.22, all of a loop's iterations share its variables.
+	save(folder, "go.mod", "module random\n\ngo "+pick("1.21", "1.23")+"\n")
+}
+
+func save(folder, name, text string) {
+	path := filepath.Join(folder, name)
+	check(os.MkdirAll(filepath.Dir(path), 0o777))
+	check(os.WriteFile(path, []byte(text), 0o666))
+}
+
+func check(err error) {
+	if err != nil {
+		panic(err)
+	}
 }
 
 func number(text string) int {
 	n, err := strconv.Atoi(text)
-	if err != nil {
-		panic(err)
-	}
+	check(err)
 	return n
 }
 
-// printChain prints functions that draw their parameters from one pool, and call those after them.
-// It returns statements for main that start the chain.
-func printChain(id int) string {
+// addChain adds functions that draw their parameters from one pool, and call those after them.
+func addChain(id int) {
+	isGeneric := oneIn(4)
 	var pool []variable
 	for _, name := range []string{"date", "venue", "start", "end", "rate", "params"} {
-		pool = append(pool, variable{name, pick("int", "int", "string", "any", "big", "counter", "record")})
+		kind := pick("int", "int", "string", "any", "big", "counter", "record")
+		if isGeneric && oneIn(3) {
+			kind = "T"
+		}
+		pool = append(pool, variable{name, kind})
 	}
 	var chain []function
 	for i := range 2 + random.Intn(4) {
-		parameters := slices.DeleteFunc(slices.Clone(pool), func(variable) bool { return oneIn(4) })
-		if oneIn(2) {
-			random.Shuffle(len(parameters), func(a, b int) {
-				parameters[a], parameters[b] = parameters[b], parameters[a]
-			})
-		}
-		f := function{name: fmt.Sprintf("f%d_%d", id, i), parameters: parameters, isMethod: oneIn(3), isVariadic: oneIn(6)}
-		for _, v := range pool {
-			if v.kind == "int" && !slices.Contains(parameters, v) {
-				f.result = v.name
-			}
-		}
-		chain = append(chain, f)
+		chain = append(chain, drawFunction(fmt.Sprintf("%s%d_%d", pick("f", "f", "f", "f", "f", "F"), id, i), pool, isGeneric))
 	}
+
+	start := "{\n" + declare(pool) + call(chain[0], pool, nil) + "\n}\n"
 	for i, f := range chain {
-		printFunction(f, chain[i+1:])
+		if i == 0 && oneIn(4) {
+			fmt.Fprintf(files[optionalFile], "%s\nfunc init() %s", f.declaration(chain[1:]), start)
+			start = ""
+			continue
+		}
+		files[pick("b.go", "c.go", "main.go")].WriteString(f.declaration(chain[i+1:]))
+		if f.name[0] == 'F' && f.receiver == "" && !f.isGeneric {
+			fmt.Fprintf(&outsideUses, "fmt.Printf(\"%%T\\n\", random.%s)\n", f.name)
+		}
 	}
-	return meeting(chain[len(chain)-1]) + "{\n" + declare(pool) + call(chain[0], pool, nil) + "\n}"
+	starts.WriteString(meeting(chain[len(chain)-1]) + start)
 }
 
-func printFunction(f function, later []function) {
+func drawFunction(name string, pool []variable, isGeneric bool) function {
+	f := function{name: name, isGeneric: isGeneric, isVariadic: oneIn(6)}
+	for _, v := range pool {
+		if !oneIn(4) {
+			f.parameters = append(f.parameters, v)
+		} else if v.kind == "int" {
+			f.result = v.name
+		}
+	}
+	if oneIn(2) {
+		random.Shuffle(len(f.parameters), func(a, b int) {
+			f.parameters[a], f.parameters[b] = f.parameters[b], f.parameters[a]
+		})
+	}
+	if oneIn(3) {
+		f.receiver = pick("", "*") + map[bool]string{false: "studio", true: "desk[T]"}[isGeneric]
+	}
+	return f
+}
+
+func (f function) declaration(later []function) string {
 	var declared, kinds, names []string
 	for _, p := range f.parameters {
 		declared, kinds, names = append(declared, p.name+" "+p.kind), append(kinds, p.kind), append(names, p.name)
@@ -148,25 +206,31 @@ func printFunction(f function, later []function) {
 	if f.isVariadic {
 		declared, kinds, names = append(declared, "rest ...int"), append(kinds, "...int"), append(names, "rest")
 	}
-	receiver := map[bool]string{true: "(studio) "}[f.isMethod]
+	head := f.name
+	if f.receiver != "" {
+		head = "(" + f.receiver + ") " + f.name
+	} else if f.isGeneric {
+		head += "[T ~int]"
+	}
 	show := fmt.Sprintf("fmt.Println(%q, %s)", f.name, strings.Join(names, ", "))
-	fmt.Printf("\nfunc %s%s(%s) (%s int) {\n%s\n", receiver, f.name, list(declared), f.result, show)
+	lines := []string{fmt.Sprintf("\nfunc %s(%s) (%s int) {", head, list(declared), f.result), show}
+
 	scope := f.parameters
 	if f.result != "" {
 		scope = append(slices.Clip(scope), variable{f.result, "int"})
 	}
 	for range 1 + random.Intn(3) {
-		fmt.Println(statement(scope, later))
+		lines = append(lines, statement(scope, later))
 	}
 
 	// Neither of these would stop the program from compiling if the signature changed.
-	if f.isMethod && oneIn(4) {
-		fmt.Printf("if _, ok := any(studio{}).(interface{ %s(%s) int }); !ok { panic(0) }\n",
-			f.name, strings.Join(kinds, ", "))
+	if f.receiver != "" && oneIn(4) {
+		assertion := fmt.Sprintf("any(%s).(interface{ %s(%s) int })", f.receiverValue(), f.name, strings.Join(kinds, ", "))
+		lines = append(lines, "if _, ok := "+strings.ReplaceAll(assertion, "T", "int")+"; !ok { panic(0) }")
 	} else if oneIn(10) {
-		fmt.Printf("fmt.Printf(\"%%T\\n\", %s)\n", f.reference())
+		lines = append(lines, fmt.Sprintf("fmt.Printf(\"%%T\\n\", %s)", f.reference()))
 	}
-	fmt.Printf("%s\nreturn clock\n}\n", show)
+	return strings.Join(append(lines, show, "return clock\n}\n"), "\n")
 }
 
 func declare(variables []variable) (text string) {
@@ -244,7 +308,11 @@ func call(callee function, scope []variable, later []function) string {
 	if callee.isVariadic && oneIn(2) {
 		arguments = append(arguments, pick("tick()", "clock", "[]int{tick()}..."))
 	}
-	return callee.reference() + "(" + list(arguments) + ")"
+	reference := callee.reference()
+	if slices.ContainsFunc(callee.parameters, func(p variable) bool { return p.kind == "T" }) && oneIn(2) {
+		reference = strings.TrimSuffix(reference, "[T]") // Go infers it.
+	}
+	return reference + "(" + list(arguments) + ")"
 }
 
 func argument(wanted variable, scope []variable, later []function) string {
@@ -268,7 +336,16 @@ func argument(wanted variable, scope []variable, later []function) string {
 	return fmt.Sprintf(formats[wanted.kind], source)
 }
 
-func (f function) reference() string { return map[bool]string{true: "studio{}."}[f.isMethod] + f.name }
+func (f function) reference() string {
+	if f.receiver != "" {
+		return f.receiverValue() + "." + f.name
+	}
+	return f.name + map[bool]string{true: "[T]"}[f.isGeneric]
+}
+
+func (f function) receiverValue() string {
+	return "(" + strings.Replace(f.receiver, "*", "&", 1) + "{})"
+}
 
 func list(items []string) string {
 	if len(items) > 0 && oneIn(6) {
