@@ -80,6 +80,15 @@ pub data Package {
   names: List<Text>,  // every identifier in the folder's files
 }
 
+// Whether the variable is a parameter that a struct's field could replace.
+pub fn Package.can_be_field(self, id: VariableId) -> Bool {
+  variable = @variables[id]
+  function = @functions[variable.function]
+  function.pin is none
+    and variable.position is some(position)
+    and function.parameters[position].can_be_field
+}
+
 // Frees the functions that are pinned only because they're exported.
 pub fn Package.unpin_exported(edit self) {
   claim @functions.size == old @functions.size

@@ -18,6 +18,7 @@ const max_carriers_per_variable = 200
 type Hop = Map<VariableId, VariableId>
 
 type Search {
+  package: read Package,
   min_size: GroupSize,
   hops: List<Hop> = [],
   hops_from: List<List<Size>>,  // for each variable
@@ -29,6 +30,7 @@ type Search {
 // Finds the groups among the variables that `signatures` hasn't packed. Groups may overlap.
 pub fn find(package: Package, signatures: [Signature], min_size: GroupSize) -> List<Group> {
   var search = Search {
+    package,
     min_size,
     hops_from: List.filled(package.variables.size, List<Size>()),
     carrier_counts: List.filled(package.variables.size, 0),
@@ -82,12 +84,16 @@ fn Search.visit(edit self, carrier: Carrier) -> Bool {
   true
 }
 
-// Goes up and down the calls that pass all of the seed. Where a call passes only some of it, that
-// part becomes a seed too, since it may travel further.
+// Goes up and down the calls that pass all of the seed. Where a call passes only some of it, or
+// only some of it can become fields, that part becomes a seed too, since more functions may take
+// it.
 fn Search.follow(edit self, seed: Carrier) -> Group {
   var carriers: List<Carrier> = [seed], next = 0
   while next < carriers.size {
     carrier = carriers[next]
+    fields = carrier.filter(id => @package.can_be_field(id))
+    if @min_size <= fields.size < carrier.size { @seeds.push_back(fields) }
+
     for hop in Set.of(carrier.flat_map(id => copy @hops_from[id])) {
       across = carrier.filter_map(id => @hops[hop].get(id))
       if across.size == carrier.size {

@@ -43,6 +43,26 @@ test "a group has to reach two functions" {
     == ["2: f(a b) g(a b)"]
 }
 
+test "parameters are bundled even if they're passed on with a value that can't be a field" {
+  expect bundles_in(`func f(a, b int) { c := 1; g(a, b, c) }; func g(a, b, c int) {}`)
+    == ["1: f(a b) g(a b)"]
+  expect bundles_in(
+    `func f(a, b, c int) { c, x := 1, 2; g(a, b, c); _ = x }; func g(a, b, c int) {}`
+  ) == ["1: f(a b) g(a b)"]
+}
+
+test "the narrower group wins if the function that adds a value to it is called often enough" {
+  source = `
+    func f(a, b int) { c := 1; g(a, b, c) }
+    func g(a, b, c int) { h(a, b, c) }
+    func h(a, b, c int) {};
+    `
+
+  expect bundles_in(source + `func main() { f(1, 2); f(1, 2) }`) == ["4: g(a b c) h(a b c)"]
+  expect bundles_in(source + `func main() { f(1, 2); f(1, 2); f(1, 2) }`)
+    == ["5: f(a b) g(a b) h(a b)"]
+}
+
 test "a function can take the same struct twice" {
   expect bundles_in(`
     func line(x1, y1, x2, y2 int) { dot(x1, y1); dot(x2, y2) }
