@@ -45,9 +45,9 @@ pub fn make(package: Package, min_size: GroupSize) -> Plan {
 }
 
 // Lower is better. A tie goes to the bundle with more fields, and then to the one declared first.
-fn rank(bundle: Bundle) -> (Int, Int, Int) {
+fn rank(bundle: Bundle) -> (Int, Int, Carrier) {
   first = bundle.receivers[0].parameters
-  (-bundle.removed_arguments, -first.size, first[0])
+  (-bundle.removed_arguments, -first.size, first.sorted())
 }
 
 // Takes the functions of each candidate, best first. Returns the candidates that share none with a

@@ -33,6 +33,12 @@ test "a tie goes to the group with more fields" {
   expect bundles_in(overlapping + `func main() { h(1, 2) }`) == ["2: f(a b c) g(a b c)"]
 }
 
+test "a tie between groups of one size goes to the one that's declared first" {
+  expect bundles_in(
+    `func f(a, b, c int) { h(a, c); g(a, b) }; func g(a, b int) {}; func h(a, c int) {}`
+  ) == ["1: f(a b) g(a b)"]
+}
+
 test "a group has to reach two functions" {
   expect bundles_in(`func f(a, b int) { f(a, b) }`).is_empty()
   expect bundles_in(`
