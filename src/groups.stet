@@ -17,18 +17,19 @@ const max_carriers_per_variable = 200
 // Maps the variables on one side of a call to those on its other side.
 type Hop = Map<VariableId, VariableId>
 
-type Search {
+// Finds the groups among the variables that no signature has packed. Groups may overlap.
+pub type Search {
   package: read Package,
   min_size: GroupSize,
   hops: List<Hop> = [],
   hops_from: List<List<Size>>,  // for each variable
   carrier_counts: List<Int>,    // for each variable
   seeds: Deque<Carrier> = Deque(),
-  visited: Set<Carrier> = Set(),  // each one sorted
+  narrowed: Deque<Carrier> = Deque(),  // These may be many, so they wait for the other seeds.
+  visited: Set<Carrier> = Set(),       // each one sorted
 }
 
-// Finds the groups among the variables that `signatures` hasn't packed. Groups may overlap.
-pub fn find(package: Package, signatures: [Signature], min_size: GroupSize) -> List<Group> {
+pub fn Search.new(package: Package, signatures: [Signature], min_size: GroupSize) -> Search {
   var search = Search {
     package,
     min_size,
@@ -44,12 +45,22 @@ pub fn find(package: Package, signatures: [Signature], min_size: GroupSize) -> L
     search.add_hop(hop)
   }
 
-  var groups = List<Group>()
-  while search.seeds.pop_front() is some(seed) {
-    if search.visit(seed) { groups.push(search.follow(seed)) }
+  search
+}
+
+pub fn Search.next(edit self) -> Group? {
+  while (@seeds.pop_front() else @narrowed.pop_front()) is some(seed) {
+    if @visit(seed) { return @follow(seed) }
   }
 
-  groups
+  none
+}
+
+// Also looks for the groups that have all but one of this one's values.
+pub fn Search.narrow(edit self, group: Group) {
+  carrier = group.carriers[0]
+  if carrier.size <= @min_size { return }
+  for left_out in carrier { @narrowed.push_back(carrier.filter(id => id != left_out)) }
 }
 
 // Maps each variable that a call passes to the parameter that it becomes.

@@ -4,7 +4,10 @@ import ./signature
 // Writes each group as its carriers, such as "f(a b) g(x y)".
 fn groups_in(declarations: Str, min_size: GroupSize = 2) -> List<Text> {
   package = inspect(declarations)
-  find(package, signature.all_of(package), min_size).map(group => {
+  var search = Search(package, signature.all_of(package), min_size), found = List<Group>()
+  while search.next() is some(group) { found.push(group) }
+
+  found.map(group => {
     group.carriers
       .map(carrier => {
         function = package.functions[package.variables[carrier[0]].function]

@@ -1,6 +1,6 @@
 // Ranks the groups by how many arguments they'd remove, and chooses which become structs.
 import ./golang { FunctionId, Package }
-import ./groups { Carrier, Group, GroupSize }
+import ./groups { Carrier, Group, GroupSize, Search }
 import ./signature { Signature }
 
 // A function that takes a bundle. `pack` is an index in its signature's packs.
@@ -21,6 +21,12 @@ pub data Plan { bundles: List<Bundle>, signatures: List<Signature> }
 // A bundle, with the signatures that its receivers would get.
 data Candidate { bundle: Bundle, signatures: List<(FunctionId, Signature)> }
 
+data Proposal {
+  candidate: Candidate?,  // none unless at least two functions can take the group
+  // A function has parameters for the group, but can't take it. It might take fewer of its values.
+  is_hindered: Bool,
+}
+
 // Choosing a bundle changes the groups that it overlaps, so each round searches again.
 pub fn make(package: Package, min_size: GroupSize) -> Plan {
   var call_counts = List.filled(package.functions.size, 0)
@@ -28,9 +34,7 @@ pub fn make(package: Package, min_size: GroupSize) -> Plan {
 
   var bundles = List<Bundle>(), signatures = signature.all_of(package)
   loop {
-    candidates = groups.find(package, signatures, min_size)
-      .filter_map(group => propose(package, signatures, call_counts, group))
-      .sorted_by(candidate => rank(candidate.bundle))
+    candidates = find_candidates(package, signatures, call_counts, min_size)
     if candidates.is_empty() { break }
 
     for index in unbeaten(
@@ -42,6 +46,24 @@ pub fn make(package: Package, min_size: GroupSize) -> Plan {
   }
 
   Plan { bundles: bundles.sorted_by(rank), signatures }
+}
+
+// Returns them best first.
+fn find_candidates(
+  package: Package,
+  signatures: [Signature],
+  call_counts: [Int],
+  min_size: GroupSize,
+) -> List<Candidate> {
+  var search = Search(package, signatures, min_size), candidates = List<Candidate>()
+  while search.next() is some(group) {
+    proposal = propose(package, signatures, call_counts, group)
+    if proposal.is_hindered { search.narrow(group) }
+    if proposal.candidate is some(candidate) { candidates.push(candidate) }
+  }
+
+  candidates.sort_by(candidate => rank(candidate.bundle))
+  candidates
 }
 
 // Lower is better. A tie goes to the bundle with more fields, and then to the one declared first.
@@ -76,38 +98,40 @@ spec fn is_unbeaten(ranked: [List<FunctionId>], index: Size) -> Bool {
   }
 }
 
-// Returns none unless at least two functions can take the group.
 fn propose(
   package: Package,
   signatures: [Signature],
   call_counts: [Int],
   group: Group,
-) -> Candidate? {
+) -> Proposal {
   carriers = in_declared_order(group)
   var packed = Map<FunctionId, Signature>(), receivers = List<Receiver>()
-  var out_of_order = List<FunctionId>()
+  var out_of_order = List<FunctionId>(), is_hindered = false
   for carrier in carriers {
     positions = field_positions(package, carrier) else continue
     function = package.variables[carrier[0]].function
     var proposed = copy (packed.get(function) else signatures[function])
-    if not positions.all(position => proposed.is_free(position)) { continue }
-
     if proposed.pack(positions) {
       receivers.push(Receiver { function, pack: proposed.packs.size - 1, parameters: carrier })
       packed[function] = proposed
     } else {
-      out_of_order.push_unique(function)
+      is_hindered = true
+      if positions.all(position => proposed.is_free(position)) {
+        out_of_order.push_unique(function)
+      }
     }
   }
 
-  if packed.size < 2 { return none }
-  home = try find_home(package, receivers)
+  if packed.size < 2 { return Proposal { candidate: none, is_hindered } }
+  home = find_home(package, receivers) else return Proposal { candidate: none, is_hindered: true }
   calls = receivers.sum(receiver => call_counts[receiver.function])
   removed_arguments = calls * (home.parameters.size - 1)
-  Candidate {
+  candidate = Candidate {
     bundle: Bundle { carriers, receivers, home, out_of_order, removed_arguments },
     signatures: packed.map((function, proposed) => (function, copy proposed)),
   }
+
+  Proposal { candidate, is_hindered }
 }
 
 // Sorts the carriers, and puts each one's variables in the order that the first has them.
@@ -120,15 +144,8 @@ fn in_declared_order(group: Group) -> List<Carrier> {
 
 // Returns none unless each variable is a parameter that can become a field.
 fn field_positions(package: Package, carrier: Carrier) -> List<Size>? {
-  var positions = List<Size>()
-  for id in carrier {
-    variable = package.variables[id]
-    position = try variable.position
-    if not package.functions[variable.function].parameters[position].can_be_field { return none }
-    positions.push(position)
-  }
-
-  positions
+  if not carrier.all(id => package.can_be_field(id)) { return none }
+  carrier.filter_map(id => package.variables[id].position)
 }
 
 // Finds the first receiver whose file is in every build that any of the others is in.

@@ -91,6 +91,25 @@ test "pinned functions and calls with side effects stay out of a bundle" {
   expect make(package, 2).bundles[0].out_of_order.map(id => package.functions[id].name) == ["mixed"]
 }
 
+test "a function that side effects keep from a whole group may take a part of it" {
+  expect bundles_in(`
+    func next() int { return 0 }
+    func main() { f(next(), next(), next(), next()) }
+    func f(a, b, x, c int) { g(a, b, c) }
+    func g(a, b, c int) {}
+    `)
+    == ["2: f(a b) g(a b)"]
+}
+
+test "a part of a group wins if a function can then take it often enough" {
+  expect bundles_in(`
+    func main() { f(1, 2, 3, 4, 5, 6, 7); f(1, 2, 3, 4, 5, 6, 7); f(1, 2, 3, 4, 5, 6, 7); f(1, 2, 3, 4, 5, 6, 7) }
+    func f(x1, y1, x2, y2, x3, y3, z int) { g(x1, y1, z); g(x2, y2, z); g(x3, y3, z) }
+    func g(x, y, z int) {}
+    `)
+    == ["15: f(x1 y1) f(x2 y2) f(x3 y3) g(x y)"]
+}
+
 // The file that would declare the struct, if f is in one file and g in another.
 fn home_file(file_of_f: Str, file_of_g: Str) -> Text? {
   constraint = if file_of_g == "tagged.go" { "//go:build !plan9\n\n" } else { "" }
