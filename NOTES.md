@@ -19,13 +19,14 @@
 - A method counts as satisfying an interface if it matches any one method of an interface that the package writes or imports.
 - An exported method keeps its signature, even with `--exported`, unless it's in package main and its type can't get into an interface.
 - These parameters never become fields: unnamed, blank and variadic ones, a `context.Context`, one whose type has a type parameter, one that `:=` assigns to, one that's passed a generic function, and a struct from an earlier run, which is recognized by its comment.
-- A value is followed only where it's passed as a plain variable to a parameter of the identical type.
+- A value is followed only where it's passed as a plain variable to a parameter of the identical type, and only to the first such parameter that's free. Any two or more of a group's values are a group too.
+- Groups are chosen in rounds. A round takes each group that no function would take along with a better one, as they stand when it begins. The next round weighs the rest again.
 - Of two groups that remove as many arguments, the one with more fields wins, and then the one that's declared first. What's left of the loser may still be bundled.
 - A struct takes the place of the first of its parameters that keeps every call's side effects in order. If there's none, that function keeps those parameters. Two arguments that can only panic may change places, as Go leaves their order open.
 - Variables that never change, and that several calls pass, are put in one struct just after the last is declared. Otherwise each call builds its own.
 - A field has its value's commonest name, and a struct is named after its first two fields. It's exported only if an exported function of a library takes it.
 - A struct is declared above the first function that takes it, in a file that's in every build that needs it. A group with no such file is skipped.
-- The search skips a combination of variables that are each in 200 others already, so it can miss a small group in a function with a great many.
+- The search skips a combination of variables that are each in 200 others already, so it can miss a group in a function that passes on more than eight.
 - Only the files that change are formatted and saved. An import that's no longer used is dropped, or made blank if nothing else imports that package.
 - Nothing is saved if a source file is edited during the run. After an interrupted save, the next run finishes it from .bundler-committed, unless one of the remaining files has been edited.
 - A source file that's a symbolic link is refused. Nothing is downloaded, so the package's modules have to be there already.

@@ -1,4 +1,7 @@
+import random
+import ./drawn_packages
 import ./golang { Golang, Source }
+import ./plain_search { Choice, Taken }
 import ./samples { inspect }
 
 // Writes each bundle as its score and its receivers, such as "2: f(a b) g(x y)".
@@ -132,4 +135,53 @@ test home_file {
   "a_test.go", "b_test.go" => "a_test.go"
   "a.go", "tagged.go"      => "a.go"
   "a_test.go", "tagged.go" => none
+}
+
+test "a part of a group may have a file to be declared in, though the whole has none" {
+  package = Golang.inspect(
+    [
+      Source {
+        name: "a_test.go",
+        text: `package p; func f(a, b, c int) { g(a, b, c) }; func g(a, b, c int) { h(a, b, c) }`,
+      },
+      Source {
+        name: "tagged.go",
+        text: "//go:build !plan9\n\npackage p; func h(a, b, c int) \{ h(<-n, <-n, <-n) }; var n chan int",
+      },
+    ],
+    [],
+  )
+
+  expect describe(package) == ["1: f(a c) g(a c)"]
+}
+
+fn as_choices(chosen: Plan) -> List<Choice> {
+  chosen.bundles.map(bundle => Choice {
+    receivers: bundle.receivers.map(receiver => Taken {
+      parameters: receiver.parameters.sorted(),
+      anchor: chosen.signatures[receiver.function].packs[receiver.pack].anchor,
+    }),
+    out_of_order: bundle.out_of_order,
+    removed_arguments: bundle.removed_arguments,
+  })
+}
+
+test "the bundles are those that a plain search chooses" {
+  set_time_limit(120s)
+  has_side_effects = each(false, true)
+  var rng = random.new(5), choices = List<Choice>()
+  for _ in 0..1500 {
+    sources = drawn_packages.draw(edit rng, has_side_effects)
+    package = Golang.inspect(sources, [])
+    min_size = if rng.below(4) == 0 { 3 } else { 2 }
+    expected = plain_search.choose(package, min_size)
+
+    // The sources are here so that a failure prints them.
+    expect (sources, as_choices(make(package, min_size))) == (sources, expected)
+    choices += expected
+  }
+
+  // The packages have to give the search something to do.
+  expect choices.size > 1000
+  expect (choices.count(choice => not choice.out_of_order.is_empty()) > 10) == has_side_effects
 }

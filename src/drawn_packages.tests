@@ -1,0 +1,64 @@
+// Draws small Go packages in which many groups overlap.
+import random { Rng }
+import ./golang { Source }
+
+const names: List<Text> = ["a", "b", "c", "d", "e", "f"]
+
+// A row and a []int can be passed for each other, but their types aren't identical.
+const prelude = `
+  package p
+  type row []int
+  var global []int
+  func tick() []int { return nil }
+
+  `
+
+pub fn draw(edit rng: Rng, has_side_effects: Bool) -> List<Source> {
+  functions = List.filled_by(3 + rng.below(5), _ => {
+    var parameters = names.filter(_ => rng.below(4) > 0)
+    if rng.below(2) == 0 { rng.shuffle(edit parameters) }
+    parameters
+  })
+
+  var sources: List<Source> = [
+    Source { name: "a.go", text: prelude },
+    Source { name: "b.go", text: "//go:build !plan9\n\npackage p\n" },
+    Source { name: "c_test.go", text: "package p\n" },
+  ]
+
+  file_count = if rng.below(4) == 0 { sources.size } else { 1 }
+  for id, parameters in functions {
+    locals = names.filter(name => not parameters.has(name))
+    var body = locals.map(name => "var {name} []int; _ = {name}")
+    for _ in 0..rng.below(4) { body.push(draw_call(edit rng, functions, has_side_effects)) }
+    match rng.below(16) {
+      0 => body.push("_ = f{id}")                                     // This pins the function.
+      1 => body.push("{draw_name(edit rng)}, x := global, 0; _ = x")  // That can't be a field.
+      else => {}
+    }
+
+    declared =
+      parameters.map(name => if rng.below(16) == 0 { "{name} row" } else { "{name} []int" })
+    sources[rng.below(file_count)].text.add(
+      "func f{id}({declared.join(", ")}) \{ {body.join("; ")} }\n"
+    )
+  }
+
+  sources
+}
+
+fn draw_call(edit rng: Rng, functions: [List<Text>], has_side_effects: Bool) -> Text {
+  callee = rng.below(functions.size)
+  is_busy = has_side_effects and rng.below(3) == 0
+  arguments = functions[callee].map(name => match rng.below(8) {
+    0 => "nil"
+    1 => draw_name(edit rng)
+    2..=5 if is_busy => "tick()"
+    6 if is_busy => "global"
+    else => copy name
+  })
+
+  "f{callee}({arguments.join(", ")})"
+}
+
+fn draw_name(edit rng: Rng) -> Text { names[rng.below(names.size)] }
