@@ -1,22 +1,44 @@
+import random
+import ./drawn_packages
 import ./golang { Golang }
 import ./naming
 import ./plan
-import ./samples { inspect }
+import ./samples { main_file }
 
 fn count_arguments(package: Package) -> Int { package.calls.sum(call => call.arguments.size) }
 
-// The revised declarations, formatted and type-checked, with two spaces for each tab.
-fn revised(declarations: Str) -> Text {
-  package = inspect(declarations)
+// All of the package's files, with the revised ones formatted and type-checked.
+fn revised_files(originals: [Source]) -> List<Source> {
+  package = Golang.inspect(originals, [])
   chosen = plan.make(package, 2)
   sources = revise(package, chosen, naming.name_structs(package, chosen.bundles))
-  tidied = Golang.tidy(sources, [], [])
+  unchanged = originals.filter(original => sources.all(source => source.name != original.name))
+  tidied = Golang.tidy(sources, unchanged, []) + unchanged
 
   // The numbers that the groups were ranked by have to come true.
   expect count_arguments(package) - count_arguments(Golang.inspect(tidied, []))
     == chosen.bundles.sum(bundle => bundle.removed_arguments)
 
-  tidied[0].text.trim_prefix("package main").trim().replace("\t", "  ")
+  tidied
+}
+
+// The revised declarations, with two spaces for each tab.
+fn revised(declarations: Str) -> Text {
+  revised_files([main_file(declarations)])[0].text
+    .trim_prefix("package main")
+    .trim()
+    .replace("\t", "  ")
+}
+
+test "a drawn package still compiles, and loses as many arguments as the ranking said" {
+  set_time_limit(120s)
+  var rng = random.new(6), changed = 0
+  for _ in 0..500 {
+    originals = drawn_packages.draw(edit rng, has_side_effects: true)
+    if revised_files(originals) != originals { changed += 1 }
+  }
+
+  expect changed > 250
 }
 
 test "a struct is built where its values meet, and then passed on whole" {
