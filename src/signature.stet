@@ -22,7 +22,21 @@ pub type Signature {
       every position in @packs[later].positions { not @packs[earlier].positions.has(position) }
     }
   }
-  claim every effects in @calls { keeps_order(@packs, effects) }
+  claim every pack in @packs { pack.positions.has(pack.anchor) }
+  claim every effects in @calls { is_safe(@packs, effects) }
+
+// Whether two arguments can change places without either noticing.
+spec fn can_swap(first: Effect, second: Effect) -> Bool {
+  (first != :acts or second == :inert) and (second != :acts or first == :inert)
+}
+
+spec fn is_safe(packs: [Pack], effects: [Effect]) -> Bool {
+  every later in 0..effects.size {
+    every earlier in 0..later {
+      place(packs, earlier) <= place(packs, later) or can_swap(effects[earlier], effects[later])
+    }
+  }
+}
 
 pub fn Signature.new(is_pinned: Bool, take calls: List<List<Effect>>) -> Signature {
   claim result.is_pinned == is_pinned and result.calls == old calls and result.packs.is_empty()
@@ -65,6 +79,8 @@ fn place(packs: [Pack], position: Size) -> Size {
 
 // A struct's literal lists its fields in the old order, so values with the same place are fine.
 fn keeps_order(packs: [Pack], effects: [Effect]) -> Bool {
+  claim result == is_safe(packs, effects)
+
   every later in 0..effects.size {
     every earlier in 0..later {
       not order_matters(effects[earlier], effects[later])
@@ -92,6 +108,14 @@ pub fn Signature.pack(edit self, positions: [Size]) -> Bool {
 
   claim if result { @packs[old @packs.size].positions == positions }
 
+  // It refuses only when it has to, and takes the first place that will do.
+  claim result == any anchor in positions { (old self).can_pack(positions, anchor) }
+  claim if result {
+    every anchor in positions {
+      if (old self).can_pack(positions, anchor) { @packs[old @packs.size].anchor <= anchor }
+    }
+  }
+
   if @is_pinned or not positions.all(position => @is_free(position)) { return false }
   for anchor in positions.sorted() {
     packs = @packs + [Pack { positions, anchor }]
@@ -104,6 +128,14 @@ pub fn Signature.pack(edit self, positions: [Size]) -> Bool {
   false
 }
 
+spec fn Signature.can_pack(self, positions: [Size], anchor: Size) -> Bool {
+  not @is_pinned
+    and (every pack in @packs {
+      every position in positions { not pack.positions.has(position) }
+    })
+    and every effects in @calls { is_safe(@packs + [Pack { positions, anchor }], effects) }
+}
+
 // Returns the old positions of `count` values, in the order in which they're now written.
 pub fn Signature.new_order(self, count: Size) -> List<Size> {
   // No value is lost or repeated.
@@ -114,8 +146,7 @@ pub fn Signature.new_order(self, count: Size) -> List<Size> {
     every second in 0..result.size {
       every first in 0..second {
         if result[second] < result[first] < effects.size {
-          (effects[result[first]] != :acts or effects[result[second]] == :inert)
-            and (effects[result[second]] != :acts or effects[result[first]] == :inert)
+          can_swap(effects[result[first]], effects[result[second]])
         }
       }
     }
