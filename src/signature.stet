@@ -136,19 +136,30 @@ spec fn Signature.can_pack(self, positions: [Size], anchor: Size) -> Bool {
     and every effects in @calls { is_safe(@packs + [Pack { positions, anchor }], effects) }
 }
 
-// Returns the old positions of `count` values, in the order in which they're now written.
-pub fn Signature.new_order(self, count: Size) -> List<Size> {
-  // No value is lost or repeated.
-  claim result.size == count and every position in 0..count { result.has(position) }
+// No value is lost or repeated.
+pub spec fn has_each_once(order: [Size], count: Int) -> Bool {
+  order.size == count and every position in 0..count { order.has(position) }
+}
 
-  // An argument with side effects changes places only with arguments that can't notice.
-  claim every effects in @calls {
-    every second in 0..result.size {
-      every first in 0..second {
-        if result[second] < result[first] < effects.size {
-          can_swap(effects[result[first]], effects[result[second]])
-        }
+// An argument with side effects changes places only with arguments that can't notice.
+pub spec fn runs_as_before(order: [Size], effects: [Effect]) -> Bool {
+  every second in 0..order.size {
+    every first in 0..second {
+      if order[second] < order[first] < effects.size {
+        can_swap(effects[order[first]], effects[order[second]])
       }
+    }
+  }
+}
+
+// Returns the old positions of `count` values, in the order in which they're now written.
+fn Signature.new_order(self, count: Size) -> List<Size> {
+  claim has_each_once(result, count)
+  claim every effects in @calls { runs_as_before(result, effects) }
+  claim every second in 0..result.size {
+    every first in 0..second {
+      result[first] != result[second]
+        and place(@packs, result[first]) <= place(@packs, result[second])
     }
   }
 
@@ -160,12 +171,78 @@ pub fn Signature.new_order(self, count: Size) -> List<Size> {
 // One of the new parameters or arguments. A pack is given by its index in `packs`.
 pub type Slot = single(position: Size) | packed(pack: Size, positions: List<Size>)
 
+pub spec fn Slot.positions(self) -> [Size] {
+  match self {
+    :single(position) => [position]
+    :packed(_, positions) => positions
+  }
+}
+
+// The old positions of the values in these slots, from left to right.
+pub spec fn written(slots: [Slot]) -> [Size] { slots.flat_map(slot => slot.positions()) }
+
 // Groups `count` parameters or arguments as they're now written.
 pub fn Signature.slots(self, count: Size) -> List<Slot> {
-  @new_order(count).chunks_by(position => place(@packs, position)).map(run => {
-    match @packs.find_where(pack => pack.positions.has(run[0])) {
-      some(pack) => Slot.packed(pack, run)
-      none => Slot.single(run[0])
+  claim has_each_once(written(result), count)
+  claim every effects in @calls { runs_as_before(written(result), effects) }
+  claim every slot in result { @is_right(slot) }
+
+  // A pack is never split between two slots.
+  claim every second in 0..result.size {
+    every first in 0..second {
+      if result[first] is :packed(earlier, _) and result[second] is :packed(later, _) {
+        earlier != later
+      }
     }
-  })
+  }
+
+  order = @new_order(count)
+  runs = order.chunks_by(position => place(@packs, position))
+  prove runs.flat_map(run => run) == order
+  prove every run in runs {
+    run.size > 0 and every position in run { place(@packs, position) == place(@packs, run[0]) }
+  }
+
+  prove every run in runs {
+    every second in 0..run.size {
+      every first in 0..second { run[first] != run[second] }
+    }
+  }
+
+  prove every i in 1..runs.size { place(@packs, runs[i - 1][0]) != place(@packs, runs[i][0]) }
+  prove every i in 1..runs.size { place(@packs, runs[i - 1][0]) < place(@packs, runs[i][0]) }
+  prove every second in 0..runs.size {
+    every first in 0..second {
+      place(@packs, runs[first][0]) < place(@packs, runs[second][0])
+    }
+  }
+
+  slots = runs.map(run => @slot_of(run))
+  proof flat_map_same(slots, slot => slot.positions(), runs, run => run)
+  prove written(slots) == order
+  slots
+}
+
+// A value is in its own pack's slot, or else by itself.
+spec fn Signature.is_right(self, slot: Slot) -> Bool {
+  match slot {
+    :single(position) => not @is_packed(position)
+    :packed(pack, positions) => pack < @packs.size
+      and every position in positions { @packs[pack].positions.has(position) }
+  }
+}
+
+fn Signature.slot_of(self, run: [Size]) -> Slot {
+  proved require run.size > 0
+    and every position in run { place(@packs, position) == place(@packs, run[0]) }
+  proved require every second in 0..run.size {
+    every first in 0..second { run[first] != run[second] }
+  }
+
+  claim result.positions() == run and @is_right(result)
+
+  match @packs.find_where(pack => pack.positions.has(run[0])) {
+    some(pack) => Slot.packed(pack, run)
+    none => Slot.single(run[0])
+  }
 }
