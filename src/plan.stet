@@ -19,7 +19,11 @@ pub data Bundle {
 pub data Plan { bundles: List<Bundle>, signatures: List<Signature> }
 
 // A bundle, with the signatures that its receivers would get.
-data Candidate { bundle: Bundle, signatures: List<(FunctionId, Signature)> }
+data Candidate { bundle: Bundle, signatures: Map<FunctionId, Signature> }
+
+spec fn Candidate.is_for(self, package: Package) -> Bool {
+  every function, packed in @signatures { packed.is_of(package, function) }
+}
 
 data Proposal {
   candidate: Candidate?,  // none unless at least two functions can take the group
@@ -29,19 +33,32 @@ data Proposal {
 
 // Choosing a bundle changes the groups that it overlaps, so each round searches again.
 pub fn make(package: Package, min_size: GroupSize) -> Plan {
+  claim signature.are_of(result.signatures, package)
+  claim every id, function in package.functions {
+    function.pin is none or result.signatures[id].packs.is_empty()
+  }
+
   var call_counts = List.filled(package.functions.size, 0)
   for call in package.calls { call_counts[call.callee] += 1 }
 
   var bundles = List<Bundle>(), signatures = signature.all_of(package)
   loop {
+    invariant signature.are_of(signatures, package)
+
     candidates = find_candidates(package, signatures, call_counts, min_size)
     if candidates.is_empty() { break }
 
     for index in unbeaten(
       candidates.map(it => it.bundle.receivers.map(receiver => receiver.function))
     ) {
+      invariant signature.are_of(signatures, package)
+
       bundles.push(candidates[index].bundle)
-      for (function, packed) in candidates[index].signatures { signatures[function] = packed }
+      for function, packed in candidates[index].signatures {
+        invariant signature.are_of(signatures, package)
+
+        signatures[function] = packed
+      }
     }
   }
 
@@ -55,6 +72,9 @@ fn find_candidates(
   call_counts: [Int],
   min_size: GroupSize,
 ) -> List<Candidate> {
+  proved require signature.are_of(signatures, package)
+  claim every candidate in result { candidate.is_for(package) }
+
   var search = Search(package, signatures, min_size), candidates = List<Candidate>()
   while search.next() is some(group) {
     proposal = propose(package, signatures, call_counts, group)
@@ -104,10 +124,15 @@ fn propose(
   call_counts: [Int],
   group: Group,
 ) -> Proposal {
+  proved require signature.are_of(signatures, package)
+  claim if result.candidate is some(candidate) { candidate.is_for(package) }
+
   carriers = in_declared_order(group)
   var packed = Map<FunctionId, Signature>(), receivers = List<Receiver>()
   var out_of_order = List<FunctionId>(), is_hindered = false
   for carrier in carriers {
+    invariant every function, proposed in packed { proposed.is_of(package, function) }
+
     positions = field_positions(package, carrier) else continue
     function = package.variables[carrier[0]].function
     var proposed = copy (packed.get(function) else signatures[function])
@@ -128,7 +153,7 @@ fn propose(
   removed_arguments = calls * (home.parameters.size - 1)
   candidate = Candidate {
     bundle: Bundle { carriers, receivers, home, out_of_order, removed_arguments },
-    signatures: packed.map((function, proposed) => (function, copy proposed)),
+    signatures: packed,
   }
 
   Proposal { candidate, is_hindered }

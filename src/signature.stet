@@ -1,6 +1,6 @@
 // A function's new parameter list. Whatever the search proposes has to be accepted here, so this
 // module is where the rules about signatures are kept.
-import ./golang { Effect, Package }
+import ./golang { Call, Effect, Package }
 
 // Parameters of one function that are replaced by one struct.
 pub data Pack {
@@ -44,15 +44,32 @@ pub fn Signature.new(is_pinned: Bool, take calls: List<List<Effect>>) -> Signatu
   Signature { is_pinned, calls, packs: [] }
 }
 
+pub spec fn effects_of(call: Call) -> [Effect] { call.arguments.map(argument => argument.effect) }
+
+// The signature has the function's pin and all of its calls, so its rules are about that function.
+pub spec fn Signature.is_of(self, package: Package, id: Int) -> Bool {
+  0 <= id < package.functions.size
+    and @is_pinned == (package.functions[id].pin is not none)
+    and every call in package.calls { call.callee != id or @calls.has(effects_of(call)) }
+}
+
+pub spec fn are_of(signatures: [Signature], package: Package) -> Bool {
+  signatures.size == package.functions.size
+    and every id in 0..signatures.size { signatures[id].is_of(package, id) }
+}
+
 // Returns the unchanged signature of each function.
 pub fn all_of(package: Package) -> List<Signature> {
-  claim result.size == package.functions.size
-  claim every id in 0..result.size {
-    result[id].is_pinned == (package.functions[id].pin is not none)
-  }
+  claim are_of(result, package)
+  claim every signature in result { signature.packs.is_empty() }
 
   var calls = List.filled(package.functions.size, Set<List<Effect>>())
-  for call in package.calls {
+  for index, call in package.calls {
+    invariant calls.size == package.functions.size
+    invariant every done in package.calls[..index] {
+      done.callee < calls.size and calls[done.callee].has(effects_of(done))
+    }
+
     calls[call.callee].add(call.arguments.map(argument => argument.effect))
   }
 
