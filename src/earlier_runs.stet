@@ -7,6 +7,11 @@ const comment_end = " holds values that are passed along together."
 pub fn struct_comment(type_name: Str) -> Text { "// {type_name}{comment_end}" }
 
 pub fn exclude_their_structs(edit package: Package) {
+  claim package.calls == old package.calls and package.functions.size == old package.functions.size
+  claim every id in 0..package.functions.size {
+    package.functions[id].pin == (old package.functions)[id].pin
+  }
+
   var type_names = Set<Text>()
   for file in package.files {
     for line in file.source.text.lines() {

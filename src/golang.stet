@@ -91,7 +91,7 @@ pub fn Package.can_be_field(self, id: VariableId) -> Bool {
 
 // Frees the functions that are pinned only because they're exported.
 pub fn Package.unpin_exported(edit self) {
-  claim @functions.size == old @functions.size
+  claim @calls == old @calls and @functions.size == old @functions.size
   claim every id in 0..@functions.size {
     @functions[id].pin
       == if (old @functions)[id].pin == :exported { none } else { (old @functions)[id].pin }

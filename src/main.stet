@@ -6,7 +6,7 @@ import exec
 import io
 import system
 import ./earlier_runs
-import ./golang { Golang, InvalidPackage, Library, Source }
+import ./golang { Golang, InvalidPackage, Library, Package, Source }
 import ./groups { GroupSize }
 import ./libraries
 import ./naming
@@ -28,6 +28,16 @@ Options is cli.Cli { folder as "FOLDER", dry_run as "-n --dry-run" }
 // The revised package doesn't compile, which is a fault of this program's.
 data BadRevision { message: Text }
 
+// The package has the calls and the pins that Go reported, apart from those that --exported lifts.
+spec fn keeps_facts(package: Package, reported: Package, options: Options) -> Bool {
+  package.calls == reported.calls
+    and package.functions.size == reported.functions.size
+    and every id, function in reported.functions {
+      package.functions[id].pin
+        == if options.exported and function.pin == :exported { none } else { function.pin }
+    }
+}
+
 fn run(options: Options) {
   claim if options.dry_run {
     package_folder.save never called and package_folder.finish_saving never called
@@ -42,6 +52,9 @@ fn run(options: Options) {
     exec.run,
   ]
   claim before package_folder.save(_, _, saved) { Golang.tidy returned saved }
+  claim before rewrite.revise(revised, _, _) {
+    last Golang.inspect returned reported and keeps_facts(revised, reported, options)
+  }
 
   path = options.folder.path()
   folder = if options.dry_run { io.Folder.open_to_read(path) } else { io.Folder.open_to_edit(path) }

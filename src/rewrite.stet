@@ -6,6 +6,7 @@ import ./groups { Carrier }
 import ./lists { CommaList, Item }
 import ./naming { StructNames }
 import ./plan { Plan, Receiver }
+import ./signature { Slot }
 
 type BundleId = Size
 
@@ -23,9 +24,12 @@ type Rewriter {
   spellings: Map<VariableId, Text> = Map(),
   new_names: Set<(FunctionId, Text)> = Set(),
 }
+  claim signature.are_of(@plan.signatures, @package)
 
 // Returns the files that change, not yet formatted.
 pub fn revise(package: Package, plan: Plan, names: [StructNames]) -> List<Source> {
+  proved require signature.are_of(plan.signatures, package)
+
   var rewriter = Rewriter {
     package,
     plan,
@@ -39,8 +43,8 @@ pub fn revise(package: Package, plan: Plan, names: [StructNames]) -> List<Source
     for receiver in bundle.receivers { rewriter.use_fields(id, receiver) }
   }
 
-  for id, signature in plan.signatures {
-    if not signature.packs.is_empty() { rewriter.rewrite_signature(id) }
+  for id, planned in plan.signatures {
+    if not planned.packs.is_empty() { rewriter.rewrite_signature(id) }
   }
 
   for (bundle, carrier), places in rewriter.find_meetings() {
@@ -166,6 +170,8 @@ fn new_line_after(text: Str, at: Size, statement: Str) -> Edit {
 }
 
 fn Rewriter.rewrite_signature(edit self, id: FunctionId) {
+  proved require id < @package.functions.size and @package.functions[id].pin is none
+
   function = @package.functions[id]
   list = split_parameters(@package.files[function.file].source.text, function)
   slots = @plan.signatures[id].slots(function.parameters.size)
@@ -226,14 +232,27 @@ fn split_parameters(text: Str, function: Function) -> CommaList {
 }
 
 fn Rewriter.rewrite_call(edit self, call: Call) {
+  proved require @package.calls.has(call)
+  proved require call.callee < @package.functions.size
+    and @package.functions[call.callee].pin is none
+
   text = @package.files[call.file].source.text
   list = lists.split(text, call.argument_list, call.arguments.map(argument => argument.span))
-  items = @plan.signatures[call.callee].slots(call.arguments.size).map(slot => match slot {
+  items = @argument_slots(call).map(slot => match slot {
     :single(position) => copy list.items[position]
     :packed(pack, positions) => @struct_argument(call, pack, positions, list)
   })
 
   @edits[call.file].push(Edit { span: call.argument_list, pieces: lists.join(items, list.layout) })
+}
+
+// The call's arguments, in the order that they're now written and so evaluated.
+fn Rewriter.argument_slots(self, call: Call) -> List<Slot> {
+  proved require @package.calls.has(call)
+  claim signature.has_each_once(signature.written(result), call.arguments.size)
+  claim signature.runs_as_before(signature.written(result), signature.effects_of(call))
+
+  @plan.signatures[call.callee].slots(call.arguments.size)
 }
 
 // Passes on a struct that already has these values, or else builds one. A literal lists them in
