@@ -38,23 +38,27 @@ pub fn make(package: Package, min_size: GroupSize) -> Plan {
     function.pin is none or result.signatures[id].packs.is_empty()
   }
 
+  claim every later in 0..result.bundles.size {
+    every earlier in 0..later {
+      result.bundles[earlier].removed_arguments >= result.bundles[later].removed_arguments
+    }
+  }
+
   var call_counts = List.filled(package.functions.size, 0)
   for call in package.calls { call_counts[call.callee] += 1 }
 
-  var bundles = List<Bundle>(), signatures = signature.all_of(package)
+  var chosen = List<Candidate>(), signatures = signature.all_of(package)
   loop {
     invariant signature.are_of(signatures, package)
 
     candidates = find_candidates(package, signatures, call_counts, min_size)
     if candidates.is_empty() { break }
 
-    for index in unbeaten(
-      candidates.map(it => it.bundle.receivers.map(receiver => receiver.function))
-    ) {
+    for winner in winners(candidates) {
       invariant signature.are_of(signatures, package)
 
-      bundles.push(candidates[index].bundle)
-      for function, packed in candidates[index].signatures {
+      chosen.push(winner)
+      for function, packed in winner.signatures {
         invariant signature.are_of(signatures, package)
 
         signatures[function] = packed
@@ -62,10 +66,9 @@ pub fn make(package: Package, min_size: GroupSize) -> Plan {
     }
   }
 
-  Plan { bundles: bundles.sorted_by(rank), signatures }
+  Plan { bundles: best_first(chosen).map(winner => copy winner.bundle), signatures }
 }
 
-// Returns them best first.
 fn find_candidates(
   package: Package,
   signatures: [Signature],
@@ -82,25 +85,116 @@ fn find_candidates(
     if proposal.candidate is some(candidate) { candidates.push(candidate) }
   }
 
-  candidates.sort_by(candidate => rank(candidate.bundle))
   candidates
 }
 
-// Lower is better. A tie goes to the bundle with more fields, and then to the one declared first.
-fn rank(bundle: Bundle) -> (Int, Int, Carrier) {
+spec fn Bundle.overlaps(self, other: Bundle) -> Bool {
+  any own in @receivers {
+    any theirs in other.receivers { own.function == theirs.function }
+  }
+}
+
+// Returns the candidates that are chosen in this round.
+fn winners(candidates: [Candidate]) -> List<Candidate> {
+  claim every winner in result { candidates.has(winner) }
+
+  // No group is chosen ahead of an overlapping one that removes more arguments.
+  claim every winner in result {
+    every other in candidates {
+      if other.bundle.overlaps(winner.bundle) {
+        other.bundle.removed_arguments <= winner.bundle.removed_arguments
+      }
+    }
+  }
+
+  // One of those that remove the most is always chosen.
+  claim every other in candidates {
+    result.size > 0 and result[0].bundle.removed_arguments >= other.bundle.removed_arguments
+  }
+
+  claim every later in 0..result.size {
+    every earlier in 0..later { not result[earlier].bundle.overlaps(result[later].bundle) }
+  }
+
+  ranked = best_first(candidates)
+  functions = ranked.map(it => it.bundle.receivers.map(receiver => receiver.function))
+  chosen = unbeaten(functions)
+  prove every later in 0..ranked.size {
+    every earlier in 0..later {
+      ranked[earlier].bundle.removed_arguments >= ranked[later].bundle.removed_arguments
+    }
+  }
+
+  prove every index in 0..ranked.size {
+    every receiver in ranked[index].bundle.receivers { functions[index].has(receiver.function) }
+  }
+
+  prove every kept in chosen {
+    every better in 0..kept { not ranked[better].bundle.overlaps(ranked[kept].bundle) }
+  }
+
+  prove every kept in chosen {
+    every other in ranked {
+      if other.bundle.overlaps(ranked[kept].bundle) {
+        other.bundle.removed_arguments <= ranked[kept].bundle.removed_arguments
+      }
+    }
+  }
+
+  prove if ranked.size > 0 {
+    is_unbeaten(functions, 0) and chosen.has(0) and chosen[0] == 0
+  }
+
+  prove every other in candidates {
+    ranked.has(other) and other.bundle.removed_arguments <= ranked[0].bundle.removed_arguments
+  }
+
+  chosen.map(index => copy ranked[index])
+}
+
+// A tie goes to the bundle with more fields, and then to the one declared first.
+fn best_first(candidates: [Candidate]) -> List<Candidate> {
+  claim is_permutation(result, candidates)
+  claim every later in 0..result.size {
+    every earlier in 0..later {
+      result[earlier].bundle.removed_arguments >= result[later].bundle.removed_arguments
+    }
+  }
+
+  var ranked = candidates.sorted_by(candidate => tie_break(candidate.bundle))
+  ranked.sort_by(candidate => -candidate.bundle.removed_arguments)  // Sorting is stable.
+  ranked
+}
+
+fn tie_break(bundle: Bundle) -> (Int, Carrier) {
   first = bundle.receivers[0].parameters
-  (-bundle.removed_arguments, -first.size, first.sorted())
+  (-first.size, first.sorted())
 }
 
 // Takes the functions of each candidate, best first. Returns the candidates that share none with a
 // better one. The others wait for the next round, even if the better one has to wait too.
 fn unbeaten(ranked: [List<FunctionId>]) -> List<Size> {
-  claim if not ranked.is_empty() { result.has(0) }
+  claim every index in 0..ranked.size {
+    if is_unbeaten(ranked, index) { result.has(index) }
+  }
+
+  claim every later in 0..result.size {
+    every earlier in 0..later { result[earlier] < result[later] }
+  }
+
   claim every kept in result { kept < ranked.size and is_unbeaten(ranked, kept) }
 
   var chosen = List<Size>(), wanted = Set<FunctionId>()
   for index, functions in ranked {
-    invariant if index > 0 { chosen.has(0) } else { wanted.is_empty() }
+    invariant every done in 0..index {
+      if is_unbeaten(ranked, done) { chosen.has(done) }
+    }
+
+    invariant every kept in chosen { kept < index }
+    invariant every function in wanted {
+      any done in 0..index { ranked[done].has(function) }
+    }
+
     invariant every done in 0..index {
       every function in ranked[done] { wanted.has(function) }
     }
