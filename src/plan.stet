@@ -1,7 +1,9 @@
 // Ranks the groups by how many arguments they'd remove, and chooses which become structs.
-import ./golang { FunctionId, Package }
+part proofs/plan
+
+import ./golang { FunctionId, Package, VariableId }
 import ./groups { Carrier, Group, GroupSize, Search }
-import ./signature { Signature }
+import ./signature { Pack, Signature }
 
 // A function that takes a bundle. `pack` is an index in its signature's packs.
 pub data Receiver { function: FunctionId, pack: Size, parameters: Carrier }
@@ -21,8 +23,27 @@ pub data Plan { bundles: List<Bundle>, signatures: List<Signature> }
 // A bundle, with the signatures that its receivers would get.
 data Candidate { bundle: Bundle, signatures: Map<FunctionId, Signature> }
 
-spec fn Candidate.is_for(self, package: Package) -> Bool {
-  every function, packed in @signatures { packed.is_of(package, function) }
+// The pack is made of just the receiver's parameters.
+spec fn Receiver.is_in(self, packs: [Pack], package: Package) -> Bool {
+  @pack < packs.size and packs[@pack].positions == positions_of(package, @parameters)
+}
+
+spec fn positions_of(package: Package, carrier: [VariableId]) -> [Size] {
+  opaque
+  carrier.filter_map(id => package.variables.get(id)?.position)
+}
+
+spec fn Bundle.is_in(self, signatures: [Signature], package: Package) -> Bool {
+  every receiver in @receivers {
+    receiver.function < signatures.size
+      and receiver.is_in(signatures[receiver.function].packs, package)
+  }
+}
+
+spec fn Bundle.shares_pack(self, other: Bundle) -> Bool {
+  any own in @receivers {
+    any theirs in other.receivers { own.function == theirs.function and own.pack == theirs.pack }
+  }
 }
 
 data Proposal {
@@ -44,29 +65,61 @@ pub fn make(package: Package, min_size: GroupSize) -> Plan {
     }
   }
 
+  // No parameter joins two bundles: each has packs of its own, and a signature's packs are apart.
+  claim every bundle in result.bundles { bundle.is_in(result.signatures, package) }
+  claim every later in 0..result.bundles.size {
+    every earlier in 0..later {
+      not result.bundles[earlier].shares_pack(result.bundles[later])
+    }
+  }
+
   var call_counts = List.filled(package.functions.size, 0)
   for call in package.calls { call_counts[call.callee] += 1 }
 
   var chosen = List<Candidate>(), signatures = signature.all_of(package)
   loop {
-    invariant signature.are_of(signatures, package)
+    invariant signature.are_of(signatures, package) and are_chosen(chosen, signatures, package)
 
     candidates = find_candidates(package, signatures, call_counts, min_size)
     if candidates.is_empty() { break }
 
-    for winner in winners(candidates) {
-      invariant signature.are_of(signatures, package)
+    round = winners(candidates)
+    for index, winner in round {
+      invariant signature.are_of(signatures, package) and are_chosen(chosen, signatures, package)
+      invariant every waiting in index..round.size { round[waiting].is_for(package, signatures) }
+
+      spec before = signatures
+      winner.adopt(edit signatures)
+      proof stays_chosen(chosen, winner, before, signatures, package)
+      prove every waiting in index + 1..round.size {
+        round[waiting].is_for(package, signatures)
+      } by {
+        stays_for(round[waiting], winner, before, signatures, package)
+      }
 
       chosen.push(winner)
-      for function, packed in winner.signatures {
-        invariant signature.are_of(signatures, package)
-
-        signatures[function] = packed
-      }
     }
   }
 
   Plan { bundles: best_first(chosen).map(winner => copy winner.bundle), signatures }
+}
+
+fn Candidate.adopt(self, edit signatures: List<Signature>) {
+  claim @turns(old signatures, signatures)
+
+  for function, packed in @signatures {
+    invariant signatures.size == old signatures.size
+    invariant every id in 0..signatures.size {
+      signatures[id]
+        == if @signatures.has(id) and not _rest.has(id) {
+          @signatures[id]
+        } else {
+          (old signatures)[id]
+        }
+    }
+
+    signatures[function] = packed
+  }
 }
 
 fn find_candidates(
@@ -76,7 +129,7 @@ fn find_candidates(
   min_size: GroupSize,
 ) -> List<Candidate> {
   proved require signature.are_of(signatures, package)
-  claim every candidate in result { candidate.is_for(package) }
+  claim every candidate in result { candidate.is_for(package, signatures) }
 
   var search = Search(package, signatures, min_size), candidates = List<Candidate>()
   while search.next() is some(group) {
@@ -219,13 +272,14 @@ fn propose(
   group: Group,
 ) -> Proposal {
   proved require signature.are_of(signatures, package)
-  claim if result.candidate is some(candidate) { candidate.is_for(package) }
+  claim if result.candidate is some(candidate) { candidate.is_for(package, signatures) }
 
   carriers = in_declared_order(group)
   var packed = Map<FunctionId, Signature>(), receivers = List<Receiver>()
   var out_of_order = List<FunctionId>(), is_hindered = false
   for carrier in carriers {
     invariant every function, proposed in packed { proposed.is_of(package, function) }
+    invariant adds_to(signatures, packed, receivers, package)
 
     positions = field_positions(package, carrier) else continue
     function = package.variables[carrier[0]].function
@@ -263,6 +317,8 @@ fn in_declared_order(group: Group) -> List<Carrier> {
 
 // Returns none unless each variable is a parameter that can become a field.
 fn field_positions(package: Package, carrier: Carrier) -> List<Size>? {
+  claim if result is some(positions) { positions == positions_of(package, carrier) }
+
   if not carrier.all(id => package.can_be_field(id)) { return none }
   carrier.filter_map(id => package.variables[id].position)
 }

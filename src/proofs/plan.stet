@@ -1,0 +1,67 @@
+// Why the bundles of earlier rounds keep their packs, and later ones get packs of their own.
+part of plan
+
+// The candidate was proposed for these signatures, or for some that are the same in its functions.
+spec fn Candidate.is_for(self, package: Package, signatures: [Signature]) -> Bool {
+  (every function, packed in @signatures { packed.is_of(package, function) })
+    and adds_to(signatures, @signatures, @bundle.receivers, package)
+}
+
+// The proposed signatures only add packs to the current ones, and the receivers have the new packs.
+spec fn adds_to(
+  signatures: [Signature],
+  proposed: Map<FunctionId, Signature>,
+  receivers: [Receiver],
+  package: Package,
+) -> Bool {
+  (every function, packed in proposed {
+    function < signatures.size
+      and signatures[function].packs.is_prefix_of(packed.packs)
+      and any receiver in receivers { receiver.function == function }
+  })
+    and every receiver in receivers {
+      proposed.get(receiver.function) is some(packed)
+        and receiver.is_in(packed.packs, package)
+        and receiver.function < signatures.size
+        and receiver.pack >= signatures[receiver.function].packs.size
+    }
+}
+
+// Adopting the candidate turns the signatures `before` into those `after`.
+spec fn Candidate.turns(self, before: [Signature], after: [Signature]) -> Bool {
+  after.size == before.size
+    and every id in 0..after.size { after[id] == (@signatures.get(id) else before[id]) }
+}
+
+// Each bundle has its packs in the signatures, and no two have the same one.
+spec fn are_chosen(chosen: [Candidate], signatures: [Signature], package: Package) -> Bool {
+  (every winner in chosen { winner.bundle.is_in(signatures, package) })
+    and every later in 0..chosen.size {
+      every earlier in 0..later { not chosen[earlier].bundle.shares_pack(chosen[later].bundle) }
+    }
+}
+
+proof fn stays_chosen(
+  chosen: [Candidate],
+  winner: Candidate,
+  before: [Signature],
+  after: [Signature],
+  package: Package,
+) {
+  require are_chosen(chosen, before, package), signature.are_of(before, package)
+  require winner.is_for(package, before), winner.turns(before, after)
+  claim are_chosen(chosen + [winner], after, package) and signature.are_of(after, package)
+}
+
+// A winner leaves alone the signatures of the others in its round.
+proof fn stays_for(
+  waiting: Candidate,
+  winner: Candidate,
+  before: [Signature],
+  after: [Signature],
+  package: Package,
+) {
+  require waiting.is_for(package, before), not winner.bundle.overlaps(waiting.bundle)
+  require winner.is_for(package, before), winner.turns(before, after)
+  claim waiting.is_for(package, after)
+}
