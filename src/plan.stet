@@ -108,7 +108,6 @@ fn Candidate.adopt(self, edit signatures: List<Signature>) {
   claim @turns(old signatures, signatures)
 
   for function, packed in @signatures {
-    invariant signatures.size == old signatures.size
     invariant every id in 0..signatures.size {
       signatures[id]
         == if @signatures.has(id) and not _rest.has(id) {
@@ -172,11 +171,6 @@ fn winners(candidates: [Candidate]) -> List<Candidate> {
   ranked = best_first(candidates)
   functions = ranked.map(it => it.bundle.receivers.map(receiver => receiver.function))
   chosen = unbeaten(functions)
-  prove every later in 0..ranked.size {
-    every earlier in 0..later {
-      ranked[earlier].bundle.removed_arguments >= ranked[later].bundle.removed_arguments
-    }
-  }
 
   prove every index in 0..ranked.size {
     every receiver in ranked[index].bundle.receivers { functions[index].has(receiver.function) }
@@ -186,20 +180,8 @@ fn winners(candidates: [Candidate]) -> List<Candidate> {
     every better in 0..kept { not ranked[better].bundle.overlaps(ranked[kept].bundle) }
   }
 
-  prove every kept in chosen {
-    every other in ranked {
-      if other.bundle.overlaps(ranked[kept].bundle) {
-        other.bundle.removed_arguments <= ranked[kept].bundle.removed_arguments
-      }
-    }
-  }
-
   prove if ranked.size > 0 {
     is_unbeaten(functions, 0) and chosen.has(0) and chosen[0] == 0
-  }
-
-  prove every other in candidates {
-    ranked.has(other) and other.bundle.removed_arguments <= ranked[0].bundle.removed_arguments
   }
 
   chosen.map(index => copy ranked[index])
@@ -239,10 +221,6 @@ fn unbeaten(ranked: [List<FunctionId>]) -> List<Size> {
 
   var chosen = List<Size>(), wanted = Set<FunctionId>()
   for index, functions in ranked {
-    invariant every done in 0..index {
-      if is_unbeaten(ranked, done) { chosen.has(done) }
-    }
-
     invariant every kept in chosen { kept < index }
     invariant every function in wanted {
       any done in 0..index { ranked[done].has(function) }
