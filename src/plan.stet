@@ -274,6 +274,8 @@ fn propose(
   }
 
   if packed.size < 2 { return Proposal { candidate: none, is_hindered } }
+
+  // A part of the group may have other receivers, and so a home.
   home = find_home(package, receivers) else return Proposal { candidate: none, is_hindered: true }
   calls = receivers.sum(receiver => call_counts[receiver.function])
   removed_arguments = calls * (home.parameters.size - 1)

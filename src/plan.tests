@@ -104,6 +104,22 @@ test "a function that side effects keep from a whole group may take a part of it
     == ["2: f(a b) g(a b)"]
 }
 
+test "the many parts of a wide group neither stall the search nor crowd out the whole" {
+  names = List.filled_by(30, number => "p{number}").join(", ")
+  effects = List.filled(32, "<-c").join(", ")
+  package = inspect("""
+    var c chan int
+    func main() \{ f({effects}) }
+    func f(first, x, {names} int) \{ g(first, {names}) }
+    func g(first, {names} int) \{ h(first, {names}) }
+    func h(first, {names} int) \{}
+    """)
+
+  // Without `first`, f can take the group too.
+  expect make(package, 2).bundles.map(bundle => bundle.removed_arguments) == [3 * 29]
+  expect make(package, 31).bundles.map(bundle => bundle.removed_arguments) == [2 * 30]
+}
+
 test "a part of a group wins if a function can then take it often enough" {
   expect bundles_in(`
     func main() { f(1, 2, 3, 4, 5, 6, 7); f(1, 2, 3, 4, 5, 6, 7); f(1, 2, 3, 4, 5, 6, 7); f(1, 2, 3, 4, 5, 6, 7) }
