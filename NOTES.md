@@ -3,6 +3,7 @@
 ## Open questions about the spec
 - **How strict is "always passed along together"?** A group here is two or more values that some call hands on together, and that at least two functions could take. Other calls may pass unrelated values to those functions, and they build the struct on the spot.
 - **What counts as a removed argument?** Each call to a function that takes a struct of n fields has n - 1 fewer arguments, even if it has to build the struct.
+- **Are groups weighed again after every choice?** Here they're chosen in rounds, which keeps a large package quick. A round takes each group that shares no taking function with a better one, as they stand when it begins, and the next round weighs the rest again. So a group that only another choice makes possible can lose to one that was chosen in the same round.
 - **May exported functions change?** The spec only protects functions that satisfy an interface or are used as values. But the callers of a library's exported functions are out of sight, so those keep their signatures too.
 
 ## Rules that must always hold
@@ -20,7 +21,6 @@
 - An exported method keeps its signature, even with `--exported`, unless it's in package main and its type can't get into an interface.
 - These parameters never become fields: unnamed, blank and variadic ones, a `context.Context`, one whose type has a type parameter, one that `:=` assigns to, one that's passed a generic function, and a struct from an earlier run, which is recognized by its comment.
 - A value is followed only where it's passed as a plain variable to a parameter of the identical type, and only to the first such parameter that's free. Any two or more of a group's values are a group too.
-- Groups are chosen in rounds. A round takes each group that no function would take along with a better one, as they stand when it begins. The next round weighs the rest again.
 - Of two groups that remove as many arguments, the one with more fields wins, and then the one that's declared first. What's left of the loser may still be bundled.
 - A struct takes the place of the first of its parameters that keeps every call's side effects in order. If there's none, that function keeps those parameters. Two arguments that can only panic may change places, as Go leaves their order open.
 - Variables that never change, and that several calls pass, are put in one struct just after the last is declared. Otherwise each call builds its own.

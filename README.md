@@ -35,17 +35,22 @@ Go decides whether a whole struct escapes to the heap, and not each field, so bu
 
 ## What's proved
 Go code (src/golang.go and src/gocode) reports the facts about a package, and nothing is proved about it. Stet code makes the decisions. Given those facts:
-- No parameter is put in two of a function's structs.
-- A function that Go reports as having to keep its signature is given no struct. `--exported` lifts only the reason that it's exported.
-- The new order of a call's arguments has each old one exactly once. In it, an argument with side effects never changes places with another that has side effects or reads something that can change, in any call that was recorded for the function.
-- In each round of choosing, the first group in the ranking is chosen, and none is chosen that shares a function with one ranked above it.
-- A dry run changes no file, apart from what `go list` does to Go's cache.
+- **Pins.** A function that Go reports as having to keep its signature is given no struct, and the code that rewrites a parameter list or an argument list is never run for it. `--exported` lifts only the reason that it's exported.
+- **One bundle for each parameter.** In the finished plan, each function that takes a struct has the struct's parameters packed for it, and no parameter is packed for two structs.
+- **Order.** For each call that Go reports, the order of arguments that the rewriter works from has each old one exactly once, with a struct's values side by side. In it, an argument with side effects never changes places with another that has side effects or reads something that can change.
+- **No needless refusal.** A signature accepts a struct whenever its function isn't pinned, the parameters are free and one of their places keeps that order in the calls recorded for it. It takes the first such place. That no other calls are recorded is only tested.
+- **Ranking.** Of the groups that a round of the search offers, none is chosen if one that shares a function with it is counted as removing more arguments, and one with the highest count is always chosen. The plan lists its structs by that count. Finding the groups and counting are only tested.
+- **Dry runs.** A dry run changes no file, apart from what `go list` does to Go's cache.
+
+The proofs stop at the plan and at that order of arguments. None is about the text that's written.
 
 ## What's checked on every run
-Files are saved only after go/format and go/types have accepted the revised package.
+Files are saved only after go/format and go/types have accepted the revised package. That covers the files that are built on this machine.
 
 ## What's only tested
-- **That every function receives the same values.** Random programs print each function's arguments and each side effect, and have to print the same after bundling.
-- Finding the functions that satisfy an interface or are used as values, recording each call, and telling which arguments have side effects.
-- Finding the groups, counting the arguments they remove and sorting by that count, naming, and turning the new order into text.
+- **That every function receives the same values.** Random programs and libraries print each function's arguments and each side effect, and have to print the same after bundling. They have several files, generics, loops and named results. Between two calls they change variables by assignment, pointers, pointer methods and slices of arrays, so a struct that's built once and goes stale would show. They have no goroutines, and import only fmt.
+- **That the search misses no group, counts rightly and breaks ties as NOTES.md says.** On 3,000 small drawn packages, half of which may have side effects in their calls, the chosen structs have to be those of a plain search that tries every set of variables (src/plain_search.tests). Their functions have at most six parameters. In much wider ones the search can miss a group.
+- Finding the functions that satisfy an interface or are used as values, finding the calls, and telling which arguments have side effects.
+- Naming, turning the plan into text, and leaving the structs of an earlier run out of new ones.
+- That a build which leaves out some of the files still compiles.
 - That a kill, a power cut or a failing disk leaves the old package, or a new one that the next run finishes saving.
