@@ -176,6 +176,8 @@ test own_pin {
   "package p; func book(a, b int)"                             => :linked
   "package p\n//go:wasmexport book\nfunc book(a, b int32) \{}" => :linked
   "package p\n//go:noinline\nfunc book(a, b int) \{}"          => none
+  "package p\n//go:nosplit\n\nfunc book(a, b int) \{}"         => :linked
+  "package p\n//go:linkname now\n\nfunc book(a, b int) \{}"    => none
 }
 
 // Tidies a file beside one that uses unsafe, the one package that needs no export data.
@@ -189,6 +191,11 @@ test tidied {
   `package p; import (u "unsafe"; . "unsafe")`, "b.go"                  => "package p\n"
   `package p; import (u "unsafe"; v "unsafe"); var _ v.Pointer`, "b.go" => "package p\n\nimport (\n\tv \"unsafe\"\n)\n\nvar _ v.Pointer\n"
   `package p; import u "unsafe"`, "b_test.go"                           => "package p\n\nimport _ \"unsafe\"\n"
+}
+
+test "an import that a directive needs is kept" {
+  text = "package p\nimport \"unsafe\"\n//go:linkname now runtime.nanotime\nfunc now() int64"
+  expect tidied(text, "b.go").contains(`import _ "unsafe"`)
 }
 
 test "a revision that doesn't type-check is refused" {

@@ -66,6 +66,12 @@ test "a struct is built where its values meet, and then passed on whole" {
       `
 }
 
+test "a struct doesn't come between a directive and its function" {
+  expect revised(
+    "//go:noinline\n\n// f is documented.\nfunc f(a, b int) \{ g(a, b) }\nfunc g(a, b int) \{}"
+  ).contains("//go:noinline\n\n// f is documented.\nfunc f(params aBParams)")
+}
+
 test "a literal lists its values in the order that they were evaluated" {
   expect revised(`
     func f(a, b int) { g(b, a) }
