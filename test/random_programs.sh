@@ -6,7 +6,7 @@ set -e
 # A library is run by the program that imports it.
 run() { if [ -d "$1/user" ]; then go run -C "$1" ./user; else go run -C "$1" .; fi; }
 
-go build -o generator "$(dirname "$0")/generator/main.go"
+go build -o generator "$(dirname "$0")"/generator/*.go
 for seed in ${SEEDS:-1 2 3 4}; do
   echo "seed $seed"
   ./generator "$seed" 150 "$seed"

@@ -104,26 +104,41 @@ const optionalFile = "a.go"
 
 var files = map[string]*strings.Builder{optionalFile: {}, "b.go": {}, "c.go": {}, "main.go": {}}
 
+var packageName = "main"
+
+// The whole text of each of the other files.
+var otherFiles = map[string]string{}
+
+func addFile(name, text string) { otherFiles[name] = "package " + packageName + "\n\n" + text }
+
 // The statements that start the chains, and those by which another package shows their signatures.
 var starts, outsideUses strings.Builder
 
 func main() {
 	seed, folder := number(os.Args[1]), os.Args[3]
 	random = rand.New(rand.NewSource(int64(seed)))
+	start := "main"
+	if seed%2 == 0 {
+		packageName, start = "random", "Start"
+	}
 	for id := range number(os.Args[2]) {
 		addChain(id)
+		if id%10 == 0 {
+			addImporters(id)
+		}
 	}
 
-	name, start := "main", "main"
-	if seed%2 == 0 {
-		name, start = "random", "Start"
+	if packageName != "main" {
 		save(folder, "user/main.go", fmt.Sprintf(
 			"package main\nimport (\"fmt\"; \"random\")\nfunc main() {\nrandom.Start()\n%s}\n", &outsideUses))
 	}
 	fmt.Fprintf(files["main.go"], "%s\nfunc %s() {\n%s}\n", prelude, start, &starts)
 	for file, text := range files {
 		constraint := map[string]string{optionalFile: "//go:build !lean\n\n"}[file]
-		save(folder, file, fmt.Sprintf("%spackage %s\n\nimport \"fmt\"\n%s", constraint, name, text))
+		save(folder, file, fmt.Sprintf("%spackage %s\n\nimport \"fmt\"\n%s", constraint, packageName, text))
+	}
+	for file, text := range otherFiles {
+		save(folder, file, text)
 	}
 	// Before Go 1.22, all of a loop's iterations share its variables.
 	save(folder, "go.mod", "module random\n\ngo "+pick("1.21", "1.23")+"\n")
@@ -213,7 +228,7 @@ func (f function) declaration(later []function) string {
 		head += "[T ~int]"
 	}
 	show := fmt.Sprintf("fmt.Println(%q, %s)", f.name, strings.Join(names, ", "))
-	lines := []string{fmt.Sprintf("\nfunc %s(%s) (%s int) {", head, list(declared), f.result), show}
+	lines := []string{fmt.Sprintf("\n%sfunc %s(%s) (%s int) {", drawDirective(), head, list(declared), f.result), show}
 
 	scope := f.parameters
 	if f.result != "" {

@@ -1,0 +1,39 @@
+// What real packages have around their functions, and go/types doesn't check.
+package main
+
+import "fmt"
+
+// A directive is about the next declaration, whatever comments and blank lines come between.
+func drawDirective() string {
+	if !oneIn(6) {
+		return ""
+	}
+	return pick("", "// note\n", "// note\n\n") +
+		pick("//go:noinline", "//go:noinline", "//go:norace", "//go:generate true") +
+		pick("\n", "\n\n", "\n\n// note\n", "\n/* note */\n\n")
+}
+
+// Each library has a type, and a declaration of $ that needs the import though it doesn't name it.
+var libraries = []struct{ path, kind, declaration string }{
+	{"embed", "FS", "//go:embed go.mod\nvar $ string"},
+	{"embed", "FS", "var (\n//go:embed go.mod\n$ []byte\n)"},
+	{"unsafe", "Pointer", "//go:linkname $ runtime.nanotime\nfunc $() int64"},
+	{"time", "Duration", ""},
+}
+
+// addImporters adds a chain whose files name an import only in a parameter's type.
+func addImporters(id int) {
+	library := pick(libraries...)
+	for i := range 3 {
+		name := fmt.Sprintf("import%d_%d", id, i)
+		body := fmt.Sprintf("import%d_%d(v, n)", id, i+1)
+		if i == 2 {
+			body = "println(n)"
+		}
+		alias := pick("", "lib ", ". ")
+		kind := map[string]string{"": library.path + ".", "lib ": "lib."}[alias] + library.kind
+		text := fmt.Sprintf(pick("import %s%q", "import (%s%q)", "import (_ \"fmt\"; %s%q)"), alias, library.path)
+		text += "\n\n" + variable{name: name + "_data"}.fillIn(pick(library.declaration, ""))
+		addFile(name+".go", fmt.Sprintf("%s\n\nfunc %s(v %s, n int) { %s }\n", text, name, kind, body))
+	}
+}
