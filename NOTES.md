@@ -27,6 +27,6 @@
 - A field has its value's commonest name, and a struct is named after its first two fields. It's exported only if an exported function of a library takes it.
 - A struct is declared above the first function that takes it, in a file that's in every build that needs it. A group with no such file is skipped.
 - The search skips a combination of variables that are each in 200 others already, so it can miss a group in a function that passes on more than eight.
-- Only the files that change are formatted and saved. An import that's no longer used is dropped, or made blank if nothing else imports that package.
+- Only the files that change are formatted and saved. An import that's no longer used is dropped, or made blank if nothing else imports that package or a directive in the file needs it.
 - Nothing is saved if a source file is edited during the run. After an interrupted save, the next run finishes it from .bundler-committed, unless one of the remaining files has been edited.
 - A source file that's a symbolic link is refused. Nothing is downloaded, so the package's modules have to be there already.

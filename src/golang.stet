@@ -27,7 +27,7 @@ pub data Span { start: Size, end: Size } where start <= end
 pub data Function {
   name: Text,  // A method's includes its type, as in Studio.book.
   file: FileId,
-  start: Size,           // of its doc comment, if it has one
+  start: Size,           // counting its doc comment and its directives
   parameter_list: Span,  // what's between the parentheses
   parameters: List<Parameter>,
   pin: Pin?,

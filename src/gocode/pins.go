@@ -60,7 +60,7 @@ func (pins *Pins) Of(function *Function) Pin {
 		return Generated
 	case pins.outsideNames[name]:
 		return NamedOutside
-	case function.Syntax.Body == nil || pins.linkedNames[name] || hasDirective(function.Syntax):
+	case function.Syntax.Body == nil || pins.linkedNames[name] || function.hasDirective():
 		return Linked
 	case object.Exported() && isMethod && (!pins.isClosed || pins.boxedTypes[function.receiverType()]):
 		return Reflected
@@ -170,18 +170,4 @@ func (p *Package) linkedNames() map[string]bool {
 		}
 	}
 	return found
-}
-
-// hasDirective looks for one that may depend on the signature, such as //go:wasmexport.
-func hasDirective(function *ast.FuncDecl) bool {
-	if function.Doc == nil {
-		return false
-	}
-	for _, comment := range function.Doc.List {
-		word := strings.Fields(comment.Text)[0]
-		if strings.HasPrefix(word, "//go:") && word != "//go:noinline" && word != "//go:generate" {
-			return true
-		}
-	}
-	return false
 }

@@ -69,8 +69,9 @@ func (p *Package) withoutImports(file File, unused map[*ast.ImportSpec]bool) str
 		start, end := p.Offset(node.Pos()), p.Offset(node.End())
 		text = text[:strings.LastIndexByte(text[:start], '\n')] + text[end+strings.IndexByte(text[end:], '\n'):]
 	}
-	isKept := func(spec ast.Spec) bool {
-		return !unused[spec.(*ast.ImportSpec)] || !p.staysImported(file, spec.(*ast.ImportSpec), unused)
+	isKept := func(each ast.Spec) bool {
+		spec := each.(*ast.ImportSpec)
+		return !unused[spec] || file.hasDirectiveThatNeeds(importPath(spec)) || !p.staysImported(file, spec, unused)
 	}
 	for _, declaration := range slices.Backward(file.Syntax.Decls) {
 		imports, isGeneral := declaration.(*ast.GenDecl)
@@ -85,7 +86,7 @@ func (p *Package) withoutImports(file File, unused map[*ast.ImportSpec]bool) str
 			if spec := each.(*ast.ImportSpec); !isKept(spec) {
 				deleteLines(spec)
 			} else if unused[spec] {
-				// Nothing else imports it, and its init functions still have to run.
+				// A directive needs it, or nothing else would make its init functions run.
 				text = text[:p.Offset(spec.Pos())] + "_ " + text[p.Offset(spec.Path.Pos()):]
 			}
 		}

@@ -8,9 +8,10 @@ import (
 
 // Function is a declared function or method.
 type Function struct {
-	File   int
-	Syntax *ast.FuncDecl
-	Object *types.Func
+	File     int
+	Syntax   *ast.FuncDecl
+	Object   *types.Func
+	preamble []*ast.CommentGroup
 }
 
 // Parameter is one parameter of a Function. An unnamed one has an empty Name, just before its Type.
@@ -50,11 +51,11 @@ func (p *Package) FindUsage() *Usage {
 		needsVariable: map[*types.Var]bool{},
 	}
 	for index, file := range p.Files {
-		for _, declaration := range file.Syntax.Decls {
+		for i, declaration := range file.Syntax.Decls {
 			var caller *types.Func
 			if syntax, isFunction := declaration.(*ast.FuncDecl); isFunction {
 				caller = p.Info.Defs[syntax.Name].(*types.Func)
-				u.Functions = append(u.Functions, &Function{index, syntax, caller})
+				u.Functions = append(u.Functions, &Function{index, syntax, caller, file.preamble(i)})
 			}
 			ast.Inspect(declaration, func(node ast.Node) bool {
 				u.visit(node, index, caller)
@@ -165,10 +166,10 @@ func (f *Function) Name() string {
 	return f.receiverType().Obj().Name() + "." + f.Object.Name()
 }
 
-// Start is where the declaration begins, counting its doc comment.
+// Start is where the declaration begins, counting its doc comment and its directives.
 func (f *Function) Start() token.Pos {
-	if f.Syntax.Doc != nil {
-		return f.Syntax.Doc.Pos()
+	if len(f.preamble) > 0 {
+		return f.preamble[0].Pos()
 	}
 	return f.Syntax.Pos()
 }
