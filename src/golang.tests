@@ -161,6 +161,9 @@ test function_pin {
   "b_plan9.go", "package p // book"                            => none
   "b.s", "CALL ·book(SB)"                                      => :named_outside
   "b.go", "package p\nimport _ \"unsafe\"\n//go:linkname book" => :linked
+  "b.go", "package p\n//go:linkname other example.com/p.book"  => :linked
+  "b_test.go", "package p_test\n//go:linkname other p.book"    => :linked
+  "b_plan9.go", "package p\n//go:linkname book"                => :linked
   "b.go", "// Code generated by x. DO NOT EDIT.\npackage p; func f() \{ book(1, 2) }" => :generated
 }
 
@@ -169,7 +172,8 @@ fn own_pin(text: Str) -> Pin? { pin_of_book([("a.go", text)]) }
 
 test own_pin {
   `package p; func Book(a, b int) {}`                          => :exported
-  `package main; func Book(a, b int) {}`                       => none
+  `package main; func Book(a, b int) {}; func main() {}`       => none
+  `package main; func Book(a, b int) {}`                       => :exported  // It's a plugin.
   `package p; type S int; func (S) Book(a, b int) {}`          => :reflected
   `package p; func book[T any](a, b T) {}; var f = book[int]`  => :used_as_value
   `package p; type S[T any] int; func (S[T]) book() {}; var f = S[int](0).book` => :used_as_value
@@ -214,6 +218,7 @@ fn exported_method_pin(statement: Str) -> Pin? {
     func open() (*S, error) { return &S{}, nil }
     func show(n int, values ...any) {}
     func keep[T any](T) {}
+    func main() {}
     `
 
   own_pin("{declarations}\nfunc run(s *S) \{ {statement} }")
@@ -240,9 +245,10 @@ test exported_method_pin {
   `keep(s)`                                       => :reflected
 }
 
-test "a file for another platform might put any type in an interface" {
+test "a file that isn't checked might put any type in an interface" {
+  (name, text) = each(("a_plan9.go", "package main"), ("a_test.go", "package main_test"))
   expect pin_of_book([
-    ("a.go", `package main; type S int; func (S) Book() {}`),
-    ("a_plan9.go", "package main"),
+    ("a.go", `package main; type S int; func (S) Book() {}; func main() {}`),
+    (name, text),
   ]) == :reflected
 }

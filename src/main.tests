@@ -15,6 +15,18 @@ test "only the files that Go would read are read" with scenarios {
   })
 }
 
+test "a function that assembly names in a header keeps its signature" with scenarios {
+  files: List<(Str, Str)> = [
+    ("p/a.go", "package p; func f(a, x, b int) \{ g(a, b) }; func g(a, b int) \{}"),
+    ("p/jump.h", "#define GO JMP ·f(SB)"),
+    ("p/jump.s", "#include \"jump.h\"\nTEXT ·jump(SB),4,$0\nGO"),
+  ]
+
+  with_files(files, () => {
+    expect run_command("p").stdout.contains("f keeps its signature")
+  })
+}
+
 test "a package that doesn't compile is refused" with scenarios {
   files: List<(Str, Str)> = [
     ("syntax/a.go", "package p\nfunc"),

@@ -14,3 +14,9 @@ test "nothing is saved if a file was edited or added since the package was read"
   ]) fails Conflict.edited_meanwhile(edited)
   expect folder.read_text("a.go") != "new" and not folder.exists(draft)
 }
+
+test "assembly and headers needn't be UTF-8" {
+  folder = io.Folder.open_or_create("p")
+  folder.save(each("a.s", "a.h"), concat(["// ", [0xe9], "\nJMP ·f(SB)"]))
+  expect read_sources(folder).map(source => source.text.ends_with("JMP ·f(SB)")) == [true]
+}
