@@ -3,8 +3,16 @@
 # To try others, set SEEDS.
 set -e
 
-# A library is run by the program that imports it.
-run() { if [ -d "$1/user" ]; then go run -C "$1" ./user; else go run -C "$1" .; fi; }
+# A library is run by the program that imports it, and by its test.
+run() {
+  if [ -d "$1/user" ]; then
+    go run -C "$1" ./user
+    go test -C "$1" -vet=off -c -o ../library.test
+    ./library.test
+  else
+    go run -C "$1" .
+  fi
+}
 
 go build -o generator "$(dirname "$0")"/generator/*.go
 for seed in ${SEEDS:-1 2 3 4}; do

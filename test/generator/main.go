@@ -129,6 +129,7 @@ func main() {
 	}
 
 	if packageName != "main" {
+		addFilesOfHiddenCallers()
 		save(folder, "user/main.go", fmt.Sprintf(
 			"package main\nimport (\"fmt\"; \"random\")\nfunc main() {\nrandom.Start()\n%s}\n", &outsideUses))
 	}
@@ -189,6 +190,9 @@ func addChain(id int) {
 		if f.name[0] == 'F' && f.receiver == "" && !f.isGeneric {
 			fmt.Fprintf(&outsideUses, "fmt.Printf(\"%%T\\n\", random.%s)\n", f.name)
 		}
+		if packageName != "main" && f.receiver == "" && !f.isGeneric && oneIn(8) {
+			addHiddenCaller(f)
+		}
 	}
 	starts.WriteString(meeting(chain[len(chain)-1]) + start)
 }
@@ -213,14 +217,18 @@ func drawFunction(name string, pool []variable, isGeneric bool) function {
 	return f
 }
 
-func (f function) declaration(later []function) string {
-	var declared, kinds, names []string
+func (f function) parameterLists() (declared, kinds, names []string) {
 	for _, p := range f.parameters {
 		declared, kinds, names = append(declared, p.name+" "+p.kind), append(kinds, p.kind), append(names, p.name)
 	}
 	if f.isVariadic {
 		declared, kinds, names = append(declared, "rest ...int"), append(kinds, "...int"), append(names, "rest")
 	}
+	return declared, kinds, names
+}
+
+func (f function) declaration(later []function) string {
+	declared, kinds, names := f.parameterLists()
 	head := f.name
 	if f.receiver != "" {
 		head = "(" + f.receiver + ") " + f.name

@@ -1,7 +1,10 @@
 // What real packages have around their functions, and go/types doesn't check.
 package main
 
-import "fmt"
+import (
+	"fmt"
+	"strings"
+)
 
 // A directive is about the next declaration, whatever comments and blank lines come between.
 func drawDirective() string {
@@ -36,4 +39,38 @@ func addImporters(id int) {
 		text += "\n\n" + variable{name: name + "_data"}.fillIn(pick(library.declaration, ""))
 		addFile(name+".go", fmt.Sprintf("%s\n\nfunc %s(v %s, n int) { %s }\n", text, name, kind, body))
 	}
+}
+
+// These callers reach a function by its symbol, so they'd still build if its signature changed.
+var linkedCallers, testCallers, assembly, header strings.Builder
+
+func addHiddenCaller(f function) {
+	hidden := function{name: "hidden" + f.name[1:], parameters: f.parameters, isVariadic: f.isVariadic}
+	declared, _, _ := f.parameterLists()
+	caller := fmt.Sprintf("func %s(%s) int\nfunc init() { %s }\n\n",
+		hidden.name, strings.Join(declared, ", "), call(hidden, nil, nil))
+	link := fmt.Sprintf("//go:linkname %s random.%s\n", hidden.name, f.name)
+	jump := "JMP ·" + f.name + "(SB)"
+	switch random.Intn(4) {
+	case 0:
+		linkedCallers.WriteString(link + caller)
+		return
+	case 1:
+		testCallers.WriteString(link + caller)
+		return
+	case 2:
+		fmt.Fprintf(&header, "#define TO_%s %s\n", hidden.name, jump)
+		jump = "TO_" + hidden.name
+	}
+	linkedCallers.WriteString(caller)
+	fmt.Fprintf(&assembly, "TEXT ·%s(SB),NOSPLIT,$0\n\t%s\n", hidden.name, jump)
+}
+
+func addFilesOfHiddenCallers() {
+	imports := "import (\"fmt\"; _ \"unsafe\")\nvar _ fmt.Stringer\n\n"
+	addFile("hidden.go", imports+linkedCallers.String())
+	// The test has the prelude's types too, with the same layouts.
+	otherFiles["hidden_test.go"] = "package random_test\nimport _ \"random\"\n" + imports + prelude + testCallers.String()
+	otherFiles["hidden.s"] = "#include \"textflag.h\"\n#include \"hidden.h\"\n" + assembly.String()
+	otherFiles["hidden.h"] = header.String()
 }
