@@ -4,7 +4,7 @@
 - **How strict is "always passed along together"?** A group here is two or more values that some call hands on together, and that at least two functions could take. Other calls may pass unrelated values to those functions, and they build the struct on the spot.
 - **What counts as a removed argument?** Each call to a function that takes a struct of n fields has n - 1 fewer arguments, even if it has to build the struct.
 - **Are groups weighed again after every choice?** Here they're chosen in rounds, which keeps a large package quick. A round takes each group that shares no taking function with a better one, as they stand when it begins, and the next round weighs the rest again. So a group that only another choice makes possible can lose to one that was chosen in the same round.
-- **May exported functions change?** The spec only protects functions that satisfy an interface or are used as values. But the callers of a library's exported functions are out of sight, so those keep their signatures too.
+- **May exported functions change?** The spec only protects functions that satisfy an interface or are used as values. But the callers of a library's exported functions are out of sight, so those keep their signatures too. A package main counts as a library only if it has no `func main`, so a plugin that has one isn't protected.
 
 ## Rules that must always hold
 1. Every function receives the same values as before.
@@ -16,9 +16,9 @@
 
 ## Other rules
 - A function also keeps its signature if it's called as `f(g())` with several results, is declared or called in a generated file, has no body, or has a directive such as `//go:linkname`.
-- Files for other platforms or build tags, cgo files, assembly and external tests are never changed, and the functions that they name keep their signatures. A package that needs its cgo files to compile is refused.
+- Files for other platforms or build tags, cgo files, assembly, headers and external tests are never changed, and the functions that they name keep their signatures. So do those that a `//go:linkname` in the folder names, but one in another folder isn't seen. A package that needs its cgo files to compile is refused.
 - A method counts as satisfying an interface if it matches any one method of an interface that the package writes or imports.
-- An exported method keeps its signature, even with `--exported`, unless it's in package main and its type can't get into an interface.
+- An exported method keeps its signature, even with `--exported`, unless it's in a program, its type can't get into an interface, and the folder has none of those unchecked files.
 - These parameters never become fields: unnamed, blank and variadic ones, a `context.Context`, one whose type has a type parameter, one that `:=` assigns to, one that's passed a generic function, and a struct from an earlier run, which is recognized by its comment.
 - A value is followed only where it's passed as a plain variable to a parameter of the identical type, and only to the first such parameter that's free. Any two or more of a group's values are a group too.
 - Of two groups that remove as many arguments, the one with more fields wins, and then the one that's declared first. What's left of the loser may still be bundled.

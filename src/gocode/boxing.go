@@ -6,8 +6,8 @@ import (
 	"go/types"
 )
 
-// boxing finds the types whose values may end up in an interface. No package can import main, so
-// that's the only way for another package to reach one of its methods.
+// boxing finds the types whose values may end up in an interface. Only its own tests can import a
+// program, so that's the only way for a library to reach one of its methods.
 type boxing struct {
 	code  *Package
 	boxed map[*types.Named]bool

@@ -67,3 +67,20 @@ func (f File) hasDirectiveThatNeeds(path string) bool {
 	}
 	return false
 }
+
+// linkedNames finds the names on either side of each `//go:linkname local path.target`, in any of
+// the folder's files.
+func (p *Package) linkedNames() map[string]bool {
+	found := map[string]bool{}
+	for _, source := range p.sources {
+		for _, line := range strings.Split(source.Text, "\n") {
+			if directive(strings.TrimSpace(line)) != "linkname" {
+				continue
+			}
+			for _, symbol := range strings.Fields(line)[1:] {
+				found[symbol[strings.LastIndexByte(symbol, '.')+1:]] = true
+			}
+		}
+	}
+	return found
+}

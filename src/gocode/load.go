@@ -33,22 +33,27 @@ type File struct {
 type Package struct {
 	Files []File
 	// Outside holds the files that can't be checked with the rest: those for other platforms, of
-	// other packages, in assembly or using cgo.
+	// other packages, in assembly or using cgo, and the headers that assembly may include.
 	Outside []Source
 	Types   *types.Package
 	Info    *types.Info
+	sources []Source // all of the folder's
 	fileSet *token.FileSet
 }
 
 // Parse parses the files that belong to the package, and sets the others aside.
 func Parse(sources []Source) (*Package, error) {
-	p := &Package{fileSet: token.NewFileSet()}
+	p := &Package{sources: sources, fileSet: token.NewFileSet()}
 	for _, source := range sources {
+		if !isGo(source) {
+			p.Outside = append(p.Outside, source)
+			continue
+		}
 		isBuilt, err := isBuiltOn(build.Default.GOOS, build.Default.GOARCH, source)
 		if err != nil {
 			return nil, err
 		}
-		if !isBuilt || !strings.HasSuffix(source.Name, ".go") {
+		if !isBuilt {
 			p.Outside = append(p.Outside, source)
 			continue
 		}
@@ -134,6 +139,8 @@ func isBuiltOn(system, processor string, source Source) (bool, error) {
 	}
 	return isBuilt, nil
 }
+
+func isGo(source Source) bool { return strings.HasSuffix(source.Name, ".go") }
 
 func isTest(source Source) bool { return strings.HasSuffix(source.Name, "_test.go") }
 

@@ -9,10 +9,7 @@ import (
 
 // Names lists the identifiers in all of the folder's files, even those that aren't built here.
 func (p *Package) Names() (names []string) {
-	for _, file := range p.Files {
-		names = append(names, identifiers(file.Source)...)
-	}
-	for _, source := range p.Outside {
+	for _, source := range p.sources {
 		names = append(names, identifiers(source)...)
 	}
 	slices.Sort(names)

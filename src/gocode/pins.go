@@ -4,8 +4,6 @@ import (
 	"go/ast"
 	"go/token"
 	"go/types"
-	"slices"
-	"strings"
 )
 
 // Pin is a reason why a function has to keep its signature. The names are those in golang.stet.
@@ -43,7 +41,7 @@ func (u *Usage) FindPins() *Pins {
 		interfaceMethods: p.interfaceMethods(),
 		outsideNames:     p.outsideNames(),
 		linkedNames:      p.linkedNames(),
-		isClosed:         p.Types.Name() == "main" && !slices.ContainsFunc(p.Outside, p.sharesScopeWith),
+		isClosed:         p.isProgram() && len(p.Outside) == 0,
 		boxedTypes:       p.boxedTypes(),
 	}
 }
@@ -72,7 +70,12 @@ func (pins *Pins) Of(function *Function) Pin {
 
 // Exports reports whether other packages can call the function by name.
 func (p *Package) Exports(function *Function) bool {
-	return function.Object.Exported() && p.Types.Name() != "main"
+	return function.Object.Exported() && !p.isProgram()
+}
+
+// A package main with no main function is a plugin, whose host looks its functions up by name.
+func (p *Package) isProgram() bool {
+	return p.Types.Name() == "main" && p.Types.Scope().Lookup("main") != nil
 }
 
 func (u *Usage) pinsByUse() map[*types.Func]Pin {
@@ -155,19 +158,5 @@ func (p *Package) outsideNames() map[string]bool {
 // sharesScopeWith reports whether an Outside file is part of this package in some other build.
 func (p *Package) sharesScopeWith(source Source) bool {
 	names := identifiers(source) // A Go file's first is the name of its package.
-	return !strings.HasSuffix(source.Name, ".go") || len(names) > 0 && names[0] == p.Types.Name()
-}
-
-func (p *Package) linkedNames() map[string]bool {
-	found := map[string]bool{}
-	for _, file := range p.Files {
-		for _, group := range file.Syntax.Comments {
-			for _, comment := range group.List {
-				if words := strings.Fields(comment.Text); len(words) > 1 && words[0] == "//go:linkname" {
-					found[words[1]] = true
-				}
-			}
-		}
-	}
-	return found
+	return !isGo(source) || len(names) > 0 && names[0] == p.Types.Name()
 }
