@@ -153,6 +153,19 @@ test home_file {
   "a_test.go", "tagged.go" => none
 }
 
+test "two files with the same build constraint can share a struct" {
+  header = "//go:build !plan9\n\npackage p;"
+  package = Golang.inspect(
+    [
+      Source { name: "a.go", text: header + `func f(a, b int) { g(a, b) }` },
+      Source { name: "b.go", text: header + `func g(a, b int) {}` },
+    ],
+    [],
+  )
+
+  expect describe(package) == ["1: f(a b) g(a b)"]
+}
+
 test "a part of a group may have a file to be declared in, though the whole has none" {
   package = Golang.inspect(
     [
