@@ -129,28 +129,51 @@ test "a part of a group wins if a function can then take it often enough" {
     == ["15: f(x1 y1) f(x2 y2) f(x3 y3) g(x y)"]
 }
 
-// The file that would declare the struct, if f is in one file and g in another.
-fn home_file(file_of_f: Str, file_of_g: Str) -> Text? {
-  constraint = if file_of_g == "tagged.go" { "//go:build !plan9\n\n" } else { "" }
-  package = Golang.inspect(
+// A Go file's name and constraint, with the builds that it's in.
+data Placement { suffix: Text, constraint: Text, builds: Set<Text> }
+
+// A build is named by its tags, which are x and y, and by t if it has the tests.
+fn placements() -> List<Placement> {
+  constraints: List<(Str, List<Text>)> = [
+    ("", ["", "x", "y", "xy"]),
+    ("//go:build !x", ["", "y"]),
+    ("//go:build !y", ["", "x"]),
+    ("//go:build !x && !y", [""]),
+    ("//go:build (!y && (!x))", [""]),
+    ("//go:build !x\n// +build !x", ["", "y"]),
+    ("/*\n//go:build !x\n*/", ["", "x", "y", "xy"]),
+  ]
+
+  constraints.flat_map(((constraint, builds)) => {
+    with_tests = builds.map(tags => "{tags}t")
     [
-      Source { name: file_of_f, text: `package p; func f(a, b int) { g(a, b) }` },
-      Source { name: file_of_g, text: constraint + `package p; func g(a, b int) {}` },
-    ],
+      Placement { suffix: "", constraint, builds: Set.of(builds + with_tests) },
+      Placement { suffix: "_test", constraint, builds: Set.of(with_tests) },
+    ]
+  })
+}
+
+fn Placement.source(self, stem: Str, declaration: Str) -> Source {
+  Source { name: "{stem}{@suffix}.go", text: "{@constraint}\n\npackage p; {declaration}" }
+}
+
+test "a struct is declared in the first file that's in every build that needs it, if there's one" {
+  first = each(placements())
+  second = each(placements())
+  package = Golang.inspect(
+    [first.source("a", `func f(a, b int) { g(a, b) }`), second.source("b", `func g(a, b int) {}`)],
     [],
   )
 
-  bundles = make(package, 2).bundles
-  home = (try bundles.first()).home
-  package.files[package.functions[home.function].file].source.name
-}
-
-test home_file {
-  "a.go", "b.go"           => "a.go"
-  "a_test.go", "b.go"      => "b.go"
-  "a_test.go", "b_test.go" => "a_test.go"
-  "a.go", "tagged.go"      => "a.go"
-  "a_test.go", "tagged.go" => none
+  homes = make(package, 2).bundles.map(bundle => package.functions[bundle.home.function].name)
+  expect homes.join(" ")
+    == if first.builds.has_all(second.builds) {
+      "f"
+    } else if second.builds.has_all(first.builds) {
+      "g"
+    } else {
+      ""
+    }
 }
 
 test "two files with the same build constraint can share a struct" {
