@@ -25,7 +25,7 @@
 - A struct takes the place of the first of its parameters that keeps every call's side effects in order. If there's none, that function keeps those parameters. Two arguments that can only panic may change places, as Go leaves their order open.
 - Variables that never change, and that several calls pass, are put in one struct just after the last is declared. Otherwise each call builds its own.
 - A field has its value's commonest name, and a struct is named after its first two fields. It's exported only if an exported function of a library takes it.
-- A struct is declared above the first function that takes it, in a file that's in every build that needs it. A group with no such file is skipped.
+- A struct is declared above the first function that takes it, in a file that's in every build that needs it. A group with no such file is skipped. Constraints are compared by the parts that `&&` joins, so `linux` is known to cover `linux && amd64` and a_linux_test.go, but `unix` isn't known to cover `linux`.
 - The search skips a combination of variables that are each in 200 others already, so it can miss a group in a function that passes on more than eight.
 - Only the files that change are formatted and saved. An import that's no longer used is dropped, or made blank if nothing else imports that package or a directive in the file needs it.
 - Nothing is saved if a source file is edited during the run. After an interrupted save, the next run finishes it from .bundler-committed, unless one of the remaining files has been edited.

@@ -24,6 +24,7 @@ pub fn draw(edit rng: Rng, has_side_effects: Bool) -> List<Source> {
     Source { name: "a.go", text: prelude },
     Source { name: "b.go", text: "//go:build !plan9\n\npackage p\n" },
     Source { name: "c_test.go", text: "package p\n" },
+    Source { name: "d_test.go", text: "//go:build !plan9\n\npackage p\n" },
   ]
 
   file_count = if rng.below(4) == 0 { sources.size } else { 1 }

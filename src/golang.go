@@ -78,7 +78,7 @@ func describe(code *gocode.Package) Package {
 		variableIDs: map[*types.Var]int{},
 	}
 	for _, file := range code.Files {
-		d.Files = append(d.Files, File{Source(file.Source), file.BuildScope()})
+		d.Files = append(d.Files, File{Source(file.Source), file.BuildConditions})
 	}
 	for _, function := range d.usage.Functions {
 		d.addFunction(function)

@@ -11,8 +11,8 @@ pub data InvalidPackage { message: Text }
 // A Go file that's built on this machine.
 pub data File {
   source: Source,
-  // Files with the same scope are always built together. It's empty for those in every build.
-  build_scope: Text,
+  // It's in the builds that meet all of these, such as "linux" and "go test".
+  build_conditions: List<Text>,
 }
 
 // Positions in a Package's lists.

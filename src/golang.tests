@@ -9,6 +9,7 @@ test "files are sorted by the builds that they're in" {
       Source { name: "external_test.go", text: "package p_test" },
       Source { name: "a_plan9.go", text: "package p" },
       Source { name: "tagged.go", text: "//go:build !plan9\n\npackage p" },
+      Source { name: "old.go", text: "// +build !plan9\n\npackage p" },
       Source { name: "ignored.go", text: "//go:build ignore\n\npackage main" },
       Source { name: "cgo.go", text: "package p\nimport \"C\"" },
       Source { name: "fast.s", text: "TEXT ·fast(SB),0,$0" },
@@ -16,8 +17,8 @@ test "files are sorted by the builds that they're in" {
     [],
   )
 
-  expect package.files.map(file => "{file.source.name}:{file.build_scope}")
-    == ["a.go:", "a_test.go:tests", "tagged.go:tagged.go"]
+  expect package.files.map(file => "{file.source.name}:{file.build_conditions.join(",")}")
+    == ["a.go:", "a_test.go:go test", "tagged.go:!plan9", "old.go:+build in old.go"]
 }
 
 test "each import that needs export data is listed once" {

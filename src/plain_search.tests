@@ -116,8 +116,9 @@ fn Model.weigh(self, group: [Values]) -> Choice? {
   }
 
   functions = @functions_of(choice)
-  scopes = Set.of(functions.map(id => copy @package.files[@package.functions[id].file].build_scope))
-  if functions.size >= 2 and (scopes.has("") or scopes.size == 1) { choice } else { none }
+  files = functions.map(id => copy @package.files[@package.functions[id].file].build_conditions)
+  has_home = files.any(home => files.all(other => home.all(condition => other.has(condition))))
+  if functions.size >= 2 and has_home { choice } else { none }
 }
 
 fn Model.first_place(self, parameters: Values) -> Taken? {

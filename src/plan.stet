@@ -303,9 +303,12 @@ fn field_positions(package: Package, carrier: Carrier) -> List<Size>? {
   carrier.filter_map(id => package.variables[id].position)
 }
 
-// Finds the first receiver whose file is in every build that any of the others is in.
+// Finds the first receiver whose file is in every build that any of the others is in. That file
+// has just the conditions that all of them have.
 fn find_home(package: Package, receivers: [Receiver]) -> Receiver? {
-  scopes = receivers.map(it => package.files[package.functions[it.function].file].build_scope[..])
-  if scopes.find("") is some(index) { return receivers[index] }
-  if scopes.all(scope => scope == scopes[0]) { receivers[0] } else { none }
+  conditions =
+    receivers.map(it => Set.of(package.files[package.functions[it.function].file].build_conditions))
+  var shared_by_all = copy conditions[0]
+  for own in conditions { shared_by_all = shared_by_all.intersection(own) }
+  receivers[try conditions.find(shared_by_all)]
 }

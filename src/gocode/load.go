@@ -4,14 +4,12 @@ package gocode
 
 import (
 	"errors"
-	"fmt"
 	"go/ast"
 	"go/build"
 	"go/importer"
 	"go/parser"
 	"go/token"
 	"go/types"
-	"io"
 	"slices"
 	"strings"
 )
@@ -25,8 +23,10 @@ type Source struct {
 // File is a parsed file that's built on this machine.
 type File struct {
 	Source
-	Syntax      *ast.File
-	isGenerated bool
+	Syntax *ast.File
+	// BuildConditions all have to hold for the file to be built. It may have none.
+	BuildConditions []string
+	isGenerated     bool
 }
 
 // Package is the Go package in a folder, with its own tests.
@@ -66,7 +66,7 @@ func Parse(sources []Source) (*Package, error) {
 			p.Outside = append(p.Outside, source)
 			continue
 		}
-		p.Files = append(p.Files, File{source, syntax, ast.IsGenerated(syntax)})
+		p.Files = append(p.Files, File{source, syntax, buildConditions(source, syntax), ast.IsGenerated(syntax)})
 	}
 	if len(p.Files) == 0 {
 		return nil, errors.New("there are no Go files that build here without cgo")
@@ -106,38 +106,6 @@ func (p *Package) check(libraries ExportData) (problems []types.Error) {
 	// The error that Check returns is the first of the problems.
 	p.Types, _ = config.Check(".", p.fileSet, files, p.Info)
 	return problems
-}
-
-// BuildScope is the same for files that are always built together, and is empty for those that
-// are in every build.
-func (f File) BuildScope() string {
-	// Only a name with no platform in it matches a platform that doesn't exist.
-	isPortable, _ := isBuiltOn("none", "none", Source{f.Name, "package p"})
-	switch {
-	case !isPortable || f.hasBuildConstraint():
-		return f.Name
-	case isTest(f.Source):
-		return "tests"
-	}
-	return ""
-}
-
-func (f File) hasBuildConstraint() bool {
-	header := f.Text[:f.Syntax.Package-f.Syntax.FileStart]
-	return strings.Contains(header, "//go:build") || strings.Contains(header, "+build")
-}
-
-func isBuiltOn(system, processor string, source Source) (bool, error) {
-	context := build.Default
-	context.GOOS, context.GOARCH, context.CgoEnabled = system, processor, false
-	context.OpenFile = func(string) (io.ReadCloser, error) {
-		return io.NopCloser(strings.NewReader(source.Text)), nil
-	}
-	isBuilt, err := context.MatchFile("", source.Name)
-	if err != nil {
-		return false, fmt.Errorf("%s: %w", source.Name, err)
-	}
-	return isBuilt, nil
 }
 
 func isGo(source Source) bool { return strings.HasSuffix(source.Name, ".go") }

@@ -98,8 +98,7 @@ func (p *Package) withoutImports(file File, unused map[*ast.ImportSpec]bool) str
 func (p *Package) staysImported(file File, spec *ast.ImportSpec, unused map[*ast.ImportSpec]bool) bool {
 	for _, other := range p.Files {
 		for _, candidate := range other.Syntax.Imports {
-			if !unused[candidate] && importPath(candidate) == importPath(spec) &&
-				(other.BuildScope() == "" || other.BuildScope() == file.BuildScope()) {
+			if !unused[candidate] && importPath(candidate) == importPath(spec) && other.isBuiltWith(file) {
 				return true
 			}
 		}

@@ -1,0 +1,78 @@
+package gocode
+
+import (
+	"fmt"
+	"go/ast"
+	"go/build"
+	"go/build/constraint"
+	"io"
+	"slices"
+	"strings"
+)
+
+func isBuiltOn(system, processor string, source Source) (bool, error) {
+	context := build.Default
+	context.GOOS, context.GOARCH, context.CgoEnabled = system, processor, false
+	context.OpenFile = func(string) (io.ReadCloser, error) {
+		return io.NopCloser(strings.NewReader(source.Text)), nil
+	}
+	isBuilt, err := context.MatchFile("", source.Name)
+	if err != nil {
+		return false, fmt.Errorf("%s: %w", source.Name, err)
+	}
+	return isBuilt, nil
+}
+
+// The condition of a test's file, which no tag can be mistaken for.
+const inTests = "go test"
+
+// buildConditions takes a file that's built on this machine.
+func buildConditions(source Source, syntax *ast.File) (conditions []string) {
+	// Only a name that doesn't ask for a system or a processor matches one that doesn't exist.
+	system, processor, nameOnly := build.Default.GOOS, build.Default.GOARCH, Source{source.Name, "package p"}
+	if isBuilt, _ := isBuiltOn("none", processor, nameOnly); !isBuilt {
+		conditions = append(conditions, system)
+	}
+	if isBuilt, _ := isBuiltOn(system, "none", nameOnly); !isBuilt {
+		conditions = append(conditions, processor)
+	}
+	if isTest(source) {
+		conditions = append(conditions, inTests)
+	}
+
+	var oldStyle []string
+	for _, group := range syntax.Comments {
+		if group.Pos() > syntax.Package {
+			break
+		}
+		for _, comment := range group.List {
+			if constraint.IsGoBuild(comment.Text) {
+				expression, err := constraint.Parse(comment.Text)
+				if err != nil {
+					panic("go/build accepted " + comment.Text)
+				}
+				return append(conditions, conjuncts(expression)...)
+			}
+			if constraint.IsPlusBuild(comment.Text) {
+				// Go may or may not heed it, so this is a condition that no other file shares.
+				oldStyle = []string{"+build in " + source.Name}
+			}
+		}
+	}
+	return append(conditions, oldStyle...)
+}
+
+// conjuncts splits an expression at each && that isn't inside a || or a !.
+func conjuncts(expression constraint.Expr) []string {
+	if both, isAnd := expression.(*constraint.AndExpr); isAnd {
+		return append(conjuncts(both.X), conjuncts(both.Y)...)
+	}
+	return []string{expression.String()}
+}
+
+// isBuiltWith reports whether f is sure to be in every build that other is in.
+func (f File) isBuiltWith(other File) bool {
+	return !slices.ContainsFunc(f.BuildConditions, func(condition string) bool {
+		return !slices.Contains(other.BuildConditions, condition)
+	})
+}
