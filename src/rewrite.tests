@@ -195,3 +195,47 @@ test "each call builds its own struct where one for all could be stale or out of
 
   expect revised("{chain} func main() \{ {body} }").count(`aBParams{a: x, b: y})`) == 2
 }
+
+// Revises a package whose builds differ in one file, and returns the file that they share. It has
+// to type-check in the other build too.
+fn revised_in_two_builds(common: Str, here: Str, elsewhere: Str) -> Text {
+  other = Source { name: "other.go", text: "//go:build other\n\npackage main; {elsewhere}" }
+  files = revised_files([
+    main_file(common),
+    Source { name: "here.go", text: "//go:build !other\n\npackage main; {here}" },
+    other,
+  ])
+
+  main = files.first_where(file => file.name == "main.go") else panic("no file is dropped")
+  _ = Golang.inspect([main, Source { ..other, text: "package main; {elsewhere}" }], [])
+  main.text
+}
+
+test "a variable that another build may change isn't put in one struct for several calls" {
+  expect revised_in_two_builds(
+    `
+      type meter int
+      func f(m meter, n int) { g(m, n) }
+      func g(m meter, n int) {}
+      func main() { m, n := meter(0), 1; f(m, n); m.bump(); f(m, n) }
+      `,
+    here: `func (meter) bump() {}`,
+    elsewhere: `func (m *meter) bump() { *m++ }`,
+  ).count(`f(mNParams{m: m, n: n})`) == 2
+}
+
+test "a call that means another method in another build is left alone" {
+  expect revised_in_two_builds(
+    `type plain struct{}; func (plain) add(a, b int) {}; func main() { sum{}.add(1, 2) }`,
+    here: `type sum struct{}; func (sum) add(a, b int) { fast(a, b) }; func fast(a, b int) {}`,
+    elsewhere: `type sum struct{ plain }`,
+  ).contains(`sum{}.add(1, 2)`)
+}
+
+test "types that are identical only in this build don't share a field" {
+  expect revised_in_two_builds(
+    `func f(h handle, n int) {}; func g(h, n int) { _ = h + n }`,
+    here: `type handle = int; func main() { h, n := 1, 2; f(h, n); g(h, n) }`,
+    elsewhere: `type handle = uintptr`,
+  ).contains(`func g(h, n int)`)
+}
