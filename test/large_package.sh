@@ -3,6 +3,6 @@
 set -e
 
 go build -o generator "$(dirname "$0")"/generator/*.go
-./generator 1 2000 large
+./generator 1 2000 2 large
 timeout 120 "$PROGRAM" large > report
 [ "$(grep -c ' removes ' report)" -ge 1000 ]

@@ -1,4 +1,5 @@
-// generator SEED CHAINS FOLDER writes a random Go package, made of that many chains of functions.
+// generator SEED CHAINS BUILDS FOLDER writes a random Go package, made of that many chains of
+// functions, that can be built in one way or in two.
 // Each function prints the values that it receives, and each side effect prints itself as it
 // happens. For an even seed the package is a library, and FOLDER/user is a program that imports it.
 package main
@@ -52,6 +53,9 @@ var formats = map[string]string{
 	"counter": "counter(%s)",
 	"record":  "record{row: big{%s}}",
 	"T":       "T(%s)",
+	"meter":   "meter(%s)",
+	"window":  "window{%s, 0}",
+	"handle":  "open(%s)",
 }
 
 // Expressions of type int, and statements, that change the variable $ of each type. Those under ""
@@ -61,6 +65,9 @@ var changingExpressions = map[string][]string{
 	"big":     {"fill($[:])", "set(&$[2], tick())"},
 	"counter": {"$.bump()", "($).bump()", "func(bump func() int) int { return bump() }($.bump)"},
 	"record":  {"$.bump()", "$.counter.bump()", "fill($.row[1:])", "set(&($.row), big{tick()})"},
+	"meter":   {"$.bump()", "func(bump func() int) int { return bump() }($.bump)"},
+	"window":  {"fill($[:])", "set(&$[0], tick())"},
+	"handle":  {"set(&$.n, tick())"},
 }
 
 var changingStatements = map[string][]string{
@@ -68,6 +75,8 @@ var changingStatements = map[string][]string{
 	"int":    {"$++", "$ += tick()", "for $ = range (big{}) {}", "select { case $ = <-ready(): }"},
 	"big":    {"$[3] = tick()"},
 	"record": {"$.counter--", "$.row[4] = tick()"},
+	"window": {"$[1] = tick()"},
+	"handle": {"$.n++"},
 }
 
 type variable struct{ name, kind string }
@@ -99,23 +108,21 @@ func oneIn(n int) bool { return random.Intn(n) == 0 }
 
 func pick[T any](choices ...T) T { return choices[random.Intn(len(choices))] }
 
-// Builds with the tag `lean` leave this file out, so the others can't use a struct that's in it.
-const optionalFile = "a.go"
-
 var files = map[string]*strings.Builder{optionalFile: {}, "b.go": {}, "c.go": {}, "main.go": {}}
 
 var packageName = "main"
 
-// The whole text of each of the other files.
-var otherFiles = map[string]string{}
+// The text of each file that's finished.
+var wholeFiles = map[string]string{}
 
-func addFile(name, text string) { otherFiles[name] = "package " + packageName + "\n\n" + text }
+func addFile(name, text string) { wholeFiles[name] = "package " + packageName + "\n\n" + text }
 
 // The statements that start the chains, and those by which another package shows their signatures.
 var starts, outsideUses strings.Builder
 
 func main() {
-	seed, folder := number(os.Args[1]), os.Args[3]
+	seed, folder := number(os.Args[1]), os.Args[4]
+	hasTwoBuilds = number(os.Args[3]) == 2
 	random = rand.New(rand.NewSource(int64(seed)))
 	start := "main"
 	if seed%2 == 0 {
@@ -126,6 +133,9 @@ func main() {
 		if id%10 == 0 {
 			addImporters(id)
 		}
+		if id%10 == 0 && hasTwoBuilds {
+			addAliasUsers(id)
+		}
 	}
 
 	if packageName != "main" {
@@ -135,10 +145,12 @@ func main() {
 	}
 	fmt.Fprintf(files["main.go"], "%s\nfunc %s() {\n%s}\n", prelude, start, &starts)
 	for file, text := range files {
-		constraint := map[string]string{optionalFile: "//go:build !lean\n\n"}[file]
-		save(folder, file, fmt.Sprintf("%spackage %s\n\nimport \"fmt\"\n%s", constraint, packageName, text))
+		addFile(file, "import \"fmt\"\n"+text.String())
 	}
-	for file, text := range otherFiles {
+	if hasTwoBuilds {
+		addFilesOfBuilds()
+	}
+	for file, text := range wholeFiles {
 		save(folder, file, text)
 	}
 	// Before Go 1.22, all of a loop's iterations share its variables.
@@ -169,6 +181,9 @@ func addChain(id int) {
 	var pool []variable
 	for _, name := range []string{"date", "venue", "start", "end", "rate", "params"} {
 		kind := pick("int", "int", "string", "any", "big", "counter", "record")
+		if hasTwoBuilds && oneIn(4) {
+			kind = pick(varyingKinds...)
+		}
 		if isGeneric && oneIn(3) {
 			kind = "T"
 		}
@@ -190,8 +205,11 @@ func addChain(id int) {
 		if f.name[0] == 'F' && f.receiver == "" && !f.isGeneric {
 			fmt.Fprintf(&outsideUses, "fmt.Printf(\"%%T\\n\", random.%s)\n", f.name)
 		}
-		if packageName != "main" && f.receiver == "" && !f.isGeneric && oneIn(8) {
+		if packageName != "main" && !hasTwoBuilds && f.receiver == "" && !f.isGeneric && oneIn(8) {
 			addHiddenCaller(f)
+		}
+		if hasTwoBuilds && f.receiver == "studio" && oneIn(3) {
+			addOverride(f, pool, chain[i+1:])
 		}
 	}
 	starts.WriteString(meeting(chain[len(chain)-1]) + start)
@@ -316,11 +334,15 @@ func meeting(callee function) (text string) {
 
 // expand writes one of the statements around a call.
 func expand(calling string, target variable) string {
+	choices := statements
+	if target.kind == "window" || target.kind == "handle" {
+		choices = choices[:len(choices)-1] // The last one would pass on a nil.
+	}
 	return strings.NewReplacer(
 		"CALL", calling,
 		"CHANGE", target.change(pick(changingExpressions, changingStatements)),
 		"NAME", fmt.Sprint("n", random.Int()),
-	).Replace(target.fillIn(pick(statements...)))
+	).Replace(target.fillIn(pick(choices...)))
 }
 
 func call(callee function, scope []variable, later []function) string {

@@ -70,7 +70,7 @@ func addFilesOfHiddenCallers() {
 	imports := "import (\"fmt\"; _ \"unsafe\")\nvar _ fmt.Stringer\n\n"
 	addFile("hidden.go", imports+linkedCallers.String())
 	// The test has the prelude's types too, with the same layouts.
-	otherFiles["hidden_test.go"] = "package random_test\nimport _ \"random\"\n" + imports + prelude + testCallers.String()
-	otherFiles["hidden.s"] = "#include \"textflag.h\"\n#include \"hidden.h\"\n" + assembly.String()
-	otherFiles["hidden.h"] = header.String()
+	wholeFiles["hidden_test.go"] = "package random_test\nimport _ \"random\"\n" + imports + prelude + testCallers.String()
+	wholeFiles["hidden.s"] = "#include \"textflag.h\"\n#include \"hidden.h\"\n" + assembly.String()
+	wholeFiles["hidden.h"] = header.String()
 }
