@@ -63,7 +63,7 @@ type describer struct {
 	code        *gocode.Package
 	usage       *gocode.Usage
 	pins        *gocode.Pins
-	typeIDs     gocode.TypeIDs
+	typeIDs     *gocode.TypeIDs
 	functionIDs map[*types.Func]int
 	variableIDs map[*types.Var]int
 }
@@ -74,6 +74,7 @@ func describe(code *gocode.Package) Package {
 		code:        code,
 		usage:       usage,
 		pins:        usage.FindPins(),
+		typeIDs:     code.NewTypeIDs(),
 		functionIDs: map[*types.Func]int{},
 		variableIDs: map[*types.Var]int{},
 	}

@@ -43,6 +43,7 @@ pub table Pin         | reason: Str {
   generated           | "it appears in a generated file"
   named_outside       | "a file that isn't checked with the package names it"
   linked              | "the compiler or the linker relies on it"
+  ambiguous           | "in another build, its calls may mean another method of that name"
   reflected           | "other packages may reach it through an interface or reflection"
   exported            | "it's exported, and --exported wasn't given"
 }
@@ -55,7 +56,7 @@ pub data Variable {
   name: Text,
   function: FunctionId,
   position: Size?,  // among the function's parameters, if it's one
-  type_id: Size,    // equal for identical types
+  type_id: Size,    // equal for types that are identical in every build
   uses: List<Span>,
   // The first place where a new statement could read it, unless it may change after that.
   settled_at: Size?,

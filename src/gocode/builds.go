@@ -76,3 +76,13 @@ func (f File) isBuiltWith(other File) bool {
 		return !slices.Contains(other.BuildConditions, condition)
 	})
 }
+
+// dependsOnBuild reports whether the platform or a tag decides which Go files the package has.
+func (p *Package) dependsOnBuild() bool {
+	for _, file := range p.Files {
+		if slices.ContainsFunc(file.BuildConditions, func(condition string) bool { return condition != inTests }) {
+			return true
+		}
+	}
+	return slices.ContainsFunc(p.Outside, func(source Source) bool { return isGo(source) && p.sharesScopeWith(source) })
+}

@@ -106,13 +106,13 @@ func (u *Usage) noteChanges(node ast.Node) {
 			u.markChanged(node.X)
 		}
 	case *ast.SliceExpr:
-		if mayBeArray(info.TypeOf(node.X)) {
+		if u.mayBeArray(info.TypeOf(node.X)) {
 			u.markChanged(node.X)
 		}
 	case *ast.SelectorExpr:
 		selection := info.Selections[node]
-		if selection != nil && selection.Kind() == types.MethodVal && !isPointer(selection.Recv()) &&
-			isPointer(selection.Obj().(*types.Func).Signature().Recv().Type()) {
+		if selection != nil && selection.Kind() == types.MethodVal && !u.isAlwaysPointer(selection.Recv()) &&
+			u.mayBePointer(selection.Obj().(*types.Func).Signature().Recv().Type()) {
 			u.markChanged(node.X)
 		}
 	}
@@ -126,11 +126,11 @@ func (u *Usage) markChanged(place ast.Expr) {
 			u.IsChanged[local] = true
 		}
 	case *ast.SelectorExpr:
-		if selection := u.code.Info.Selections[place]; selection != nil && !isPointer(selection.Recv()) {
+		if selection := u.code.Info.Selections[place]; selection != nil && !u.isAlwaysPointer(selection.Recv()) {
 			u.markChanged(place.X)
 		}
 	case *ast.IndexExpr:
-		if mayBeArray(u.code.Info.TypeOf(place.X)) {
+		if u.mayBeArray(u.code.Info.TypeOf(place.X)) {
 			u.markChanged(place.X)
 		}
 	}
@@ -147,8 +147,14 @@ func isPointer(t types.Type) bool {
 	return is
 }
 
+// In a package with other builds, these three don't trust the type that this build has.
+
+func (u *Usage) isAlwaysPointer(t types.Type) bool { return isPointer(t) && !u.code.hasOtherBuilds }
+
+func (u *Usage) mayBePointer(t types.Type) bool { return isPointer(t) || u.code.hasOtherBuilds }
+
 // A type parameter's underlying type is an interface.
-func mayBeArray(t types.Type) bool {
+func (u *Usage) mayBeArray(t types.Type) bool {
 	_, isArray := t.Underlying().(*types.Array)
-	return isArray || types.IsInterface(t)
+	return isArray || types.IsInterface(t) || u.code.hasOtherBuilds
 }

@@ -37,8 +37,10 @@ type Package struct {
 	Outside []Source
 	Types   *types.Package
 	Info    *types.Info
-	sources []Source // all of the folder's
-	fileSet *token.FileSet
+	// hasOtherBuilds says that a name in the checked files may mean something else in another build.
+	hasOtherBuilds bool
+	sources        []Source // all of the folder's
+	fileSet        *token.FileSet
 }
 
 // Parse parses the files that belong to the package, and sets the others aside.
@@ -83,6 +85,7 @@ func Load(sources []Source, libraries ExportData) (*Package, error) {
 	if problems := p.check(libraries); len(problems) > 0 {
 		return nil, problems[0]
 	}
+	p.hasOtherBuilds = p.dependsOnBuild()
 	return p, nil
 }
 

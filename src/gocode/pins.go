@@ -17,6 +17,7 @@ const (
 	Generated          Pin = "generated"
 	NamedOutside       Pin = "named_outside"
 	Linked             Pin = "linked"
+	Ambiguous          Pin = "ambiguous"
 	Reflected          Pin = "reflected"
 	Exported           Pin = "exported"
 )
@@ -28,6 +29,7 @@ type Pins struct {
 	interfaceMethods map[string][]*types.Func
 	outsideNames     map[string]bool
 	linkedNames      map[string]bool
+	methodCounts     map[string]int // by name
 	// isClosed says that only the checked files can put the package's values in an interface.
 	isClosed   bool
 	boxedTypes map[*types.Named]bool
@@ -41,7 +43,8 @@ func (u *Usage) FindPins() *Pins {
 		interfaceMethods: p.interfaceMethods(),
 		outsideNames:     p.outsideNames(),
 		linkedNames:      p.linkedNames(),
-		isClosed:         p.isProgram() && len(p.Outside) == 0,
+		methodCounts:     u.methodCounts(),
+		isClosed:         p.isProgram() && len(p.Outside) == 0 && !p.hasOtherBuilds,
 		boxedTypes:       p.boxedTypes(),
 	}
 }
@@ -60,6 +63,8 @@ func (pins *Pins) Of(function *Function) Pin {
 		return NamedOutside
 	case function.Syntax.Body == nil || pins.linkedNames[name] || function.hasDirective():
 		return Linked
+	case isMethod && pins.code.hasOtherBuilds && pins.methodCounts[name] > 1:
+		return Ambiguous
 	case object.Exported() && isMethod && (!pins.isClosed || pins.boxedTypes[function.receiverType()]):
 		return Reflected
 	case pins.code.Exports(function):
@@ -99,6 +104,16 @@ func (u *Usage) pinsByUse() map[*types.Func]Pin {
 		}
 	}
 	return pins
+}
+
+func (u *Usage) methodCounts() map[string]int {
+	counts := map[string]int{}
+	for _, function := range u.Functions {
+		if function.Syntax.Recv != nil {
+			counts[function.Object.Name()]++
+		}
+	}
+	return counts
 }
 
 // matchesInterface asks only for one matching method, and not whether the receiver has the

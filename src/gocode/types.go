@@ -5,23 +5,52 @@ import (
 	"slices"
 )
 
-// TypeIDs numbers types, so that identical ones have the same number.
-type TypeIDs struct{ seen []types.Type }
+// TypeIDs numbers types, so that those that are identical in every build have the same number.
+type TypeIDs struct {
+	code *Package
+	seen []spelledType
+}
+
+// An alias may stand for another type in another build.
+type spelledType struct {
+	types.Type
+	aliases []*types.TypeName // in the order of walkType, with nil for each part that isn't one
+}
+
+func (p *Package) NewTypeIDs() *TypeIDs { return &TypeIDs{code: p} }
 
 func (ids *TypeIDs) Of(t types.Type) int {
-	id := slices.IndexFunc(ids.seen, func(other types.Type) bool { return types.Identical(t, other) })
+	spelled := spelledType{Type: t}
+	if ids.code.hasOtherBuilds {
+		spelled.aliases = aliasesIn(t)
+	}
+	id := slices.IndexFunc(ids.seen, func(other spelledType) bool {
+		return types.Identical(t, other.Type) && slices.Equal(spelled.aliases, other.aliases)
+	})
 	if id < 0 {
 		id = len(ids.seen)
-		ids.seen = append(ids.seen, t)
+		ids.seen = append(ids.seen, spelled)
 	}
 	return id
 }
 
+func aliasesIn(t types.Type) (aliases []*types.TypeName) {
+	walkType(t, func(part types.Type) {
+		if alias, isAlias := part.(*types.Alias); !isAlias {
+			aliases = append(aliases, nil)
+		} else if alias.Obj().Pkg() != nil { // `any` is the same everywhere.
+			aliases = append(aliases, alias.Obj())
+		}
+	})
+	return aliases
+}
+
 // walkType visits t and the types that it's written with. It doesn't look inside a named type.
 func walkType(t types.Type, visit func(types.Type)) {
-	t = types.Unalias(t)
 	visit(t)
 	switch t := t.(type) {
+	case *types.Alias:
+		walkType(t.Rhs(), visit)
 	case *types.Map:
 		walkType(t.Key(), visit)
 		walkType(t.Elem(), visit)
