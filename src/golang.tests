@@ -203,6 +203,10 @@ test "an import that a directive needs is kept" {
   expect tidied(text, "b.go").contains(`import _ "unsafe"`)
 }
 
+test "an import is dropped without cutting a comment in two" {
+  expect tidied("package p\nimport \"unsafe\" /* one\ntwo */", "b.go").contains("two */")
+}
+
 test "a revision that doesn't type-check is refused" {
   expect tidied("package p; var x = y", "b.go") fails InvalidPackage {
     message: "a.go:3:9: undefined: y",

@@ -196,6 +196,15 @@ test "each call builds its own struct where one for all could be stale or out of
   expect revised("{chain} func main() \{ {body} }").count(`aBParams{a: x, b: y})`) == 2
 }
 
+test "a type parameter that an alias ignores still can't be in a field" {
+  expect revised(`
+    type ID[T any] = int
+    func f[T any](id ID[T], a, b int) { g(id, a, b) }
+    func g(id, a, b int) {}
+    `)
+    .contains(`func f[T any](id ID[T], params aBParams)`)
+}
+
 // Revises a package whose builds differ in one file, and returns the file that they share. It has
 // to type-check in the other build too.
 fn revised_in_two_builds(common: Str, here: Str, elsewhere: Str) -> Text {

@@ -76,3 +76,15 @@ echo 'package p; func h(a, b int) { g(a, b) }' > "native/b_${system}_test.go"
 printf '//go:build %s\n\npackage p; func g(a, b int) {}' "$system" > native/c.go
 "$PROGRAM" native | grep -q "taken by f, h, g"
 grep -q "^type aBParams" native/c.go
+
+# A dot import takes names that the package never writes.
+mkdir -p dotted/shapes
+printf 'module dotted\n\ngo 1.23\n' > dotted/go.mod
+echo 'package shapes; type XYParams struct{}; type Unit int' > dotted/shapes/a.go
+cat > dotted/a.go <<'END'
+package dotted
+import . "dotted/shapes"
+func Draw(x, y Unit) { plot(x, y) }
+func plot(x, y Unit) {}
+END
+"$PROGRAM" --exported dotted | grep -q "^XYParams2{X, Y}"
