@@ -207,6 +207,20 @@ test "an import is dropped without cutting a comment in two" {
   expect tidied("package p\nimport \"unsafe\" /* one\ntwo */", "b.go").contains("two */")
 }
 
+test "whatever comments are around an unused import, it's dropped and the others stay" {
+  before = each("", "// a\n", "/* a */ ", "/* a\nb */ ")
+  after = each("", " // c", " /* c */", " /* c\nd */", " /* c */ // d")
+  imports = each(
+    "{before}import u \"unsafe\"{after}\nimport v \"unsafe\"",
+    "import (\n{before}u \"unsafe\"{after}\nv \"unsafe\"\n)",
+    "import (v \"unsafe\"\n{before}u \"unsafe\"{after}\n)",
+    "import v \"unsafe\"\n{before}import (\nu \"unsafe\"\n){after}",
+  )
+
+  text = tidied("package p\n{imports}\nvar _ v.Pointer", "b.go")
+  expect text.count(`"unsafe"`) == 1 and text.contains(`v "unsafe"`)
+}
+
 test "a revision that doesn't type-check is refused" {
   expect tidied("package p; var x = y", "b.go") fails InvalidPackage {
     message: "a.go:3:9: undefined: y",

@@ -205,6 +205,34 @@ test "a type parameter that an alias ignores still can't be in a field" {
     .contains(`func f[T any](id ID[T], params aBParams)`)
 }
 
+const type_shapes: List<Text> = [
+  "*$",
+  "[]$",
+  "[2]$",
+  "chan $",
+  "map[*$]int",
+  "map[int]$",
+  "func($)",
+  "func() $",
+  "struct\{ x $ }",
+  "interface\{ m($) }",
+  "Named[$]",
+  "Alias[$]",
+  "Ignoring[$]",
+]
+
+test "however a type is spelled, it becomes a field just if it has no type parameter" {
+  innermost = each("T", "int")
+  spelled = each(type_shapes).replace("$", each(type_shapes).replace("$", innermost))
+  text = revised("""
+    type Named[U any] []U; type Alias[U any] = []U; type Ignoring[U any] = int
+    func f[T any](a {spelled}, b int) \{ g[T](a, b) }
+    func g[T any](a {spelled}, b int) \{}
+    """)
+
+  expect text.contains("aBParams") == (innermost == "int")
+}
+
 // Revises a package whose builds differ in one file, and returns the file that they share. It has
 // to type-check in the other build too.
 fn revised_in_two_builds(common: Str, here: Str, elsewhere: Str) -> Text {
