@@ -78,7 +78,7 @@ pub data Package {
   functions: List<Function>,
   variables: List<Variable>,
   calls: List<Call>,
-  names: List<Text>,  // every identifier in the folder's files
+  names: List<Text>,  // every identifier in the folder's files, and those that they import
 }
 
 // Whether the variable is a parameter that a struct's field could replace.

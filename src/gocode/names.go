@@ -7,10 +7,14 @@ import (
 	"slices"
 )
 
-// Names lists the identifiers in all of the folder's files, even those that aren't built here.
+// Names lists the identifiers in all of the folder's files, even those that aren't built here,
+// and the names that imports give to the checked files.
 func (p *Package) Names() (names []string) {
 	for _, source := range p.sources {
 		names = append(names, identifiers(source)...)
+	}
+	for file := range p.Types.Scope().NumChildren() {
+		names = append(names, p.Types.Scope().Child(file).Names()...)
 	}
 	slices.Sort(names)
 	return slices.Compact(names)

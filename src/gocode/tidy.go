@@ -67,7 +67,12 @@ func (p *Package) withoutImports(file File, unused map[*ast.ImportSpec]bool) str
 	text := file.Text
 	deleteLines := func(node ast.Node) {
 		start, end := p.Offset(node.Pos()), p.Offset(node.End())
-		text = text[:strings.LastIndexByte(text[:start], '\n')] + text[end+strings.IndexByte(text[end:], '\n'):]
+		lineStart, lineEnd := strings.LastIndexByte(text[:start], '\n'), end+strings.IndexByte(text[end:], '\n')
+		// A /* comment */ may go on over other lines, so it has to stay.
+		if !strings.Contains(text[lineStart:start], "*/") && !strings.Contains(text[end:lineEnd], "/*") {
+			start, end = lineStart, lineEnd
+		}
+		text = text[:start] + text[end:]
 	}
 	isKept := func(each ast.Spec) bool {
 		spec := each.(*ast.ImportSpec)

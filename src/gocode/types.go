@@ -51,6 +51,9 @@ func walkType(t types.Type, visit func(types.Type)) {
 	switch t := t.(type) {
 	case *types.Alias:
 		walkType(t.Rhs(), visit)
+		for i := range t.TypeArgs().Len() {
+			walkType(t.TypeArgs().At(i), visit)
+		}
 	case *types.Map:
 		walkType(t.Key(), visit)
 		walkType(t.Elem(), visit)
