@@ -21,4 +21,12 @@ expect_no_fetch() {
   grep -q "module lookup disabled" errors
 }
 
-expect_no_fetch GOPRIVATE=example.invalid
+# These are the settings that choose where a module comes from. Each may be in the environment, or
+# in the file that `go env -w` writes.
+for setting in GOPROXY=direct GOPRIVATE=example.invalid 'GONOPROXY=*'; do
+  for flags in "" -mod=mod; do
+    expect_no_fetch "$setting" GOFLAGS=$flags
+    echo "$setting" > settings
+    expect_no_fetch GOENV="$PWD/settings" GOFLAGS=$flags
+  done
+done
