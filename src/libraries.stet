@@ -27,8 +27,15 @@ pub fn load(folder: Path, paths: [Text]) -> List<Library> {
 fn list_export_files(folder: Path, paths: [Text]) -> Text {
   command: Command = "go list -export -f \{\{.ImportPath}}=\{\{.Export}} -- {any_argument(paths)}"
 
-  // With no proxy, go downloads neither modules nor toolchains.
-  start = exec.Start { folder, settings: [EnvVar { name: "GOPROXY", value: "off" }] }
+  // With no proxy, and no module that may bypass it, go downloads neither modules nor toolchains.
+  start = exec.Start {
+    folder,
+    settings: [
+      EnvVar { name: "GOPROXY", value: "off" },
+      EnvVar { name: "GONOPROXY", value: "none" },
+    ],
+  }
+
   run = exec.run(command, start) catch e { fail Unavailable { message: "can't run go: {e}" } }
   output = run.output_if_ok() else fail Unavailable {
     message: "go list failed: {run.error.utf8_lossy().words().list().join(" ")}",
