@@ -142,6 +142,8 @@ fn placements() -> List<Placement> {
     ("//go:build (!y && (!x))", [""]),
     ("//go:build !x\n// +build !x", ["", "y"]),
     ("/*\n//go:build !x\n*/", ["", "x", "y", "xy"]),
+    ("/**/ //go:build !x", ["", "x", "y", "xy"]),
+    ("/**/ //go:build (", ["", "x", "y", "xy"]),
   ]
 
   constraints.flat_map(((constraint, builds)) => {
