@@ -46,7 +46,7 @@ func buildConditions(source Source, syntax *ast.File) (conditions []string) {
 			break
 		}
 		for _, comment := range group.List {
-			if constraint.IsGoBuild(comment.Text) {
+			if constraint.IsGoBuild(comment.Text) && beginsLine(source.Text, int(comment.Pos()-syntax.FileStart)) {
 				expression, err := constraint.Parse(comment.Text)
 				if err != nil {
 					panic("go/build accepted " + comment.Text)
@@ -60,6 +60,11 @@ func buildConditions(source Source, syntax *ast.File) (conditions []string) {
 		}
 	}
 	return append(conditions, oldStyle...)
+}
+
+func beginsLine(text string, offset int) bool {
+	before := strings.TrimPrefix(text[:offset], "\uFEFF")
+	return strings.TrimSpace(before[strings.LastIndexByte(before, '\n')+1:]) == ""
 }
 
 // conjuncts splits an expression at each && that isn't inside a || or a !.
