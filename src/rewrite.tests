@@ -276,3 +276,11 @@ test "types that are identical only in this build don't share a field" {
     elsewhere: `type handle = uintptr`,
   ).contains(`func g(h, n int)`)
 }
+
+test "arrays that are as long only in this build don't share a field" {
+  expect revised_in_two_builds(
+    `func f(h [size]byte, n int) {}; func g(h [4]byte, n int) { h = [4]byte{} }`,
+    here: `const size = 4; func main() { h, n := [4]byte{}, 2; f(h, n); g(h, n) }`,
+    elsewhere: `const size = 8`,
+  ).contains(`func g(h [4]byte, n int)`)
+}
