@@ -24,6 +24,8 @@ func open(n int) handle { return &struct{ n int }{n} }
 
 type ticket = int
 
+const size = 4
+
 type shop struct{ studio }
 `
 
@@ -39,6 +41,8 @@ type handle struct{ n int }
 func open(n int) handle { return handle{n} }
 
 type ticket = string
+
+const size = 8
 
 type shop struct{ studio }
 `
@@ -58,14 +62,15 @@ func addOverride(f function, pool []variable, later []function) {
 	starts.WriteString("{\n" + declare(pool) + call(f, pool, nil) + "\n}\n")
 }
 
-// addAliasUsers adds functions whose parameters may have the same types in the full build alone.
-func addAliasUsers(id int) {
+// addLookalikes adds functions whose parameters may have the same types in the full build alone.
+func addLookalikes(id int) {
 	shape := pick("%s", "[]%s", "func(%s)", "map[string]*%s")
+	spellings := pick([]string{"int", "ticket"}, []string{"[4]int", "[size]int", "[2 * size / 2]int"})
 	calls := ""
 	for i := range 3 {
-		kind := fmt.Sprintf(shape, pick("int", "ticket"))
-		fmt.Fprintf(files["b.go"], "\nfunc alias%d_%d(v %s, n int) { var _ %[3]s = v }\n", id, i, kind)
-		calls += fmt.Sprintf("; alias%d_%d(v, n)", id, i)
+		kind := fmt.Sprintf(shape, pick(spellings...))
+		fmt.Fprintf(files["b.go"], "\nfunc lookalike%d_%d(v %s, n int) { var _ %[3]s = v }\n", id, i, kind)
+		calls += fmt.Sprintf("; lookalike%d_%d(v, n)", id, i)
 	}
-	fmt.Fprintf(files[optionalFile], "\nfunc init() { var v %s; n := 0%s }\n", fmt.Sprintf(shape, "int"), calls)
+	fmt.Fprintf(files[optionalFile], "\nfunc init() { var v %s; n := 0%s }\n", fmt.Sprintf(shape, spellings[0]), calls)
 }

@@ -134,7 +134,7 @@ func main() {
 			addImporters(id)
 		}
 		if id%10 == 0 && hasTwoBuilds {
-			addAliasUsers(id)
+			addLookalikes(id)
 		}
 	}
 
