@@ -17,7 +17,7 @@
 ## Other rules
 - A function also keeps its signature if it's called as `f(g())` with several results, is declared or called in a generated file, has no body, or has a directive such as `//go:linkname`.
 - Files for other platforms or build tags, cgo files, assembly, headers and external tests are never changed, and the functions that they name keep their signatures. So do those that a `//go:linkname` in the folder names, but one in another folder isn't seen. A package that needs its cgo files to compile is refused.
-- If a platform or a tag decides which Go files the package has, its types may differ in another build. Then methods that share a name keep their signatures, an alias isn't identical to the type that it names, and a variable counts as changing if it's sliced, has a method called on it or has a part assigned to.
+- If a platform or a tag decides which Go files the package has, its types may differ in another build. Then methods that share a name keep their signatures, an alias isn't identical to the type that it names, a type such as `[size]byte` isn't put in a field, and a variable counts as changing if it's sliced, has a method called on it or has a part assigned to.
 - A method counts as satisfying an interface if it matches any one method of an interface that the package writes or imports.
 - An exported method keeps its signature, even with `--exported`, unless it's in a program, its type can't get into an interface, and the folder has no unchecked or constrained files.
 - These parameters never become fields: unnamed, blank and variadic ones, a `context.Context`, one whose type has a type parameter, one that `:=` assigns to, one that's passed a generic function, and a struct from an earlier run, which is recognized by its comment.

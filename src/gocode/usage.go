@@ -106,8 +106,21 @@ func (u *Usage) CanBeField(parameter Parameter) bool {
 	name := parameter.Name.Name
 	return name != "" && name != "_" && !isVariadic && !u.needsVariable[parameter.Object] &&
 		!hasTypeParameter(parameter.Object.Type()) &&
+		!(u.code.hasOtherBuilds && hasComputedLength(parameter.Type)) &&
 		// The context package asks that a Context never be put in a struct.
 		types.Unalias(parameter.Object.Type()).String() != "context.Context"
+}
+
+// hasComputedLength looks for an array whose length another build's constants might change.
+func hasComputedLength(written ast.Expr) bool {
+	for node := range ast.Preorder(written) {
+		if array, isArray := node.(*ast.ArrayType); isArray && array.Len != nil {
+			if _, isNumber := array.Len.(*ast.BasicLit); !isNumber {
+				return true
+			}
+		}
+	}
+	return false
 }
 
 // Local returns the local variable that an expression names, or nil.
