@@ -3,7 +3,10 @@
 ## Open questions about the spec
 - **How strict is "always passed along together"?** A group here is two or more values that some call hands on together, and that at least two functions could take. Other calls may pass unrelated values to those functions, and they build the struct on the spot.
 - **What counts as a removed argument?** Each call to a function that takes a struct of n fields has n - 1 fewer arguments, even if it has to build the struct.
-- **Are groups weighed again after every choice?** Here they're chosen in rounds, which keeps a large package quick. A round takes each group that shares no taking function with a better one, as they stand when it begins, and the next round weighs the rest again. So a group that only another choice makes possible can lose to one that was chosen in the same round.
+- **Are groups weighed again after every choice?** Here they're chosen in rounds, which keeps a large package quick. A round takes each group that shares no taking function with a better one, as they stand when it begins, and the next round weighs the rest again. So a group that only another choice makes possible can lose to one that was chosen in the same round. Choosing one at a time gave another result on 39 of 12,000 drawn packages, and removed more arguments on 3 of those and fewer on 18.
+- **May a very wide function miss its best group?** The search skips a combination of variables that are each in 200 others already, since trying all of them can take exponential time. That only affects a function that passes on more than eight, and the report doesn't mention it. With 16 parameters, passed to 14 functions that each lack a different one, the first struct removes 36 arguments where another would remove 56.
+- **Should Go's compiler check a revision before it's saved?** Only go/types does, on this machine's build. Compiling it would be slower and would need a go.mod, but it would catch the compiler's own rules, such as those that keep Go's runtime package from building once it's bundled. Other builds would need a list of the platforms and tags to try.
+- **Is a panic a side effect?** Here two arguments that can only panic may change places, as Go leaves their order open. So if both would, as in `f(1, *p, s[0])`, the program may stop with the other one's message.
 - **May exported functions change?** The spec only protects functions that satisfy an interface or are used as values. But the callers of a library's exported functions are out of sight, so those keep their signatures too. A package main counts as a library only if it has no `func main`, so a plugin that has one isn't protected.
 
 ## Rules that must always hold
@@ -11,7 +14,7 @@
 2. Arguments with side effects run in the same order as before.
 3. No parameter joins two bundles.
 4. A function that satisfies an interface, or is used as a value, keeps its signature.
-5. Of two groups that overlap, the one that removes more arguments is chosen first.
+5. Of two overlapping groups that a round finds, the one that removes more arguments is chosen first.
 6. My package is never left broken: it's revised completely and still compiles, or it's left alone.
 
 ## Other rules
@@ -23,11 +26,11 @@
 - These parameters never become fields: unnamed, blank and variadic ones, a `context.Context`, one whose type has a type parameter, one that `:=` assigns to, one that's passed a generic function, and a struct from an earlier run, which is recognized by its comment.
 - A value is followed only where it's passed as a plain variable to a parameter of the identical type, and only to the first such parameter that's free. Any two or more of a group's values are a group too.
 - Of two groups that remove as many arguments, the one with more fields wins, and then the one that's declared first. What's left of the loser may still be bundled.
-- A struct takes the place of the first of its parameters that keeps every call's side effects in order. If there's none, that function keeps those parameters. Two arguments that can only panic may change places, as Go leaves their order open.
+- A struct takes the place of the first of its parameters that keeps every call's side effects in order. If there's none, that function keeps those parameters.
 - Variables that never change, and that several calls pass, are put in one struct just after the last is declared. Otherwise each call builds its own.
 - A field has its value's commonest name, and a struct is named after its first two fields. It's exported only if an exported function of a library takes it.
 - A struct is declared above the first function that takes it, in a file that's in every build that needs it. A group with no such file is skipped. Constraints are compared by the parts that `&&` joins, so `linux` is known to cover `linux && amd64` and a_linux_test.go, but `unix` isn't known to cover `linux`.
-- The search skips a combination of variables that are each in 200 others already, so it can miss a group in a function that passes on more than eight.
 - Only the files that change are formatted and saved. An import that's no longer used is dropped, or made blank if nothing else imports that package or a directive in the file needs it.
 - Nothing is saved if a source file is edited during the run. After an interrupted save, the next run finishes it from .bundler-committed, unless one of the remaining files has been edited.
+- The package is read as this machine builds it with no tags, whatever GOOS, GOARCH or `-tags` say. One that imports a vendored package under another path, as some of Go's own commands do, may be refused.
 - A source file that's a symbolic link is refused. Nothing is downloaded, so the package's modules have to be there already.

@@ -31,7 +31,7 @@ test/booking.expected shows the result.
 
 It exits with 1 if the package doesn't compile, with 2 for a wrong option or trouble with files or with `go list`, and with 3 if the revision wouldn't compile, in which case nothing is saved.
 
-Go decides whether a whole struct escapes to the heap, and not each field, so bundling can add allocations. Measure hot code afterward.
+Go decides whether a whole struct escapes to the heap, and not each field, so bundling can add allocations. A closure that uses one field also keeps the others in memory. Measure hot code afterward.
 
 ## What's proved
 Go code (src/golang.go and src/gocode) reports the facts about a package, and nothing is proved about it. Stet code makes the decisions. Given those facts:
@@ -39,18 +39,19 @@ Go code (src/golang.go and src/gocode) reports the facts about a package, and no
 - **One bundle for each parameter.** In the finished plan, each function that takes a struct has the struct's parameters packed for it, and no parameter is packed for two structs.
 - **Order.** For each call that Go reports, the order of arguments that the rewriter works from has each old one exactly once, with a struct's values side by side. In it, an argument with side effects never changes places with another that has side effects or reads something that can change.
 - **No needless refusal.** A signature accepts a struct whenever its function isn't pinned, the parameters are free and one of their places keeps that order in the calls recorded for it. It takes the first such place. That no other calls are recorded is only tested.
-- **Ranking.** Of the groups that a round of the search offers, none is chosen if one that shares a function with it is counted as removing more arguments, and one with the highest count is always chosen. The plan lists its structs by that count. Finding the groups and counting are only tested.
-- **Dry runs.** A dry run changes no file, apart from what `go list` does to Go's cache.
+- **Ranking.** Groups are chosen in rounds. A group never wins a round over one that shares a function with it and is counted as removing more arguments, and one with the highest count always wins. The plan lists its structs by that count. Finding the groups, counting, and putting just the winners in the plan are only tested, so nothing proves that a struct is made at all.
+- **Dry runs.** In a dry run, the program itself changes no file. It still runs `go list`, which writes to Go's cache, and can update go.mod if GOFLAGS has `-mod=mod`.
 
 The proofs stop at the plan and at that order of arguments. None is about the text that's written.
 
 ## What's checked on every run
-Files are saved only after go/format and go/types have accepted the revised package. That covers the files that are built on this machine.
+Files are saved only after go/format and go/types have accepted the revised package. That covers the files that are built on this machine. Go's compiler isn't run on them, and no other platform or tag is checked, so build the package afterward.
 
 ## What's only tested
-- **That every function receives the same values.** Random programs and libraries print each function's arguments and each side effect, and have to print the same after bundling. They have several files, generics, loops and named results. Between two calls they change variables by assignment, pointers, pointer methods and slices of arrays, so a struct that's built once and goes stale would show. They have no goroutines, and import only fmt.
+- **That every function receives the same values.** Random programs and libraries print each function's arguments and each side effect, and have to print the same after bundling. They have several files, generics, loops, named results, directives, and callers in assembly or by `//go:linkname`. Between two calls they change variables by assignment, pointers, pointer methods and slices of arrays, so a struct that's built once and goes stale would show. They have no goroutines.
 - **That the search misses no group, counts rightly and breaks ties as NOTES.md says.** On 3,000 small drawn packages, half of which may have side effects in their calls, the chosen structs have to be those of a plain search that tries every set of variables (src/plain_search.tests). Their functions have at most six parameters. In much wider ones the search can miss a group.
 - Finding the functions that satisfy an interface or are used as values, finding the calls, and telling which arguments have side effects.
 - Naming, turning the plan into text, and leaving the structs of an earlier run out of new ones.
-- That a build which leaves out some of the files still compiles.
+- That another build, in which files are left out or types and methods differ, still compiles and prints the same.
+- That no module is downloaded.
 - That a kill, a power cut or a failing disk leaves the old package, or a new one that the next run finishes saving.

@@ -1,7 +1,7 @@
 // generator SEED CHAINS BUILDS FOLDER writes a random Go package, made of that many chains of
-// functions, that can be built in one way or in two.
-// Each function prints the values that it receives, and each side effect prints itself as it
-// happens. For an even seed the package is a library, and FOLDER/user is a program that imports it.
+// functions, with one build or two. Each function prints the values that it receives, and each side
+// effect prints itself as it happens. For an even seed the package is a library, and FOLDER/user is
+// a program that imports it.
 package main
 
 import (
