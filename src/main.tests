@@ -191,3 +191,41 @@ test "--exported gives a library's functions a struct that its callers can build
       `
   })
 }
+
+const quotes = `
+  package main
+
+  func Quote(start, end int) int { return price(start, end) }
+  func price(start, end int) int { return 150 * hours(start, end) }
+  func hours(start, end int) int { return end - start }
+
+  `
+
+test "an empty main doesn't make a plugin a program" with scenarios {
+  with_files([("p/main.go", quotes + "func main() \{\n\t// This is a plugin.\n}\n")], () => {
+    expect run_command("p") == CommandResult {
+      stdout: `
+        startEndParams{start, end} removes 2 arguments
+          taken by price, hours
+        Quote keeps its signature: it's exported, and --exported wasn't given
+
+        `,
+    }
+  })
+}
+
+test "--exported gives a plugin's functions a struct that its host can build" with scenarios {
+  with_files([("p/main.go", quotes + `func main() {}`)], () => {
+    expect run_command("--exported p") == CommandResult {
+      stdout: "StartEndParams\{Start, End} removes 2 arguments\n  taken by Quote, price, hours\n",
+    }
+  })
+}
+
+test "a program's exported functions may change" with scenarios {
+  with_files([("p/main.go", quotes + `func main() { println(Quote(13, 22)) }`)], () => {
+    expect run_command("p") == CommandResult {
+      stdout: "startEndParams\{start, end} removes 3 arguments\n  taken by Quote, price, hours\n",
+    }
+  })
+}
