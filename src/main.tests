@@ -229,3 +229,48 @@ test "a program's exported functions may change" with scenarios {
     }
   })
 }
+
+// A host can reach both the function and the method.
+const plugin = `
+  package main
+
+  type Desk struct{}
+  var Front Desk
+  func (Desk) Book(start, end int) { price(start, end) }
+  func Quote(start, end int)       { price(start, end) }
+  func price(start, end int)       { hours(start, end) }
+  func hours(start, end int)       {}
+  `
+
+test "a package main is revised as a library is, unless its main has a statement" with scenarios {
+  (declarations, is_library) = each(
+    ("", true),
+    (`func main() {}`, true),
+    ("func main() \{\n\n// println()\n/* println() */\n}", true),
+    (`func main() { ; }`, true),  // go/format removes the empty statement.
+    (`func main()`, true),
+    (`func init() { println() }; func main() {}`, true),
+    (`func (Desk) main() { println() }`, true),
+    (`func (Desk) main() { println() }; func main() {}`, true),
+    (`func (Desk) main() {}; func main() { println() }`, false),
+    (`func main() { ; return }`, false),
+    (`func main() { var _ int }`, false),
+    (`func main() { {} }`, false),
+  )
+
+  options = each("", "--exported")
+  files: List<(Str, Str)> = [
+    ("p/a.go", plugin),
+    ("p/main.go", "package main; {declarations}"),
+    ("library/a.go", plugin.replace("package main", "package library")),
+  ]
+
+  with_files(files, () => {
+    run = run_command("{options} p")
+    expect run.exit_code == 0
+    expect (run == run_command("{options} library")) == is_library
+    expect (read_file("p/a.go")?.replace("package main", "package library")
+        == read_file("library/a.go"))
+      == is_library
+  })
+}
