@@ -7,7 +7,7 @@
 - **May a very wide function miss its best group?** The search skips a combination of variables that are each in 200 others already, since trying all of them can take exponential time. That only affects a function that passes on more than eight, and the report doesn't mention it. With 16 parameters, passed to 14 functions that each lack a different one, the first struct removes 36 arguments where another would remove 56.
 - **Should Go's compiler check a revision before it's saved?** Only go/types does, on this machine's build. Compiling it would be slower and would need a go.mod, but it would catch the compiler's own rules, such as those that keep Go's runtime package from building once it's bundled. Other builds would need a list of the platforms and tags to try.
 - **Is a panic a side effect?** Here two arguments that can only panic may change places, as Go leaves their order open. So if both would, as in `f(1, *p, s[0])`, the program may stop with the other one's message.
-- **May exported functions change?** The spec only protects functions that satisfy an interface or are used as values. But the callers of a library's exported functions are out of sight, so those keep their signatures too. A package main counts as a library only if it has no `func main`, so a plugin that has one isn't protected.
+- **May exported functions change?** The spec only protects functions that satisfy an interface or are used as values. But the callers of a library's exported functions are out of sight, so those keep their signatures too.
 
 ## Rules that must always hold
 1. Every function receives the same values as before.
@@ -22,6 +22,7 @@
 - Files for other platforms or build tags, cgo files, assembly, headers and external tests are never changed, and the functions that they name keep their signatures. So do those that a `//go:linkname` in the folder names, but one in another folder isn't seen. A package that needs its cgo files to compile is refused.
 - If a platform or a tag decides which Go files the package has, its types may differ in another build. Then methods that share a name keep their signatures, an alias isn't identical to the type that it names, a type such as `[size]byte` isn't put in a field, and a variable counts as changing if it's sliced, has a method called on it or has a part assigned to.
 - A method counts as satisfying an interface if it matches any one method of an interface that the package writes or imports.
+- A `func main` with only comments or lone semicolons, or with no body, has no statements. Only the one in this machine's build counts.
 - An exported method keeps its signature, even with `--exported`, unless it's in a program, its type can't get into an interface, and the folder has no unchecked or constrained files.
 - These parameters never become fields: unnamed, blank and variadic ones, a `context.Context`, one whose type has a type parameter, one that `:=` assigns to, one that's passed a generic function, and a struct from an earlier run, which is recognized by its comment.
 - A value is followed only where it's passed as a plain variable to a parameter of the identical type, and only to the first such parameter that's free. Any two or more of a group's values are a group too.

@@ -29,6 +29,8 @@ test/booking.expected shows the result.
 | `--min-size N` | Bundles only groups of at least N values. The default is 2. |
 | `--exported` | Also changes a library's exported functions. Their callers in other packages are left for you to update. |
 
+A package main counts as a library if it has no `func main`, or one with no statements, since it may be a plugin whose host looks its functions up by name. A plugin whose `main` has a statement isn't protected.
+
 It exits with 1 if the package doesn't compile, with 2 for a wrong option or trouble with files or with `go list`, and with 3 if the revision wouldn't compile, in which case nothing is saved.
 
 Go decides whether a whole struct escapes to the heap, and not each field, so bundling can add allocations. A closure that uses one field also keeps the others in memory. Measure hot code afterward.

@@ -172,17 +172,18 @@ test function_pin {
 fn own_pin(text: Str) -> Pin? { pin_of_book([("a.go", text)]) }
 
 test own_pin {
-  `package p; func Book(a, b int) {}`                          => :exported
-  `package main; func Book(a, b int) {}; func main() {}`       => none
-  `package main; func Book(a, b int) {}`                       => :exported  // It's a plugin.
-  `package p; type S int; func (S) Book(a, b int) {}`          => :reflected
-  `package p; func book[T any](a, b T) {}; var f = book[int]`  => :used_as_value
+  `package p; func Book(a, b int) {}`                            => :exported
+  `package main; func Book(a, b int) {}; func main() { return }` => none
+  `package main; func Book(a, b int) {}; func main() {}`         => :exported
+  `package main; func Book(a, b int) {}`                         => :exported  // It's a plugin.
+  `package p; type S int; func (S) Book(a, b int) {}`            => :reflected
+  `package p; func book[T any](a, b T) {}; var f = book[int]`    => :used_as_value
   `package p; type S[T any] int; func (S[T]) book() {}; var f = S[int](0).book` => :used_as_value
-  "package p; func book(a, b int)"                             => :linked
-  "package p\n//go:wasmexport book\nfunc book(a, b int32) \{}" => :linked
-  "package p\n//go:noinline\nfunc book(a, b int) \{}"          => none
-  "package p\n//go:nosplit\n\nfunc book(a, b int) \{}"         => :linked
-  "package p\n//go:linkname now\n\nfunc book(a, b int) \{}"    => none
+  "package p; func book(a, b int)"                               => :linked
+  "package p\n//go:wasmexport book\nfunc book(a, b int32) \{}"   => :linked
+  "package p\n//go:noinline\nfunc book(a, b int) \{}"            => none
+  "package p\n//go:nosplit\n\nfunc book(a, b int) \{}"           => :linked
+  "package p\n//go:linkname now\n\nfunc book(a, b int) \{}"      => none
 }
 
 // Tidies a file beside one that uses unsafe, the one package that needs no export data.
@@ -237,7 +238,7 @@ fn exported_method_pin(statement: Str) -> Pin? {
     func open() (*S, error) { return &S{}, nil }
     func show(n int, values ...any) {}
     func keep[T any](T) {}
-    func main() {}
+    func main() { return }
     `
 
   own_pin("{declarations}\nfunc run(s *S) \{ {statement} }")
@@ -267,7 +268,7 @@ test exported_method_pin {
 test "a file that isn't checked might put any type in an interface" {
   (name, text) = each(("a_plan9.go", "package main"), ("a_test.go", "package main_test"))
   expect pin_of_book([
-    ("a.go", `package main; type S int; func (S) Book() {}; func main() {}`),
+    ("a.go", `package main; type S int; func (S) Book() {}; func main() { return }`),
     (name, text),
   ]) == :reflected
 }

@@ -39,6 +39,7 @@ type Package struct {
 	Info    *types.Info
 	// hasOtherBuilds says that a name in the checked files may mean something else in another build.
 	hasOtherBuilds bool
+	isProgram      bool     // and not a library or a plugin
 	sources        []Source // all of the folder's
 	fileSet        *token.FileSet
 }
@@ -86,6 +87,7 @@ func Load(sources []Source, libraries ExportData) (*Package, error) {
 		return nil, problems[0]
 	}
 	p.hasOtherBuilds = p.dependsOnBuild()
+	p.isProgram = p.Types.Name() == "main" && p.hasWorkingMain()
 	return p, nil
 }
 

@@ -4,6 +4,7 @@ import (
 	"go/ast"
 	"go/token"
 	"go/types"
+	"slices"
 )
 
 // Pin is a reason why a function has to keep its signature. The names are those in golang.stet.
@@ -44,7 +45,7 @@ func (u *Usage) FindPins() *Pins {
 		outsideNames:     p.outsideNames(),
 		linkedNames:      p.linkedNames(),
 		methodCounts:     u.methodCounts(),
-		isClosed:         p.isProgram() && len(p.Outside) == 0 && !p.hasOtherBuilds,
+		isClosed:         p.isProgram && len(p.Outside) == 0 && !p.hasOtherBuilds,
 		boxedTypes:       p.boxedTypes(),
 	}
 }
@@ -75,12 +76,27 @@ func (pins *Pins) Of(function *Function) Pin {
 
 // Exports reports whether other packages can call the function by name.
 func (p *Package) Exports(function *Function) bool {
-	return function.Object.Exported() && !p.isProgram()
+	return function.Object.Exported() && !p.isProgram
 }
 
-// A package main with no main function is a plugin, whose host looks its functions up by name.
-func (p *Package) isProgram() bool {
-	return p.Types.Name() == "main" && p.Types.Scope().Lookup("main") != nil
+// hasWorkingMain tells a program from a plugin, whose host looks its functions up by name. A plugin
+// has no main function, or one with no statements.
+func (p *Package) hasWorkingMain() bool {
+	for _, file := range p.Files {
+		for _, declaration := range file.Syntax.Decls {
+			function, isFunction := declaration.(*ast.FuncDecl)
+			if isFunction && function.Recv == nil && function.Name.Name == "main" {
+				return function.Body != nil && slices.ContainsFunc(function.Body.List, isWritten)
+			}
+		}
+	}
+	return false
+}
+
+// A lone semicolon parses as a statement, but go/format removes it.
+func isWritten(statement ast.Stmt) bool {
+	_, isEmpty := statement.(*ast.EmptyStmt)
+	return !isEmpty
 }
 
 func (u *Usage) pinsByUse() map[*types.Func]Pin {
