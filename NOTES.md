@@ -16,6 +16,7 @@
 4. A function that satisfies an interface, or is used as a value, keeps its signature.
 5. Of two overlapping groups that a round finds, the one that removes more arguments is chosen first.
 6. My package is never left broken: it's revised completely and still compiles, or it's left alone.
+7. GOOS, GOARCH and `-tags` never change the outcome of a run.
 
 ## Other rules
 - A function also keeps its signature if it's called as `f(g())` with several results, is declared or called in a generated file, has no body, or has a directive such as `//go:linkname`.
@@ -33,5 +34,5 @@
 - A struct is declared above the first function that takes it, in a file that's in every build that needs it. A group with no such file is skipped. Constraints are compared by the parts that `&&` joins, so `linux` is known to cover `linux && amd64` and a_linux_test.go, but `unix` isn't known to cover `linux`.
 - Only the files that change are formatted and saved. An import that's no longer used is dropped, or made blank if nothing else imports that package or a directive in the file needs it.
 - Nothing is saved if a source file is edited during the run. After an interrupted save, the next run finishes it from .bundler-committed, unless one of the remaining files has been edited.
-- The package is read as this machine builds it with no tags, whatever GOOS, GOARCH or `-tags` say. One that imports a vendored package under another path, as some of Go's own commands do, may be refused.
+- The package and its imports are read as this machine builds them with no tags. Other flags in GOFLAGS, such as `-mod=vendor`, still count, from the environment or from `go env -w`. A package that imports a vendored package under another path, as some of Go's own commands do, may be refused.
 - A source file that's a symbolic link is refused. Nothing is downloaded, so the package's modules have to be there already.

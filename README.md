@@ -13,7 +13,7 @@ func confirm(params dateVenueParams, couple string)
 ```
 
 ## Running it
-`stet build` makes tmp/main, and tmp/main.foreign, which has to stay beside it. Building needs Go 1.23 or later and a C compiler. The program runs `go list` to find a package's imports, so keep the same release of Go on the PATH.
+`stet build` makes tmp/main, and tmp/main.foreign, which has to stay beside it. Building needs Go 1.23 or later and a C compiler. The program runs `go env` and `go list` to find a package's imports, so keep the same release of Go on the PATH.
 
     $ cp -r examples/booking tmp/booking
     $ tmp/main tmp/booking
@@ -55,5 +55,5 @@ Files are saved only after go/format and go/types have accepted the revised pack
 - Finding the functions that satisfy an interface or are used as values, finding the calls, and telling which arguments have side effects.
 - Naming, turning the plan into text, and leaving the structs of an earlier run out of new ones.
 - That another build, in which files are left out or types and methods differ, still compiles and prints the same.
-- That no module is downloaded.
+- That no module is downloaded, and that GOOS, GOARCH and `-tags` make no difference.
 - That a kill, a power cut or a failing disk leaves the old package, or a new one that the next run finishes saving.

@@ -5,7 +5,7 @@ limits src/main.stet
   // Imported packages are read from Go's build cache, wherever `go list` says that it is.
   may read anything
   may edit $1
-  may run go list -export -f *
-  only src/libraries may use programs, system.any_path, exec.any_argument
+  may run go env -json GOHOSTOS GOHOSTARCH GOFLAGS, go list -export -f *
+  only src/libraries may use programs, system.any_path, exec.any_argument, exec.any_env
 
 foreign src/golang sandboxed

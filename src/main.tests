@@ -54,7 +54,10 @@ test "a package that doesn't compile is refused" with scenarios {
 
 test "an import that go can't find is reported" with scenarios {
   with_files([("p/a.go", "package p\nimport _ \"lost\"")], () => {
-    Exec.register("go", Script { steps: [:stderr("package lost is\n\tnot in std\n")], code: 1 })
+    settings = `{"GOHOSTOS": "linux", "GOHOSTARCH": "amd64", "GOFLAGS": ""}`
+    Exec.register("go", Script { steps: [:stdout(settings)] }, ["env"])
+    lost = Script { steps: [:stderr("package lost is\n\tnot in std\n")], code: 1 }
+    Exec.register("go", lost, ["list"])
     expect run_command("p") == CommandResult {
       exit_code: 2,
       stderr: "bundler: go list failed: package lost is not in std\n",
