@@ -17,6 +17,7 @@
 5. Of two overlapping groups that a round finds, the one that removes more arguments is chosen first.
 6. My package is never left broken: it's revised completely and still compiles, or it's left alone.
 7. GOOS, GOARCH and `-tags` never change the outcome of a run.
+8. A dry run changes no file of my module, and no run changes go.mod or go.sum, whatever my Go settings are.
 
 ## Other rules
 - A function also keeps its signature if it's called as `f(g())` with several results, is declared or called in a generated file, has no body, or has a directive such as `//go:linkname`.
@@ -35,4 +36,5 @@
 - Only the files that change are formatted and saved. An import that's no longer used is dropped, or made blank if nothing else imports that package or a directive in the file needs it.
 - Nothing is saved if a source file is edited during the run. After an interrupted save, the next run finishes it from .bundler-committed, unless one of the remaining files has been edited.
 - The package and its imports are read as this machine builds them with no tags. Other flags in GOFLAGS, such as `-mod=vendor`, still count, from the environment or from `go env -w`. A package that imports a vendored package under another path, as some of Go's own commands do, may be refused.
+- `-mod=mod` acts as `-mod=readonly`, so it still bypasses vendor/, and a package that needs go.mod or go.sum updated is refused with exit 2. Go's `-debug-` flags, which write files, are ignored.
 - A source file that's a symbolic link is refused. Nothing is downloaded, so the package's modules have to be there already.

@@ -31,7 +31,7 @@ test/booking.expected shows the result.
 
 A package main counts as a library if it has no `func main`, or one with no statements, since it may be a plugin whose host looks its functions up by name. A plugin whose `main` has a statement isn't protected.
 
-It exits with 1 if the package doesn't compile, with 2 for a wrong option or trouble with files or with `go list`, and with 3 if the revision wouldn't compile, in which case nothing is saved.
+It exits with 1 if the package doesn't compile, with 2 for a wrong option or trouble with files or with the go command, such as a go.mod or go.sum that needs updating, and with 3 if the revision wouldn't compile, in which case nothing is saved.
 
 Go decides whether a whole struct escapes to the heap, and not each field, so bundling can add allocations. A closure that uses one field also keeps the others in memory. Measure hot code afterward.
 
@@ -42,7 +42,7 @@ Go code (src/golang.go and src/gocode) reports the facts about a package, and no
 - **Order.** For each call that Go reports, the order of arguments that the rewriter works from has each old one exactly once, with a struct's values side by side. In it, an argument with side effects never changes places with another that has side effects or reads something that can change.
 - **No needless refusal.** A signature accepts a struct whenever its function isn't pinned, the parameters are free and one of their places keeps that order in the calls recorded for it. It takes the first such place. That no other calls are recorded is only tested.
 - **Ranking.** Groups are chosen in rounds. A group never wins a round over one that shares a function with it and is counted as removing more arguments, and one with the highest count always wins. The plan lists its structs by that count. Finding the groups, counting, and putting just the winners in the plan are only tested, so nothing proves that a struct is made at all.
-- **Dry runs.** In a dry run, the program itself changes no file. It still runs `go list`, which writes to Go's cache, and can update go.mod if GOFLAGS has `-mod=mod`.
+- **Dry runs.** In a dry run, the program itself changes no file. That the go commands which it runs leave your module alone is only tested.
 
 The proofs stop at the plan and at that order of arguments. None is about the text that's written.
 
@@ -55,5 +55,6 @@ Files are saved only after go/format and go/types have accepted the revised pack
 - Finding the functions that satisfy an interface or are used as values, finding the calls, and telling which arguments have side effects.
 - Naming, turning the plan into text, and leaving the structs of an earlier run out of new ones.
 - That another build, in which files are left out or types and methods differ, still compiles and prints the same.
+- That a dry run changes no file of your module, and that no run changes go.mod or go.sum, even with `-mod=mod` in GOFLAGS. `go list` does write to Go's cache.
 - That no module is downloaded, and that GOOS, GOARCH and `-tags` make no difference.
 - That a kill, a power cut or a failing disk leaves the old package, or a new one that the next run finishes saving.

@@ -4,7 +4,12 @@ const spaces = ascii_set(" \t\r\n")
 
 // Returns the GOFLAGS to run it with.
 pub fn for_listing(setting: Str) -> Text {
-  kept = split(setting).filter(flag => name_of(flag) != "tags")
+  kept = split(setting).filter_map(flag => match parse(flag) {
+    ("tags", _) => none
+    ("mod", some("mod")) => "-mod=readonly"  // This ignores vendor/ too, but leaves go.mod alone.
+    ("debug-actiongraph" | "debug-runtime-trace" | "debug-trace", _) => none  // Each writes a file.
+    else => copy flag
+  })
 
   // The result can't be empty, or go would use the flags that `go env -w` saved.
   (kept + ["-tags="]).join(" ")
@@ -28,8 +33,8 @@ fn split(setting: Str) -> List<Text> {
   flags
 }
 
-// Go accepts one dash or two.
-fn name_of(flag: Str) -> Str { unquoted(flag).trim_prefix("-").trim_prefix("-").cut('=').0 }
+// Returns a flag's name and value. Go accepts one dash or two.
+fn parse(flag: Str) -> (Str, Str?) { unquoted(flag).trim_prefix("-").trim_prefix("-").cut('=') }
 
 fn unquoted(flag: Str) -> Str {
   if flag[0] is '"' | '\'' { flag[1..].trim_suffix(flag[..1]) } else { flag }

@@ -2,6 +2,8 @@ test for_listing {
   ""                                    => "-tags="
   " -tags=pro\n--tags=x\t-tags "        => "-tags="
   "-mod=vendor -tags=pro -race"         => "-mod=vendor -race -tags="
+  `"--mod=mod" -modfile=mod -mod=modx`  => "-mod=readonly -modfile=mod -mod=modx -tags="
+  "-debug-trace=log.json"               => "-tags="
   `'-tags=a b'"-tags=c d" -x`           => "-x -tags="
   `'-ldflags=-X "a= -tags=b"' -tagsx=1` => `'-ldflags=-X "a= -tags=b"' -tagsx=1 -tags=`
   `-gcflags='-N -tags=pro`              => `-gcflags='-N -tags=`
@@ -11,5 +13,5 @@ test for_listing {
 test "splitting any setting loses nothing but spaces" (setting: Text) {
   flags = split(setting)
   expect flags.join("").split_in(spaces).join("") == setting.split_in(spaces).join("")
-  expect flags.all(flag => flag.contains(name_of(flag)))
+  expect flags.all(flag => flag.contains(parse(flag).0))
 }
