@@ -114,3 +114,33 @@ expect_with_flags stale_vendor 2 "-mod=mod -mod=vendor"
 
 # Go runs in the package's folder, so that's where these would write.
 for name in trace runtime-trace actiongraph; do expect_with_flags complete 0 -debug-$name=log.json; done
+
+# In a workspace, Go adds the sums that are missing to go.work.sum, even with -mod=readonly.
+for case in complete no_sums half_of_sums; do
+  cp -r $case work_$case
+  printf 'go 1.23\n\nuse .\n' > work_$case/app/go.work
+done
+cp -r work_no_sums work_own_sums
+cp sums/go.sum work_own_sums/app/go.work.sum
+cp -r work_no_sums work_half_of_own_sums
+cp half_of_sums/app/go.sum work_half_of_own_sums/app/go.work.sum
+for flags in "" -mod=readonly -mod=mod; do
+  for case in no_sums half_of_sums half_of_own_sums; do expect_with_flags work_$case 2 "$flags"; done
+  for case in complete own_sums; do expect_with_flags work_$case 0 "$flags"; done
+done
+expect_run work_complete 0 GOWORK=off
+cp -r no_sums work_elsewhere
+printf 'go 1.23\n\nuse ./app\n' > work_elsewhere/team.work
+expect_run work_elsewhere 2 GOWORK="$PWD/copy/team.work"
+
+# An overlay still counts there. This one supplies the constant that the app uses.
+for case in complete no_sums; do
+  cp -r work_$case overlaid_$case
+  cp original/rates/rates.go overlaid_$case
+  sed 's|"rates"|("app/rates"; _ "rates.invalid")|' original/app/main.go > overlaid_$case/app/main.go
+  echo '{"Replace": {"rates/rates.go": "../rates.go"}}' > overlaid_$case/app/overlay.json
+done
+expect_with_flags overlaid_complete 2 ""
+expect_with_flags overlaid_complete 0 -overlay=overlay.json
+expect_with_flags overlaid_complete 0 "-overlay=missing.json '--overlay=$PWD/copy/app/overlay.json'"
+expect_with_flags overlaid_no_sums 2 -overlay=overlay.json
