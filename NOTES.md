@@ -36,5 +36,5 @@
 - Only the files that change are formatted and saved. An import that's no longer used is dropped, or made blank if nothing else imports that package or a directive in the file needs it.
 - Nothing is saved if a source file is edited during the run. After an interrupted save, the next run finishes it from .bundler-committed, unless one of the remaining files has been edited.
 - The package and its imports are read as this machine builds them with no tags. Other flags in GOFLAGS, such as `-mod=vendor`, still count, from the environment or from `go env -w`. A package that imports a vendored package under another path, as some of Go's own commands do, may be refused.
-- `-mod=mod` acts as `-mod=readonly`, so it still bypasses vendor/, and a package that needs go.mod or go.sum updated is refused with exit 2. Go's `-debug-` flags, which write files, are ignored.
+- `-mod=mod` acts as `-mod=readonly`, so it still bypasses vendor/, and a package that needs go.mod or go.sum updated is refused with exit 2. So is one that needs its workspace's go.work.sum updated. Go's `-debug-` flags, which write files, are ignored.
 - A source file that's a symbolic link is refused. Nothing is downloaded, so the package's modules have to be there already.

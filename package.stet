@@ -5,7 +5,7 @@ limits src/main.stet
   // Imported packages are read from Go's build cache, wherever `go list` says that it is.
   may read anything
   may edit $1
-  may run go env -json GOHOSTOS GOHOSTARCH GOFLAGS, go list -export -f *
-  only src/libraries may use programs, system.any_path, exec.any_argument, exec.any_env
+  may run go env -json GOHOSTOS GOHOSTARCH GOFLAGS GOWORK, go list -export -f *, go list -e -overlay=/dev/stdin -- *
+  only src/libraries may use programs, system.any_path, exec.any_argument, exec.any_env, exec.any_input
 
 foreign src/golang sandboxed

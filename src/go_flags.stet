@@ -15,6 +15,13 @@ pub fn for_listing(setting: Str) -> Text {
   (kept + ["-tags="]).join(" ")
 }
 
+// The last -overlay wins, and an empty one means that there's none.
+pub fn overlay_file(setting: Str) -> Text? {
+  flag = try split(setting).last_where(flag => parse(flag).0 == "overlay")
+  file = try parse(flag).1
+  if file.is_empty() { none } else { file }
+}
+
 // Splits at spaces as go does, where only a whole flag can be in quotes. A flag keeps its quotes.
 fn split(setting: Str) -> List<Text> {
   var flags = List<Text>(), rest = setting.trim_chars(spaces)

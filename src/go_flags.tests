@@ -10,6 +10,12 @@ test for_listing {
   `-x '-gcflags=-N -l`                  => `-x '-gcflags=-N -l -tags=`  // Go will refuse it.
 }
 
+test overlay_file {
+  "-race"                                   => none
+  "-overlay=a.json '--overlay=b c.json' -x" => "b c.json"
+  "-overlay=a.json -overlay="               => none
+}
+
 test "splitting any setting loses nothing but spaces" (setting: Text) {
   flags = split(setting)
   expect flags.join("").split_in(spaces).join("") == setting.split_in(spaces).join("")

@@ -54,7 +54,7 @@ test "a package that doesn't compile is refused" with scenarios {
 
 test "an import that go can't find is reported" with scenarios {
   with_files([("p/a.go", "package p\nimport _ \"lost\"")], () => {
-    settings = `{"GOHOSTOS": "linux", "GOHOSTARCH": "amd64", "GOFLAGS": ""}`
+    settings = `{"GOHOSTOS": "linux", "GOHOSTARCH": "amd64", "GOFLAGS": "", "GOWORK": ""}`
     Exec.register("go", Script { steps: [:stdout(settings)] }, ["env"])
     lost = Script { steps: [:stderr("package lost is\n\tnot in std\n")], code: 1 }
     Exec.register("go", lost, ["list"])

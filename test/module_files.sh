@@ -132,6 +132,13 @@ expect_run work_complete 0 GOWORK=off
 cp -r no_sums work_elsewhere
 printf 'go 1.23\n\nuse ./app\n' > work_elsewhere/team.work
 expect_run work_elsewhere 2 GOWORK="$PWD/copy/team.work"
+grep -q "go.work.sum needs updating" errors
+
+# An import may embed all that's beside go.work, though there's no go.work.sum.
+cp -r original embedding
+printf 'go 1.23\n\nuse (\n.\n../app\n)\n' > embedding/rates/go.work
+printf 'package rates\nimport "embed"\n//go:embed *\nvar All embed.FS\n' > embedding/rates/all.go
+expect_run embedding 0 GOWORK="$PWD/copy/rates/go.work"
 
 # An overlay still counts there. This one supplies the constant that the app uses.
 for case in complete no_sums; do
