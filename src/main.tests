@@ -277,3 +277,42 @@ test "a package main is revised as a library is, unless its main has a statement
       == is_library
   })
 }
+
+// Side effects keep book from taking values from both sides of x, so parts of the group are tried.
+fn split_by_effects(side: Size, outer: Str, inner: Str) -> Text {
+  names = List.filled_by(2 * side, number => "v{number}")
+  values = names.join(", ")
+  """
+    func {outer}({names[..side].join(", ")}, x, {names[side..].join(", ")} int) \{ {inner}({values}) }
+    func {inner}({values} int) \{ println({values}) }
+    func init() \{ {outer}({List.filled(2 * side + 1, "next()").join(", ")}) }
+
+    """
+}
+
+const counter = "package main\nvar n int\nfunc next() int \{ n++; return n }\n"
+
+fn warning(functions: Str) -> Text {
+  "bundler: the search was cut short in {functions}, so it may have missed a group\n"
+}
+
+test "a search that's cut short says so" with scenarios {
+  with_files([("p/main.go", counter + split_by_effects(5, "book", "quote"))], () => {
+    expect run_command(each("-n p", "p"))
+      == CommandResult { stdout: "There's nothing to bundle.\n", stderr: warning("quote") }
+  })
+}
+
+test "a search that skips nothing gives no warning" with scenarios {
+  with_files([("p/main.go", counter + split_by_effects(4, "book", "quote"))], () => {
+    expect run_command("-n p") == CommandResult {
+      stdout: `
+        v0V1Params{v0, v1, v2, v3} removes 6 arguments
+          taken by book, quote
+        v4V5Params{v4, v5, v6, v7} removes 6 arguments
+          taken by book, quote
+
+        `,
+    }
+  })
+}
