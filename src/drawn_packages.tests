@@ -63,3 +63,37 @@ fn draw_call(edit rng: Rng, functions: [List<Text>], has_side_effects: Bool) -> 
 }
 
 fn draw_name(edit rng: Rng) -> Text { names[rng.below(names.size)] }
+
+// Draws a few functions that are about wide enough to reach the search's limit.
+pub fn draw_wide(edit rng: Rng) -> Source {
+  passed = List.filled_by(9 + rng.below(3), number => "v{number}")
+  functions = List.filled_by(2 + rng.below(2), _ => {
+    var parameters = copy passed
+    for number in 0..rng.below(3) { parameters.insert(rng.below(parameters.size), "x{number}") }
+    parameters
+  })
+
+  var text: Text = prelude
+  for id, parameters in functions {
+    var body = List<Text>()
+    for _ in 0..rng.below(4) {
+      callee = rng.below(functions.size)
+      is_busy = rng.below(3) == 0
+      arguments = functions[callee].map(name => {
+        if is_busy {
+          "tick()"
+        } else if passed.has(name) and rng.below(12) > 0 {
+          copy name
+        } else {
+          "nil"
+        }
+      })
+
+      body.push("f{callee}({arguments.join(", ")})")
+    }
+
+    text.add("func f{id}({parameters.join(", ")} []int) \{ {body.join("; ")} }\n")
+  }
+
+  Source { name: "a.go", text }
+}

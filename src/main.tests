@@ -1,9 +1,12 @@
 // These tests run the real main, and the real Go code, on a simulated machine.
 import exec { Exec, Script }
+import random
 import server/scenarios {
-  CommandResult, check_all_or_nothing, check_concurrent, read_file, run_command,
+  CommandResult, check_all_or_nothing, check_concurrent, read_file, run_command, write_file,
 }
-import ./golang { Golang }
+import ./drawn_packages
+import ./golang { Golang, Source }
+import ./plain_search
 
 fn with_files(files: [(Str, Str)], scene: fn()) {
   scenarios.run(main, autostart: false, files: files.map(x => (x.0, x.1.bytes)), scene)
@@ -315,4 +318,44 @@ test "a search that skips nothing gives no warning" with scenarios {
         `,
     }
   })
+}
+
+// For each struct in a report, how many arguments it removes and the functions that take it.
+fn reported_choices(printed: Str) -> List<(Int, Text)> {
+  counts = printed.lines().filter_map(line => line.cut_text(" removes ").1?.cut(' ').0.to_int())
+  takers = printed.lines().filter_map(line => line.strip_prefix("  taken by "))
+  List.filled_by(counts.size, index => (counts[index], copy takers[index]))
+}
+
+fn plain_choices(source: Source) -> List<(Int, Text)> {
+  package = Golang.inspect([source], [])
+  plain_search.choose(package, 2).map(choice => {
+    takers = Set.of(choice.receivers.map(it => package.variables[it.parameters[0]].function))
+    (choice.removed_arguments, takers.map(id => package.functions[id].name).join(", "))
+  })
+}
+
+test "unless it warns, a run on wide functions chooses what a plain search does" with scenarios {
+  set_time_limit(120s)
+  var rng = random.new(7), warned = 0, compared = 0
+  with_files([("p/a.go", "")], () => {
+    for _ in 0..200 {
+      source = drawn_packages.draw_wide(edit rng)
+      write_file("p/a.go", source.text)
+      run = run_command("-n p")
+      expect run.exit_code == 0
+      if run.stderr.contains("the search was cut short") {
+        warned += 1
+        continue
+      }
+
+      // The source is here so that a failure prints it.
+      expected = plain_choices(source)
+      expect (source, reported_choices(run.stdout)) == (source, expected)
+      compared += expected.size
+    }
+  })
+
+  // The packages have to fall on both sides of the limit.
+  expect warned > 20 and compared > 100
 }
