@@ -4,7 +4,6 @@
 - **How strict is "always passed along together"?** A group here is two or more values that some call hands on together, and that at least two functions could take. Other calls may pass unrelated values to those functions, and they build the struct on the spot.
 - **What counts as a removed argument?** Each call to a function that takes a struct of n fields has n - 1 fewer arguments, even if it has to build the struct.
 - **Are groups weighed again after every choice?** Here they're chosen in rounds, which keeps a large package quick. A round takes each group that shares no taking function with a better one, as they stand when it begins, and the next round weighs the rest again. So a group that only another choice makes possible can lose to one that was chosen in the same round. Choosing one at a time gave another result on 39 of 12,000 drawn packages, and removed more arguments on 3 of those and fewer on 18.
-- **May a very wide function miss its best group?** The search skips a combination of variables that are each in 200 others already, since trying all of them can take exponential time. That only affects a function that passes on more than eight, and the report doesn't mention it. With 16 parameters, passed to 14 functions that each lack a different one, the first struct removes 36 arguments where another would remove 56.
 - **Should Go's compiler check a revision before it's saved?** Only go/types does, on this machine's build. Compiling it would be slower and would need a go.mod, but it would catch the compiler's own rules, such as those that keep Go's runtime package from building once it's bundled. Other builds would need a list of the platforms and tags to try.
 - **Is a panic a side effect?** Here two arguments that can only panic may change places, as Go leaves their order open. So if both would, as in `f(1, *p, s[0])`, the program may stop with the other one's message.
 - **May exported functions change?** The spec only protects functions that satisfy an interface or are used as values. But the callers of a library's exported functions are out of sight, so those keep their signatures too.
@@ -18,6 +17,7 @@
 6. My package is never left broken: it's revised completely and still compiles, or it's left alone.
 7. GOOS, GOARCH and `-tags` never change the outcome of a run.
 8. A dry run changes no file of my module, and no run changes go.mod or go.sum, whatever my Go settings are.
+9. Unless I'm warned, the search has missed no group.
 
 ## Other rules
 - A function also keeps its signature if it's called as `f(g())` with several results, is declared or called in a generated file, has no body, or has a directive such as `//go:linkname`.
@@ -28,6 +28,7 @@
 - An exported method keeps its signature, even with `--exported`, unless it's in a program, its type can't get into an interface, and the folder has no unchecked or constrained files.
 - These parameters never become fields: unnamed, blank and variadic ones, a `context.Context`, one whose type has a type parameter, one that `:=` assigns to, one that's passed a generic function, and a struct from an earlier run, which is recognized by its comment.
 - A value is followed only where it's passed as a plain variable to a parameter of the identical type, and only to the first such parameter that's free. Any two or more of a group's values are a group too.
+- A wide function may miss its best group, but only with the warning in README.md. The search skips a combination of variables that are each in 200 others already, which takes a function that passes on more than eight. The warning names the functions where any round skipped one, and not others that the same values would have reached. It's written even if the run then fails.
 - Of two groups that remove as many arguments, the one with more fields wins, and then the one that's declared first. What's left of the loser may still be bundled.
 - A struct takes the place of the first of its parameters that keeps every call's side effects in order. If there's none, that function keeps those parameters.
 - Variables that never change, and that several calls pass, are put in one struct just after the last is declared. Otherwise each call builds its own.

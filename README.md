@@ -29,6 +29,10 @@ test/booking.expected shows the result.
 | `--min-size N` | Bundles only groups of at least N values. The default is 2. |
 | `--exported` | Also changes a library's exported functions. Their callers in other packages are left for you to update. |
 
+The search has a limit, which a function that passes on more than eight values can reach. The run then goes on, and writes one line on standard error:
+
+    bundler: the search was cut short in quote, so it may have missed a group
+
 A package main counts as a library if it has no `func main`, or one with no statements, since it may be a plugin whose host looks its functions up by name. A plugin whose `main` has a statement isn't protected.
 
 It exits with 1 if the package doesn't compile, with 2 for a wrong option or trouble with files or with the go command, such as a go.mod or go.sum that needs updating, and with 3 if the revision wouldn't compile, in which case nothing is saved.
@@ -51,7 +55,7 @@ Files are saved only after go/format and go/types have accepted the revised pack
 
 ## What's only tested
 - **That every function receives the same values.** Random programs and libraries print each function's arguments and each side effect, and have to print the same after bundling. They have several files, generics, loops, named results, directives, and callers in assembly or by `//go:linkname`. Between two calls they change variables by assignment, pointers, pointer methods and slices of arrays, so a struct that's built once and goes stale would show. They have no goroutines.
-- **That the search misses no group, counts rightly and breaks ties as NOTES.md says.** On 3,000 small drawn packages, half of which may have side effects in their calls, the chosen structs have to be those of a plain search that tries every set of variables (src/plain_search.tests). Their functions have at most six parameters. In much wider ones the search can miss a group.
+- **That the search misses no group unless it warns, counts rightly and breaks ties as NOTES.md says.** On 3,000 small drawn packages, half of which may have side effects in their calls, the chosen structs have to be those of a plain search that tries every set of variables (src/plain_search.tests). Their functions have at most six parameters. On 200 more, whose functions pass on up to eleven values, a run has to warn, or else report the plain search's counts and functions.
 - Finding the functions that satisfy an interface or are used as values, finding the calls, and telling which arguments have side effects.
 - Naming, turning the plan into text, and leaving the structs of an earlier run out of new ones.
 - That another build, in which files are left out or types and methods differ, still compiles and prints the same.

@@ -66,7 +66,7 @@ fn draw_name(edit rng: Rng) -> Text { names[rng.below(names.size)] }
 
 // Draws a few functions that are about wide enough to reach the search's limit.
 pub fn draw_wide(edit rng: Rng) -> Source {
-  passed = List.filled_by(9 + rng.below(3), number => "v{number}")
+  passed = List.filled_by(8 + rng.below(4), number => "v{number}")
   functions = List.filled_by(2 + rng.below(2), _ => {
     var parameters = copy passed
     for number in 0..rng.below(3) { parameters.insert(rng.below(parameters.size), "x{number}") }
@@ -76,7 +76,7 @@ pub fn draw_wide(edit rng: Rng) -> Source {
   var text: Text = prelude
   for id, parameters in functions {
     var body = List<Text>()
-    for _ in 0..rng.below(4) {
+    for _ in 0..=rng.below(3) {
       callee = rng.below(functions.size)
       is_busy = rng.below(3) == 0
       arguments = functions[callee].map(name => {

@@ -1,5 +1,5 @@
 // Follows values from call to call, to find the groups that travel together.
-import ./golang { Call, Package, VariableId }
+import ./golang { Call, FunctionId, Package, VariableId }
 import ./signature { Signature }
 
 pub type GroupSize = Int where it >= 2
@@ -26,7 +26,8 @@ pub type Search {
   carrier_counts: List<Int>,    // for each variable
   seeds: Deque<Carrier> = Deque(),
   narrowed: Deque<Carrier> = Deque(),  // These may be many, so they wait for the other seeds.
-  visited: Set<Carrier> = Set(),       // each one sorted
+  visited: Set<Carrier> = Set(),  // each one sorted
+  pub readonly cut_short: Set<FunctionId> = Set(),  // The limit skipped a carrier in each of these.
 }
 
 pub fn Search.new(package: Package, signatures: [Signature], min_size: GroupSize) -> Search {
@@ -86,7 +87,9 @@ fn Search.add_hop(edit self, take hop: Hop) {
 // Returns whether the carrier is new, and worth following.
 fn Search.visit(edit self, carrier: Carrier) -> Bool {
   key = carrier.sorted()
-  if @visited.has(key) or carrier.all(id => @carrier_counts[id] >= max_carriers_per_variable) {
+  if @visited.has(key) { return false }
+  if carrier.all(id => @carrier_counts[id] >= max_carriers_per_variable) {
+    @cut_short.add(@package.variables[carrier[0]].function)
     return false
   }
 

@@ -68,6 +68,10 @@ fn run(options: Options) {
   if options.exported { package.unpin_exported() }
 
   chosen = plan.make(package, options.min_size)
+  if not chosen.cut_short.is_empty() {
+    io.print_error("bundler: {report.warning(package, chosen.cut_short)}")
+  }
+
   names = naming.name_structs(package, chosen.bundles)
   if not chosen.bundles.is_empty() {
     revised = tidy(rewrite.revise(package, chosen, names), sources, imported)

@@ -282,13 +282,13 @@ test "a package main is revised as a library is, unless its main has a statement
 }
 
 // Side effects keep book from taking values from both sides of x, so parts of the group are tried.
-fn split_by_effects(side: Size, outer: Str, inner: Str) -> Text {
+fn split_by_effects(side: Size) -> Text {
   names = List.filled_by(2 * side, number => "v{number}")
   values = names.join(", ")
   """
-    func {outer}({names[..side].join(", ")}, x, {names[side..].join(", ")} int) \{ {inner}({values}) }
-    func {inner}({values} int) \{ println({values}) }
-    func init() \{ {outer}({List.filled(2 * side + 1, "next()").join(", ")}) }
+    func book({names[..side].join(", ")}, x, {names[side..].join(", ")} int) \{ quote({values}) }
+    func quote({values} int) \{ println({values}) }
+    func init() \{ book({List.filled(2 * side + 1, "next()").join(", ")}) }
 
     """
 }
@@ -300,14 +300,42 @@ fn warning(functions: Str) -> Text {
 }
 
 test "a search that's cut short says so" with scenarios {
-  with_files([("p/main.go", counter + split_by_effects(5, "book", "quote"))], () => {
+  with_files([("p/main.go", counter + split_by_effects(5))], () => {
     expect run_command(each("-n p", "p"))
       == CommandResult { stdout: "There's nothing to bundle.\n", stderr: warning("quote") }
   })
 }
 
+test "the warning names each function once, in the order that they're declared" with scenarios {
+  // The first call is to the last of them, and the small group makes for a second round.
+  template = `
+    func book(LEFT, x, RIGHT int) { última(LEFT, RIGHT) }
+    func hold(LEFT, x, RIGHT int) { desk(0).quote(LEFT, RIGHT) }
+    func init() { book(EFFECTS); hold(EFFECTS) }
+    type desk int
+    func (desk) quote(LEFT, RIGHT int) {}
+    func última(LEFT, RIGHT int) {}
+    func f(a, b int) { g(a, b) }
+    func g(a, b int) {}
+    `
+
+  source = template
+    .replace("LEFT", "v0, v1, v2, v3, v4")
+    .replace("RIGHT", "v5, v6, v7, v8, v9")
+    .replace("EFFECTS", List.filled(11, "next()").join(", "))
+
+  with_files([("p/a.go", counter + source)], () => {
+    expect run_command("p") == CommandResult {
+      stdout: "aBParams\{a, b} removes 1 argument\n  taken by f, g\n",
+      stderr: warning("desk.quote, última"),
+    }
+
+    expect read_file("p/a.go")?.contains("func g(params aBParams)") == true
+  })
+}
+
 test "a search that skips nothing gives no warning" with scenarios {
-  with_files([("p/main.go", counter + split_by_effects(4, "book", "quote"))], () => {
+  with_files([("p/main.go", counter + split_by_effects(4))], () => {
     expect run_command("-n p") == CommandResult {
       stdout: `
         v0V1Params{v0, v1, v2, v3} removes 6 arguments

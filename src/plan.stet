@@ -17,8 +17,11 @@ pub data Bundle {
   removed_arguments: Int,
 }
 
-// The bundles are ranked, best first. There's a signature for each of the package's functions.
-pub data Plan { bundles: List<Bundle>, signatures: List<Signature> }
+pub data Plan {
+  bundles: List<Bundle>,        // best first
+  signatures: List<Signature>,  // for each of the package's functions
+  cut_short: List<FunctionId>,  // Some round may have missed a group in these. They're in order.
+}
 
 // A bundle, with the signatures that its receivers would get.
 data Candidate { bundle: Bundle, signatures: Map<FunctionId, Signature> }
@@ -77,10 +80,11 @@ pub fn make(package: Package, min_size: GroupSize) -> Plan {
   for call in package.calls { call_counts[call.callee] += 1 }
 
   var chosen = List<Candidate>(), signatures = signature.all_of(package)
+  var cut_short = Set<FunctionId>()
   loop {
     invariant signature.are_of(signatures, package) and are_chosen(chosen, signatures, package)
 
-    candidates = find_candidates(package, signatures, call_counts, min_size)
+    candidates = find_candidates(package, signatures, call_counts, min_size, edit cut_short)
     if candidates.is_empty() { break }
 
     round = winners(candidates)
@@ -101,7 +105,8 @@ pub fn make(package: Package, min_size: GroupSize) -> Plan {
     }
   }
 
-  Plan { bundles: best_first(chosen).map(winner => copy winner.bundle), signatures }
+  bundles = best_first(chosen).map(winner => copy winner.bundle)
+  Plan { bundles, signatures, cut_short: cut_short.keys().sorted() }
 }
 
 fn Candidate.adopt(self, edit signatures: List<Signature>) {
@@ -126,6 +131,7 @@ fn find_candidates(
   signatures: [Signature],
   call_counts: [Int],
   min_size: GroupSize,
+  edit cut_short: Set<FunctionId>,
 ) -> List<Candidate> {
   proved require signature.are_of(signatures, package)
   claim every candidate in result { candidate.is_for(package, signatures) }
@@ -137,6 +143,7 @@ fn find_candidates(
     if proposal.candidate is some(candidate) { candidates.push(candidate) }
   }
 
+  cut_short.add_all(search.cut_short)
   candidates
 }
 

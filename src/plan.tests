@@ -118,6 +118,10 @@ test "the many parts of a wide group neither stall the search nor crowd out the 
   // Without `first`, f can take the group too.
   expect make(package, 2).bundles.map(bundle => bundle.removed_arguments) == [3 * 29]
   expect make(package, 31).bundles.map(bundle => bundle.removed_arguments) == [2 * 30]
+
+  // The first round skips some parts, though the last has nothing left to skip.
+  expect make(package, 2).cut_short.map(id => package.functions[id].name) == ["g"]
+  expect make(package, 31).cut_short.is_empty()
 }
 
 test "a part of a group wins if a function can then take it often enough" {
@@ -231,7 +235,9 @@ test "the bundles are those that a plain search chooses" {
     expected = plain_search.choose(package, min_size)
 
     // The sources are here so that a failure prints them.
-    expect (sources, as_choices(make(package, min_size))) == (sources, expected)
+    chosen = make(package, min_size)
+    expect (sources, as_choices(chosen)) == (sources, expected)
+    expect chosen.cut_short.is_empty()
     choices += expected
   }
 

@@ -30,6 +30,10 @@ pub fn describe(
   text
 }
 
+pub fn warning(package: Package, cut_short: [FunctionId]) -> Text {
+  "the search was cut short in {list(package, cut_short)}, so it may have missed a group"
+}
+
 fn list(package: Package, functions: [FunctionId]) -> Text {
   Set.of(functions).map(id => package.functions[id].name).join(", ")
 }
