@@ -1,12 +1,8 @@
 # Notes
 
 ## Open questions about the spec
-- **How strict is "always passed along together"?** A group here is two or more values that some call hands on together, and that at least two functions could take. Other calls may pass unrelated values to those functions, and they build the struct on the spot.
-- **What counts as a removed argument?** Each call to a function that takes a struct of n fields has n - 1 fewer arguments, even if it has to build the struct.
-- **Are groups weighed again after every choice?** Here they're chosen in rounds, which keeps a large package quick. A round takes each group that shares no taking function with a better one, as they stand when it begins, and the next round weighs the rest again. So a group that only another choice makes possible can lose to one that was chosen in the same round. Choosing one at a time gave another result on 39 of 12,000 drawn packages, and removed more arguments on 3 of those and fewer on 18.
-- **Should Go's compiler check a revision before it's saved?** Only go/types does, on this machine's build. Compiling it would be slower and would need a go.mod, but it would catch the compiler's own rules, such as those that keep Go's runtime package from building once it's bundled. Other builds would need a list of the platforms and tags to try.
-- **Is a panic a side effect?** Here two arguments that can only panic may change places, as Go leaves their order open. So if both would, as in `f(1, *p, s[0])`, the program may stop with the other one's message.
-- **May exported functions change?** The spec only protects functions that satisfy an interface or are used as values. But the callers of a library's exported functions are out of sight, so those keep their signatures too.
+- **Is go.work.sum one of my module's files?** Here it's treated as go.sum is, wherever the workspace is: no run writes it, and a package that needs it updated is refused with exit 2.
+- **Is Go's cache, if I put it inside my module?** Here it isn't. `go list` compiles the imports, so even a dry run writes wherever GOCACHE, GOMODCACHE and GOTMPDIR say, and so may a tool that `-toolexec` or `-gcflags` tells to. Ruling that out would take a new cache for each dry run, and ignoring those flags.
 
 ## Rules that must always hold
 1. Every function receives the same values as before.
@@ -20,6 +16,12 @@
 9. Unless I'm warned, the search has missed no group.
 
 ## Other rules
+- Values are "always passed along together" if some call hands two or more on together, and at least two functions could take them. Other calls may pass unrelated values to those functions, and they build the struct on the spot.
+- Each call to a function that takes a struct of n fields counts as n - 1 removed arguments, even if it has to build the struct.
+- Groups are chosen in rounds. A round takes each group that shares no taking function with a better one, as they stand when it begins, and the next round weighs the rest again. So a group that only another choice makes possible can lose to one that was chosen in the same round.
+- go/types, on this machine's build, is the only check of a revision. So one that breaks a rule of the compiler's own, as in Go's runtime package, is still saved.
+- Two arguments that can only panic may change places. If both would, as in `f(1, *p, s[0])`, the program may stop with the other one's message.
+- A library's exported functions change only with `--exported`, since their callers are out of sight.
 - A function also keeps its signature if it's called as `f(g())` with several results, is declared or called in a generated file, has no body, or has a directive such as `//go:linkname`.
 - Files for other platforms or build tags, cgo files, assembly, headers and external tests are never changed, and the functions that they name keep their signatures. So do those that a `//go:linkname` in the folder names, but one in another folder isn't seen. A package that needs its cgo files to compile is refused.
 - If a platform or a tag decides which Go files the package has, its types may differ in another build. Then methods that share a name keep their signatures, an alias isn't identical to the type that it names, a type such as `[size]byte` isn't put in a field, and a variable counts as changing if it's sliced, has a method called on it or has a part assigned to.
@@ -37,5 +39,5 @@
 - Only the files that change are formatted and saved. An import that's no longer used is dropped, or made blank if nothing else imports that package or a directive in the file needs it.
 - Nothing is saved if a source file is edited during the run. After an interrupted save, the next run finishes it from .bundler-committed, unless one of the remaining files has been edited.
 - The package and its imports are read as this machine builds them with no tags. Other flags in GOFLAGS, such as `-mod=vendor`, still count, from the environment or from `go env -w`. A package that imports a vendored package under another path, as some of Go's own commands do, may be refused.
-- `-mod=mod` acts as `-mod=readonly`, so it still bypasses vendor/, and a package that needs go.mod or go.sum updated is refused with exit 2. So is one that needs its workspace's go.work.sum updated. Go's `-debug-` flags, which write files, are ignored.
+- `-mod=mod` acts as `-mod=readonly`, so it still bypasses vendor/, and a package that needs go.mod or go.sum updated is refused with exit 2. Go's `-debug-` flags, which write files, are ignored.
 - A source file that's a symbolic link is refused. Nothing is downloaded, so the package's modules have to be there already.

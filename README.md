@@ -59,6 +59,6 @@ Files are saved only after go/format and go/types have accepted the revised pack
 - Finding the functions that satisfy an interface or are used as values, finding the calls, and telling which arguments have side effects.
 - Naming, turning the plan into text, and leaving the structs of an earlier run out of new ones.
 - That another build, in which files are left out or types and methods differ, still compiles and prints the same.
-- That a dry run changes no file of your module, and that no run changes go.mod, go.sum or go.work.sum, even with `-mod=mod` in GOFLAGS. `go list` does write to Go's cache.
+- That a dry run changes no file of your module, and that no run changes go.mod, go.sum or go.work.sum, even with `-mod=mod` in GOFLAGS. `go list` does write to Go's caches, even if you keep them in the module.
 - That no module is downloaded, and that GOOS, GOARCH and `-tags` make no difference.
 - That a kill, a power cut or a failing disk leaves the old package, or a new one that the next run finishes saving.
