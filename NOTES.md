@@ -1,8 +1,9 @@
 # Notes
 
 ## Open questions about the spec
-- **Is go.work.sum one of my module's files?** Here it's treated as go.sum is, wherever the workspace is: no run writes it, and a package that needs it updated is refused with exit 2.
-- **Is Go's cache, if I put it inside my module?** Here it isn't. `go list` compiles the imports, so even a dry run writes wherever GOCACHE, GOMODCACHE and GOTMPDIR say, and so may a tool that `-toolexec` or `-gcflags` tells to. Ruling that out would take a new cache for each dry run, and ignoring those flags.
+- **How should a proposal tell apart functions named `_`?** Go allows several, and they can take a struct. Here the second is `_@2`, the third `_@3`, and likewise `Studio._@2`.
+- **Should wrong choices stop an interrupted save from being finished?** Here they don't, since the package is broken until then, and choices can only be checked against a whole one. So such a run changes the files that the earlier run had committed, and no others.
+- **Does the order of one function's two lines matter?** Not to the revision: they're placed in the order of its parameters, as a plain run would, unless only the written order has room for both. But each line has to have a place "given the lines above", so one that only fits after the other is refused if it's written first.
 
 ## Rules that must always hold
 1. Every function receives the same values as before.
@@ -14,6 +15,9 @@
 7. GOOS, GOARCH and `-tags` never change the outcome of a run.
 8. A dry run changes no file of my module, and no run changes go.mod or go.sum, whatever my Go settings are.
 9. Unless I'm warned, the search has missed no group.
+10. An unedited proposal, given back with the same options, revises my files exactly as a plain run would.
+11. My choices are carried out whole or refused whole, and no other parameter is bundled.
+12. No choices can break rules 1 to 4 or 6 to 8.
 
 ## Other rules
 - Values are "always passed along together" if some call hands two or more on together, and at least two functions could take them. Other calls may pass unrelated values to those functions, and they build the struct on the spot.
@@ -34,10 +38,19 @@
 - Of two groups that remove as many arguments, the one with more fields wins, and then the one that's declared first. What's left of the loser may still be bundled.
 - A struct takes the place of the first of its parameters that keeps every call's side effects in order. If there's none, that function keeps those parameters.
 - Variables that never change, and that several calls pass, are put in one struct just after the last is declared. Otherwise each call builds its own.
-- A field has its value's commonest name, and a struct is named after its first two fields. It's exported only if an exported function of a library takes it.
-- A struct is declared above the first function that takes it, in a file that's in every build that needs it. A group with no such file is skipped. Constraints are compared by the parts that `&&` joins, so `linux` is known to cover `linux && amd64` and a_linux_test.go, but `unix` isn't known to cover `linux`.
+- Unless I name them, a field has its value's commonest name, and a struct is named after its first two fields. It's then exported only if an exported function of a library takes it.
+- A struct is declared above the first function that takes it, in a file that's in every build that needs it. A group with no such file is skipped, and a choice with none is refused. Constraints are compared by the parts that `&&` joins, so `linux` is known to cover `linux && amd64` and a_linux_test.go, but `unix` isn't known to cover `linux`.
 - Only the files that change are formatted and saved. An import that's no longer used is dropped, or made blank if nothing else imports that package or a directive in the file needs it.
 - Nothing is saved if a source file is edited during the run. After an interrupted save, the next run finishes it from .bundler-committed, unless one of the remaining files has been edited.
 - The package and its imports are read as this machine builds them with no tags. Other flags in GOFLAGS, such as `-mod=vendor`, still count, from the environment or from `go env -w`. A package that imports a vendored package under another path, as some of Go's own commands do, may be refused.
+- go.work.sum is treated as go.sum is, wherever the workspace is: no run writes it, and a package that needs it updated is refused with exit 2.
+- Go's caches, and whatever my own flags tell a tool to write, aren't my module's files. So even a dry run writes wherever GOCACHE, GOMODCACHE and GOTMPDIR say.
 - `-mod=mod` acts as `-mod=readonly`, so it still bypasses vendor/, and a package that needs go.mod or go.sum updated is refused with exit 2. Go's `-debug-` flags, which write files, are ignored.
 - A source file that's a symbolic link is refused. Nothing is downloaded, so the package's modules have to be there already.
+- `--propose` is a dry run in all other ways: it gives the search's warning, and fails if the revision wouldn't compile. A function that takes a struct twice counts its calls twice.
+- Choices are checked after the package is, so one that doesn't compile exits with 1 whatever they say. Bytes that aren't UTF-8 matter only outside a comment.
+- A struct's line isn't blamed for what a faulty line below it might mend. A misspelled or malformed line counts as one of its functions, and as one whose file might hold it. A malformed line with a `{` and no parenthesis counts as the next struct's.
+- A line still needs a word for each dropped column, and any word will do.
+- A name is legal if Go accepts it there. So a struct can't be `_` or `init`, and its variable can't be `_`. A field or a variable may have a built-in name.
+- A struct's name is also taken if an import gives it to a file that's built here. What a dot import gives to a file of another build isn't seen.
+- A variable's name is taken in a function if its declaration has that word anywhere, or one of the new structs has that name. Of two structs that want one name there, the one that's first in the report gets it. Without `as`, it's `params`, or else it's named after the first two kept fields.
