@@ -74,7 +74,7 @@ fn run(options: Options) {
 
   names = naming.name_structs(package, chosen.bundles)
   if not chosen.bundles.is_empty() {
-    revised = tidy(rewrite.revise(package, chosen, names), sources, imported)
+    revised = tidy(rewrite.revise(package, chosen, names).sources, sources, imported)
     if not options.dry_run { package_folder.save(folder, sources, revised) }
   }
 

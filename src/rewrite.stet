@@ -10,12 +10,18 @@ import ./signature { Slot }
 
 type BundleId = Size
 
+pub data Revision {
+  sources: List<Source>,  // the files that change, not yet formatted
+  literals: List<Int>,    // for each bundle, how many places build its struct
+}
+
 type Rewriter {
   package: read Package,
   plan: read Plan,
   names: [StructNames],
   type_names: Set<Text>,
   edits: List<List<Edit>>,  // for each file
+  literals: List<Int>,      // for each bundle
   // What each pack of each function's signature receives.
   packs: Map<(FunctionId, Size), (BundleId, Receiver)> = Map(),
   // The name of the struct that has these variables' values.
@@ -26,8 +32,7 @@ type Rewriter {
 }
   claim signature.are_of(@plan.signatures, @package)
 
-// Returns the files that change, not yet formatted.
-pub fn revise(package: Package, plan: Plan, names: [StructNames]) -> List<Source> {
+pub fn revise(package: Package, plan: Plan, names: [StructNames]) -> Revision {
   proved require signature.are_of(plan.signatures, package)
 
   var rewriter = Rewriter {
@@ -36,6 +41,7 @@ pub fn revise(package: Package, plan: Plan, names: [StructNames]) -> List<Source
     names,
     type_names: Set.of(names.map(it => copy it.type_name)),
     edits: List.filled(package.files.size, List<Edit>()),
+    literals: List.filled(plan.bundles.size, 0),
   }
 
   for id, bundle in plan.bundles {
@@ -61,7 +67,7 @@ pub fn revise(package: Package, plan: Plan, names: [StructNames]) -> List<Source
     revised.push(Source { ..file.source, text: edits.apply(file.source.text, rewriter.edits[id]) })
   }
 
-  revised
+  Revision { sources: revised, literals: rewriter.literals }
 }
 
 // The fields are written as the home function's parameters were, comments and all.
@@ -157,6 +163,7 @@ fn Rewriter.build_once(edit self, id: BundleId, carrier: Carrier, call_places: [
   statement = "{holder} := {@names[id].type_name}\{{values.join(", ")}}"
   file = @package.functions[@package.variables[carrier[0]].function].file
   @edits[file].push(new_line_after(@package.files[file].source.text, met_at, statement))
+  @literals[id] += 1
 }
 
 // A comment at the end of the line stays with the code that it's about.
@@ -258,7 +265,7 @@ fn Rewriter.argument_slots(self, call: Call) -> List<Slot> {
 // Passes on a struct that already has these values, or else builds one. A literal lists them in
 // the order of `positions`, which is the order in which they were evaluated.
 fn Rewriter.struct_argument(
-  self,
+  edit self,
   call: Call,
   pack: Size,
   positions: [Size],
@@ -271,6 +278,7 @@ fn Rewriter.struct_argument(
     return lists.merge(positions.map(position => list.items[position]), holder)
   }
 
+  @literals[bundle] += 1
   values = positions.map(position => {
     field = by_field.find(position) else panic("a slot holds only its pack's positions")
     item = list.items[position]

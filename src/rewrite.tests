@@ -11,13 +11,17 @@ fn count_arguments(package: Package) -> Int { package.calls.sum(call => call.arg
 fn revised_files(originals: [Source]) -> List<Source> {
   package = Golang.inspect(originals, [])
   chosen = plan.make(package, 2)
-  sources = revise(package, chosen, naming.name_structs(package, chosen.bundles))
+  names = naming.name_structs(package, chosen.bundles)
+  Revision { sources, literals } = revise(package, chosen, names)
   unchanged = originals.filter(original => sources.all(source => source.name != original.name))
   tidied = Golang.tidy(sources, unchanged, []) + unchanged
 
   // The numbers that the groups were ranked by have to come true.
   expect count_arguments(package) - count_arguments(Golang.inspect(tidied, []))
     == chosen.bundles.sum(bundle => bundle.removed_arguments)
+
+  text = tidied.map(source => source.text).join("")
+  expect literals == names.map(it => text.count("{it.type_name}\{"))
 
   tidied
 }
