@@ -1,4 +1,4 @@
-// bundler [--dry-run] [--exported] [--min-size N] FOLDER
+// bundler [--dry-run] [--exported] [--min-size N] [--propose] FOLDER
 //
 // Turns the values that a Go package always passes along together into structs.
 import cli
@@ -12,6 +12,7 @@ import ./libraries
 import ./naming
 import ./package_folder
 import ./plan
+import ./proposal
 import ./report
 import ./rewrite
 
@@ -21,6 +22,7 @@ data Options {
   dry_run: Bool,  // print the report, but change no file
   exported: Bool,  // also change a library's exported functions, which breaks their outside callers
   min_size: GroupSize = 2,  // bundle only groups of at least N values
+  propose: Bool,  // print the structs in a form to edit, and change no file
 }
 
 Options is cli.Cli { folder as "FOLDER", dry_run as "-n --dry-run" }
@@ -39,7 +41,7 @@ spec fn keeps_facts(package: Package, reported: Package, options: Options) -> Bo
 }
 
 fn run(options: Options) {
-  claim if options.dry_run {
+  claim if options.dry_run or options.propose {
     package_folder.save never called and package_folder.finish_saving never called
   }
 
@@ -57,9 +59,10 @@ fn run(options: Options) {
   }
 
   path = options.folder.path()
-  folder = if options.dry_run { io.Folder.open_to_read(path) } else { io.Folder.open_to_edit(path) }
-  _lock = folder.lock(shared: options.dry_run)
-  if not options.dry_run { package_folder.finish_saving(folder) }
+  is_dry = options.dry_run or options.propose
+  folder = if is_dry { io.Folder.open_to_read(path) } else { io.Folder.open_to_edit(path) }
+  _lock = folder.lock(shared: is_dry)
+  if not is_dry { package_folder.finish_saving(folder) }
 
   sources = package_folder.read_sources(folder)
   imported = libraries.load(path, Golang.import_paths(sources))
@@ -73,12 +76,19 @@ fn run(options: Options) {
   }
 
   names = naming.name_structs(package, chosen.bundles)
+  revision = rewrite.revise(package, chosen, names)
   if not chosen.bundles.is_empty() {
-    revised = tidy(rewrite.revise(package, chosen, names).sources, sources, imported)
-    if not options.dry_run { package_folder.save(folder, sources, revised) }
+    revised = tidy(revision.sources, sources, imported)
+    if not is_dry { package_folder.save(folder, sources, revised) }
   }
 
-  io.write_stdout(report.describe(package, chosen.bundles, names, options.min_size))
+  io.write_stdout(
+    if options.propose {
+      proposal.write(package, chosen.bundles, names, revision.literals)
+    } else {
+      report.describe(package, chosen.bundles, names, options.min_size)
+    }
+  )
 }
 
 fn tidy(revised: [Source], originals: [Source], imported: [Library]) -> List<Source> {

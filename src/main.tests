@@ -160,6 +160,7 @@ test "an edit that follows an interrupted run isn't overwritten" with scenarios 
 
   with_files(files, () => {
     expect run_command("--dry-run p").stderr.contains("the last run was interrupted")
+    expect run_command("--propose p").stderr.contains("the last run was interrupted")
     expect run_command("p").stderr.contains("g.go was edited after a run was interrupted")
     expect read_file("p/g.go") == "edited"
   })
@@ -386,4 +387,123 @@ test "unless it warns, a run on wide functions chooses what a plain search does"
 
   // The packages have to fall on both sides of the limit.
   expect warned > 20 and compared > 100
+}
+
+const booking = `
+  package main
+
+  type Reserver interface {
+    Reserve(date, venue string, start, end int)
+  }
+
+  type Studio struct{}
+
+  func (s Studio) Reserve(date, venue string, start, end int) {
+    s.book("a walk-in", date, venue, start, end)
+  }
+
+  func (s Studio) book(couple, date, venue string, start, end int) {
+    confirm(date, venue, couple, start, end)
+  }
+
+  func confirm(day, place, couple string, from, until int) {
+    println(couple, quote(day, place, from, until))
+  }
+
+  func quote(date, venue string, start, end int) int {
+    println(date, venue)
+    return 150 * (end - start)
+  }
+
+  func mail(to, text string) { send(to, text) }
+  func send(to, text string) { println(to, text) }
+
+  func main() {
+    date, venue, start, end := "12 June", "Orchard Barn", 13, 22
+    println(quote(date, venue, start, end))
+    Studio{}.book("Ada and Lin", date, venue, start, end)
+    mail("ada", "Booked")
+    mail("lin", "Booked")
+  }
+  `
+
+test "--propose prints the structs in place of the report, and changes no file" with scenarios {
+  with_files([("p/main.go", booking)], () => {
+    expect run_command(each("--propose p", "-n --propose p")) == CommandResult {
+      stdout: `
+        # calls: 5, literals: 2
+        dateVenueParams{date, venue, start, end}
+          Studio.book(date, venue, start, end)
+          confirm(day, place, from, until)
+          quote(date, venue, start, end)
+
+        # calls: 3, literals: 2
+        toTextParams{to, text}
+          mail(to, text)
+          send(to, text)
+
+        `,
+    }
+
+    expect read_file("p/main.go") == booking
+    expect run_command("--propose --min-size 6 p")
+      == CommandResult { stdout: "# There's nothing to bundle.\n" }
+  })
+}
+
+// What's left of f's group has to wait for the second round, though it removes more than dot's.
+const two_rounds = `
+  package p
+  func line(x1, y1, x2, y2 int) { dot(x2, y2); dot(x1, y1) }
+  func dot(x, y int) {}
+  func f(a, b, c, d int) { g(a, b, c); h(d, c) }
+  func g(a, b, c int) {}
+  func h(d, c int) {}
+  func init() { f(1, 2, 3, 4); f(1, 2, 3, 4); h(1, 2); h(1, 2); h(1, 2); h(1, 2) }
+  `
+
+test "a proposal lists the structs round by round, and a line for each time one is taken"
+    with scenarios {
+  with_files([("p/a.go", two_rounds)], () => {
+    expect run_command("--propose p").stdout == `
+      # calls: 7, literals: 6
+      cDParams{c, d}
+        f(c, d)
+        h(c, d)
+
+      # calls: 2, literals: 0
+      x1Y1Params{x1, y1}
+        line(x1, y1)
+        line(x2, y2)
+        dot(x, y)
+
+      # calls: 3, literals: 2
+      aBParams{a, b}
+        f(a, b)
+        g(a, b)
+
+      `
+  })
+}
+
+const blank_functions = `
+  package p
+  func _(a, b int) {}
+  func _(a, b int) { g(a, b) }
+  func _(a, b int) { g(a, b) }
+  func g(a, b int) {}
+  `
+
+test "a proposal tells apart the functions that are named _" with scenarios {
+  with_files([("p/a.go", blank_functions)], () => {
+    expect run_command("--propose p").stdout
+      == "# calls: 2, literals: 0\naBParams\{a, b}\n  _@2(a, b)\n  _@3(a, b)\n  g(a, b)\n"
+  })
+}
+
+test "a proposal comes with the search's warning" with scenarios {
+  with_files([("p/main.go", counter + split_by_effects(5))], () => {
+    expect run_command("--propose p")
+      == CommandResult { stdout: "# There's nothing to bundle.\n", stderr: warning("quote") }
+  })
 }

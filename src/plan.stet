@@ -14,7 +14,9 @@ pub data Bundle {
   receivers: List<Receiver>,       // in the order that they're declared
   home: Receiver,                  // The struct is declared above this one.
   out_of_order: List<FunctionId>,  // These would take it too, but for their calls' side effects.
+  calls: Int,                      // to each receiver, added up
   removed_arguments: Int,
+  round: Size,  // the one in which it's chosen
 }
 
 pub data Plan {
@@ -80,29 +82,29 @@ pub fn make(package: Package, min_size: GroupSize) -> Plan {
   for call in package.calls { call_counts[call.callee] += 1 }
 
   var chosen = List<Candidate>(), signatures = signature.all_of(package)
-  var cut_short = Set<FunctionId>()
+  var cut_short = Set<FunctionId>(), round: Size = 0
   loop {
     invariant signature.are_of(signatures, package) and are_chosen(chosen, signatures, package)
 
-    candidates = find_candidates(package, signatures, call_counts, min_size, edit cut_short)
+    candidates = find_candidates(package, signatures, call_counts, min_size, round, edit cut_short)
     if candidates.is_empty() { break }
 
-    round = winners(candidates)
-    for index, winner in round {
+    won = winners(candidates)
+    for index, winner in won {
       invariant signature.are_of(signatures, package) and are_chosen(chosen, signatures, package)
-      invariant every waiting in index..round.size { round[waiting].is_for(package, signatures) }
+      invariant every waiting in index..won.size { won[waiting].is_for(package, signatures) }
 
       spec before = signatures
       winner.adopt(edit signatures)
       proof stays_chosen(chosen, winner, before, signatures, package)
-      prove every waiting in index + 1..round.size {
-        round[waiting].is_for(package, signatures)
-      } by {
-        stays_for(round[waiting], winner, before, signatures, package)
+      prove every waiting in index + 1..won.size { won[waiting].is_for(package, signatures) } by {
+        stays_for(won[waiting], winner, before, signatures, package)
       }
 
       chosen.push(winner)
     }
+
+    round += 1
   }
 
   bundles = best_first(chosen).map(winner => copy winner.bundle)
@@ -131,6 +133,7 @@ fn find_candidates(
   signatures: [Signature],
   call_counts: [Int],
   min_size: GroupSize,
+  round: Size,
   edit cut_short: Set<FunctionId>,
 ) -> List<Candidate> {
   proved require signature.are_of(signatures, package)
@@ -138,7 +141,7 @@ fn find_candidates(
 
   var search = Search(package, signatures, min_size), candidates = List<Candidate>()
   while search.next() is some(group) {
-    proposal = propose(package, signatures, call_counts, group)
+    proposal = propose(package, signatures, call_counts, group, round)
     if proposal.is_hindered { search.narrow(group) }
     if proposal.candidate is some(candidate) { candidates.push(candidate) }
   }
@@ -255,6 +258,7 @@ fn propose(
   signatures: [Signature],
   call_counts: [Int],
   group: Group,
+  round: Size,
 ) -> Proposal {
   proved require signature.are_of(signatures, package)
   claim if result.candidate is some(candidate) { candidate.is_for(package, signatures) }
@@ -287,7 +291,7 @@ fn propose(
   calls = receivers.sum(receiver => call_counts[receiver.function])
   removed_arguments = calls * (home.parameters.size - 1)
   candidate = Candidate {
-    bundle: Bundle { carriers, receivers, home, out_of_order, removed_arguments },
+    bundle: Bundle { carriers, receivers, home, out_of_order, calls, removed_arguments, round },
     signatures: packed,
   }
 
