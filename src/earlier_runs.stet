@@ -15,7 +15,9 @@ pub fn exclude_their_structs(edit package: Package) {
   var type_names = Set<Text>()
   for file in package.files {
     for line in file.source.text.lines() {
-      if line.strip_suffix(comment_end) is some(start) { type_names.add(start.trim_prefix("// ")) }
+      // The comment follows other code if the struct's first function did.
+      start = line.strip_suffix(comment_end) else continue
+      if start.words().last() is some(name) { type_names.add(name) }
     }
   }
 

@@ -180,6 +180,20 @@ test "a second run doesn't put a struct inside another" with scenarios {
   })
 }
 
+test "a later run knows a struct whose comment ended up after other code" with scenarios {
+  source = `
+    package p
+    var url = "http://x"; func f(a, b, c int) { g(a, b, c); h(a, b); h(1, 2) }
+    func g(a, b, c int) {}
+    func h(a, b int) {}
+    `
+
+  with_files([("p/a.go", source)], () => {
+    expect run_command("p").stdout == "aBParams\{a, b} removes 3 arguments\n  taken by f, g, h\n"
+    expect run_command("p").stdout == "There's nothing to bundle.\n"
+  })
+}
+
 test "--exported gives a library's functions a struct that its callers can build" with scenarios {
   source = `
     package p
