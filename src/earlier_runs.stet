@@ -25,7 +25,7 @@ pub fn exclude_their_structs(edit package: Package) {
     text = package.files[function.file].source.text
     for edit parameter in function.parameters {
       if type_names.has(text[parameter.type_span.start..parameter.type_span.end]) {
-        parameter.can_be_field = false
+        parameter.obstacle = :earlier_struct
       }
     }
   }

@@ -110,11 +110,13 @@ func (d *describer) addFunction(function *gocode.Function) {
 		variable := d.variableID(parameter.Object, id)
 		d.Variables[variable].Position = &position
 		described.Parameters = append(described.Parameters, Parameter{
-			Variable:   variable,
-			NameSpan:   d.span(parameter.Name.Pos(), parameter.Name.End()),
-			TypeSpan:   d.span(parameter.Type.Pos(), parameter.Type.End()),
-			CanBeField: d.usage.CanBeField(parameter),
+			Variable: variable,
+			NameSpan: d.span(parameter.Name.Pos(), parameter.Name.End()),
+			TypeSpan: d.span(parameter.Type.Pos(), parameter.Type.End()),
 		})
+		if obstacle := Obstacle(d.usage.ObstacleOf(parameter)); obstacle != Obstacle(gocode.NoObstacle) {
+			described.Parameters[position].Obstacle = &obstacle
+		}
 	}
 	d.Functions = append(d.Functions, described)
 }

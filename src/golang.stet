@@ -49,7 +49,19 @@ pub table Pin         | reason: Str {
 }
 
 // In `start, end int`, both parameters have the same type_span.
-pub data Parameter { variable: VariableId, name_span: Span, type_span: Span, can_be_field: Bool }
+pub data Parameter { variable: VariableId, name_span: Span, type_span: Span, obstacle: Obstacle? }
+
+// Why a parameter can't become a field. Go reports all but the last.
+pub table Obstacle | reason: Str {
+  nameless         | "it has no name"
+  variadic         | "it's variadic"
+  redeclared       | "a := assigns to it"
+  given_generic    | "it's passed a generic function"
+  generic          | "its type has a type parameter"
+  computed_length  | "its type has an array whose length may differ in another build"
+  context          | "it's a context.Context"
+  earlier_struct   | "it's a struct from an earlier run"
+}
 
 // A parameter of a declared function, or another of its variables that it passes to one.
 pub data Variable {
@@ -87,7 +99,7 @@ pub fn Package.can_be_field(self, id: VariableId) -> Bool {
   function = @functions[variable.function]
   function.pin is none
     and variable.position is some(position)
-    and function.parameters[position].can_be_field
+    and function.parameters[position].obstacle is none
 }
 
 // Frees the functions that are pinned only because they're exported.

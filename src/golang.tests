@@ -75,8 +75,11 @@ test "some parameters can't become fields" {
     }
     `)
 
-  fields = package.functions.flat_map(function => function.parameters.filter(it => it.can_be_field))
+  fields =
+    package.functions.flat_map(function => function.parameters.filter(it => it.obstacle is none))
   expect fields.map(field => package.variables[field.variable].name) == ["plain"]
+  expect package.functions[2].parameters.filter_map(it => it.obstacle)
+    == [:nameless, :redeclared, :generic, :given_generic, :variadic]
 }
 
 // The effect of passing `argument`, in a function that also has `statement`.

@@ -68,7 +68,7 @@ pub fn Search.narrow(edit self, group: Group) {
 fn forwarded(package: Package, signatures: [Signature], call: Call) -> Hop {
   var hop = Hop()
   for position, parameter in package.functions[call.callee].parameters {
-    if not (parameter.can_be_field and signatures[call.callee].is_free(position)) { continue }
+    if not (parameter.obstacle is none and signatures[call.callee].is_free(position)) { continue }
     id = call.arguments[position].variable else continue
     variable = package.variables[id]
     is_packed = variable.position is some(own) and signatures[variable.function].is_packed(own)

@@ -92,7 +92,9 @@ fn Model.is_taken(self, id: VariableId) -> Bool { @taken.any(it => it.parameters
 fn Model.is_free(self, id: VariableId) -> Bool {
   function = @package.functions[@function_of(id)]
   function.pin is none
-    and function.parameters.any(parameter => parameter.variable == id and parameter.can_be_field)
+    and function.parameters.any(
+      parameter => parameter.variable == id and parameter.obstacle is none
+    )
     and not @is_taken(id)
 }
 

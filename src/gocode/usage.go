@@ -21,6 +21,20 @@ type Parameter struct {
 	Type   ast.Expr
 }
 
+// Obstacle is a reason why a parameter can't become a field. The names are those in golang.stet.
+type Obstacle string
+
+const (
+	NoObstacle     Obstacle = ""
+	Nameless       Obstacle = "nameless"
+	Variadic       Obstacle = "variadic"
+	Redeclared     Obstacle = "redeclared"
+	GivenGeneric   Obstacle = "given_generic"
+	Generic        Obstacle = "generic"
+	ComputedLength Obstacle = "computed_length"
+	Context        Obstacle = "context"
+)
+
 // Call is a direct call of a Function.
 type Call struct {
 	File   int
@@ -38,7 +52,7 @@ type Usage struct {
 	IsChanged map[*types.Var]bool
 	code      *Package
 	// needsVariable holds the variables that a field couldn't stand in for.
-	needsVariable map[*types.Var]bool
+	needsVariable map[*types.Var]Obstacle
 	readableAt    map[*types.Var]token.Pos
 }
 
@@ -48,7 +62,7 @@ func (p *Package) FindUsage() *Usage {
 		Uses:          map[*types.Var][]*ast.Ident{},
 		IsChanged:     map[*types.Var]bool{},
 		readableAt:    map[*types.Var]token.Pos{},
-		needsVariable: map[*types.Var]bool{},
+		needsVariable: map[*types.Var]Obstacle{},
 	}
 	for index, file := range p.Files {
 		for i, declaration := range file.Syntax.Decls {
@@ -82,7 +96,7 @@ func (u *Usage) visit(node ast.Node, file int, caller *types.Func) {
 		// `date, err := parse()` may reuse date, but a field can't be on the left of :=.
 		for _, target := range node.Lhs {
 			if local := u.code.Local(target); local != nil && node.Tok == token.DEFINE {
-				u.needsVariable[local] = true
+				u.needsVariable[local] = Redeclared
 			}
 		}
 	}
@@ -95,20 +109,27 @@ func (u *Usage) addCall(call Call) {
 	parameters := call.Callee.Signature().Params()
 	for i, argument := range call.Syntax.Args {
 		if _, isGeneric := u.code.Info.Instances[finalName(argument)]; isGeneric && i < parameters.Len() {
-			u.needsVariable[parameters.At(i)] = true
+			u.needsVariable[parameters.At(i)] = GivenGeneric
 		}
 	}
 }
 
-// CanBeField reports whether a field of a package-level struct could replace the parameter.
-func (u *Usage) CanBeField(parameter Parameter) bool {
+// ObstacleOf says what keeps a field of a package-level struct from replacing the parameter.
+func (u *Usage) ObstacleOf(parameter Parameter) Obstacle {
 	_, isVariadic := parameter.Type.(*ast.Ellipsis)
-	name := parameter.Name.Name
-	return name != "" && name != "_" && !isVariadic && !u.needsVariable[parameter.Object] &&
-		!hasTypeParameter(parameter.Object.Type()) &&
-		!(u.code.hasOtherBuilds && hasComputedLength(parameter.Type)) &&
-		// The context package asks that a Context never be put in a struct.
-		types.Unalias(parameter.Object.Type()).String() != "context.Context"
+	switch name := parameter.Name.Name; {
+	case name == "" || name == "_":
+		return Nameless
+	case isVariadic:
+		return Variadic
+	case hasTypeParameter(parameter.Object.Type()):
+		return Generic
+	case u.code.hasOtherBuilds && hasComputedLength(parameter.Type):
+		return ComputedLength
+	case types.Unalias(parameter.Object.Type()).String() == "context.Context":
+		return Context // The context package asks that a Context never be put in a struct.
+	}
+	return u.needsVariable[parameter.Object]
 }
 
 // hasComputedLength looks for an array whose length another build's constants might change.
