@@ -17,7 +17,7 @@ pub fn exclude_their_structs(edit package: Package) {
     for line in file.source.text.lines() {
       // The comment follows other code if the struct's first function did.
       start = line.strip_suffix(comment_end) else continue
-      if start.words().last() is some(name) { type_names.add(name) }
+      if start.split_text("// ").last() is some(name) { type_names.add(name) }
     }
   }
 
