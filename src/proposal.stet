@@ -1,8 +1,9 @@
-// The form in which structs are proposed to the user:
+// The form in which structs are proposed to the user, who gives them back as choices:
 //
-//     dateVenueParams{date, venue}
+//     shoot{date, venue} as booked
 //       confirm(day, place)
 //       quote(date, venue)
+import unicode
 import ./golang { Package }
 import ./naming { StructNames }
 import ./plan { Bundle }
@@ -36,4 +37,64 @@ pub fn function_labels(package: Package) -> List<Text> {
     count = counts[function.name]
     if count == 1 { copy function.name } else { "{function.name}@{count}" }
   })
+}
+
+// A struct's line, and the lines below it. What a line holds is none if it's malformed.
+pub data Entry { line: Int, heading: Heading?, takers: List<Taker> = [] }
+pub data Heading { name: Text, columns: List<Text>, variable: Text? }
+pub data Taker { line: Int, use: Use? }
+pub data Use { function: Text, parameters: List<Text> }
+
+// Keeps the malformed lines, since one above them may turn out to be at fault too.
+pub fn read(text: Str) -> List<Entry> {
+  var entries = List<Entry>()
+  for index, whole_line in text.lines() {
+    (content, _) = whole_line.cut('#')
+    if unicode.trim(content).is_empty() { continue }
+
+    line = index + 1
+    is_heading = content.has('{') and not content.has('(') and not content.has(')')
+    if is_heading or entries.is_empty() {
+      entries.push(Entry { line, heading: read_heading(content) })
+    } else {
+      entries[entries.size - 1].takers.push(Taker { line, use: read_use(content) })
+    }
+  }
+
+  entries
+}
+
+fn read_heading(text: Str) -> Heading? {
+  (name, some(rest)) = text.cut('{') else return none
+  (columns, some(after)) = rest.cut('}') else return none
+  variable: Text? = match unicode.words(after) {
+    [] => none
+    ["as", given] => try read_word(given)
+    else => return none
+  }
+
+  Heading { name: try read_word(name), columns: try read_words(columns, ","), variable }
+}
+
+fn read_use(text: Str) -> Use? {
+  (name, some(rest)) = text.cut('(') else return none
+  (parameters, some(after)) = rest.cut(')') else return none
+  parts = try read_words(name, ".")
+  if parts.is_empty() or not unicode.trim(after).is_empty() { return none }
+  Use { function: parts.join("."), parameters: try read_words(parameters, ",") }
+}
+
+fn read_words(text: Str, separator: Str) -> List<Text>? {
+  var words = List<Text>()
+  if unicode.trim(text).is_empty() { return words }
+  for part in text.split_text(separator) { words.push(try read_word(part)) }
+  words
+}
+
+const punctuation = ascii_set("\{}(),")
+
+// A word needn't be a legal name.
+fn read_word(text: Str) -> Text? {
+  [word] = unicode.words(text) else return none
+  if word.find_in(punctuation) is none { copy word } else { none }
 }
