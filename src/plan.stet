@@ -78,9 +78,7 @@ pub fn make(package: Package, min_size: GroupSize) -> Plan {
     }
   }
 
-  var call_counts = List.filled(package.functions.size, 0)
-  for call in package.calls { call_counts[call.callee] += 1 }
-
+  call_counts = count_calls(package)
   var chosen = List<Candidate>(), signatures = signature.all_of(package)
   var cut_short = Set<FunctionId>(), round: Size = 0
   loop {
@@ -109,6 +107,48 @@ pub fn make(package: Package, min_size: GroupSize) -> Plan {
 
   bundles = best_first(chosen).map(winner => copy winner.bundle)
   Plan { bundles, signatures, cut_short: cut_short.keys().sorted() }
+}
+
+// A plan whose bundles the user chooses, one in each round.
+pub type Draft {
+  package: read Package,
+  call_counts: List<Int>,
+  pub readonly signatures: List<Signature>,
+  chosen: List<Candidate> = [],
+}
+  claim signature.are_of(@signatures, @package) and are_chosen(@chosen, @signatures, @package)
+
+pub fn Draft.new(package: Package) -> Draft {
+  Draft { package, call_counts: count_calls(package), signatures: signature.all_of(package) }
+}
+
+// Adds a bundle that's taken as each of these carriers, or else returns false and adds nothing.
+pub fn Draft.add(edit self, carriers: [Carrier]) -> Bool {
+  // Where a function takes the struct twice, the first to be placed may crowd out the second. So if
+  // the search's order doesn't work, the given one is tried.
+  @add_in_order(sorted_as_declared(carriers))
+    or @add_in_order(carriers.sorted_by(carrier => @package.variables[carrier[0]].function))
+}
+
+fn Draft.add_in_order(edit self, carriers: [Carrier]) -> Bool {
+  proposal = propose(@package, @signatures, @call_counts, carriers, round: @chosen.size)
+  candidate = proposal.candidate else return false
+  if candidate.bundle.receivers.size < carriers.size { return false }
+
+  candidate.adopt(edit @signatures)
+  @chosen.push(candidate)
+  true
+}
+
+pub fn Draft.finish(self) -> Plan {
+  bundles = best_first(@chosen).map(candidate => copy candidate.bundle)
+  Plan { bundles, signatures: @signatures, cut_short: [] }
+}
+
+fn count_calls(package: Package) -> List<Int> {
+  var counts = List.filled(package.functions.size, 0)
+  for call in package.calls { counts[call.callee] += 1 }
+  counts
 }
 
 fn Candidate.adopt(self, edit signatures: List<Signature>) {
@@ -141,7 +181,7 @@ fn find_candidates(
 
   var search = Search(package, signatures, min_size), candidates = List<Candidate>()
   while search.next() is some(group) {
-    proposal = propose(package, signatures, call_counts, group, round)
+    proposal = propose(package, signatures, call_counts, in_declared_order(group), round)
     if proposal.is_hindered { search.narrow(group) }
     if proposal.candidate is some(candidate) { candidates.push(candidate) }
   }
@@ -257,13 +297,12 @@ fn propose(
   package: Package,
   signatures: [Signature],
   call_counts: [Int],
-  group: Group,
+  carriers: [Carrier],
   round: Size,
 ) -> Proposal {
   proved require signature.are_of(signatures, package)
   claim if result.candidate is some(candidate) { candidate.is_for(package, signatures) }
 
-  carriers = in_declared_order(group)
   var packed = Map<FunctionId, Signature>(), receivers = List<Receiver>()
   var out_of_order = List<FunctionId>(), is_hindered = false
   for carrier in carriers {
@@ -287,7 +326,9 @@ fn propose(
   if packed.size < 2 { return Proposal { candidate: none, is_hindered } }
 
   // A part of the group may have other receivers, and so a home.
-  home = find_home(package, receivers) else return Proposal { candidate: none, is_hindered: true }
+  first = find_home(package, receivers.map(receiver => receiver.function))
+    else return Proposal { candidate: none, is_hindered: true }
+  home = receivers[first]
   calls = receivers.sum(receiver => call_counts[receiver.function])
   removed_arguments = calls * (home.parameters.size - 1)
   candidate = Candidate {
@@ -299,11 +340,15 @@ fn propose(
 }
 
 // Sorts the carriers, and puts each one's variables in the order that the first has them.
-// Parameters are numbered as they're declared, and before all other variables.
 fn in_declared_order(group: Group) -> List<Carrier> {
-  carriers = group.carriers.sorted_by(carrier => carrier.sorted().reversed())
+  carriers = sorted_as_declared(group.carriers)
   fields = List.filled_by(carriers[0].size, field => field).sorted_by(field => carriers[0][field])
   carriers.map(carrier => fields.map(field => carrier[field]))
+}
+
+// Parameters are numbered as they're declared, and before all other variables.
+fn sorted_as_declared(carriers: [Carrier]) -> List<Carrier> {
+  carriers.sorted_by(carrier => carrier.sorted().reversed())
 }
 
 // Returns none unless each variable is a parameter that can become a field.
@@ -314,12 +359,12 @@ fn field_positions(package: Package, carrier: Carrier) -> List<Size>? {
   carrier.filter_map(id => package.variables[id].position)
 }
 
-// Finds the first receiver whose file is in every build that any of the others is in. That file
-// has just the conditions that all of them have.
-fn find_home(package: Package, receivers: [Receiver]) -> Receiver? {
+// Finds the first of the functions whose file is in every build that any of the others is in. That
+// file has just the conditions that all of them have.
+pub fn find_home(package: Package, functions: [FunctionId]) -> Size? {
   conditions =
-    receivers.map(it => Set.of(package.files[package.functions[it.function].file].build_conditions))
+    functions.map(id => Set.of(package.files[package.functions[id].file].build_conditions))
   var shared_by_all = copy conditions[0]
   for own in conditions { shared_by_all = shared_by_all.intersection(own) }
-  receivers[try conditions.find(shared_by_all)]
+  conditions.find(shared_by_all)
 }

@@ -5,8 +5,10 @@ import ./plain_search { Choice, Taken }
 import ./samples { inspect }
 
 // Writes each bundle as its score and its receivers, such as "2: f(a b) g(x y)".
-fn describe(package: Package) -> List<Text> {
-  make(package, 2).bundles.map(bundle => {
+fn describe(package: Package) -> List<Text> { describe_plan(package, make(package, 2)) }
+
+fn describe_plan(package: Package, plan: Plan) -> List<Text> {
+  plan.bundles.map(bundle => {
     receivers = bundle.receivers.map(receiver => {
       names = receiver.parameters.map(id => package.variables[id].name)
       "{package.functions[receiver.function].name}({names.join(" ")})"
@@ -244,4 +246,54 @@ test "the bundles are those that a plain search chooses" {
   // The packages have to give the search something to do.
   expect choices.size > 1000
   expect (choices.count(choice => not choice.out_of_order.is_empty()) > 10) == has_side_effects
+}
+
+// These samples give each parameter a letter of its own.
+fn carriers_of(package: Package, words: Str) -> List<Carrier> {
+  words.words().map(word => word.char_list().map(letter => {
+    package.variables.find_where(it => it.name == "{letter}") else panic("no such parameter")
+  }))
+}
+
+test "a draft keeps each struct's order of fields, and sorts the functions and the structs" {
+  package = inspect(`
+    func one(a, b, c, d int) { two(1, 2); three(1, 2); three(1, 2) }
+    func two(e, f int) {}
+    func three(g, h int) {}
+    `)
+
+  var draft = Draft(package)
+  expect draft.add(carriers_of(package, "fe ba")) and draft.add(carriers_of(package, "gh dc"))
+  expect describe_plan(package, draft.finish())
+    == ["2: one(d c) three(g h)", "1: one(b a) two(f e)"]
+  expect draft.finish().bundles.map(bundle => bundle.round) == [1, 0]
+}
+
+test "a draft adds none of a struct unless it can add all of it" {
+  package = inspect(`
+    func one(a, b int) { busy(<-n, <-n, <-n); _ = pinned }
+    func two(c, d int) {}
+    func busy(e, x, f int) {}
+    func pinned(g, h int) {}
+    var n chan int
+    `)
+
+  var draft = Draft(package)
+  expect not draft.add(carriers_of(package, each("ab cd ef", "ab cd gh", "ab cd ba", "ab")))
+  expect draft.finish() == Draft(package).finish()
+}
+
+test "a function's two structs are placed in the given order only if the declared one has no room" {
+  // a has to stay before d, and x before c. Once b's struct is in b's place, a's fits nowhere.
+  package = inspect(`
+    func wide(a, b, x, c, d, e, f int) {}
+    func narrow(g, h, i int) {}
+    func init() { wide(<-n, 0, 0, 0, <-n, 0, 0); wide(0, 0, <-n, <-n, 0, 0, 0) }
+    var n chan int
+    `)
+
+  var declared = Draft(package), given = Draft(package)
+  expect not declared.add(carriers_of(package, "bde acf ghi"))
+  expect given.add(carriers_of(package, "ghi acf bde"))
+  expect describe_plan(package, given.finish()) == ["8: wide(a c f) wide(b d e) narrow(g h i)"]
 }
