@@ -7,6 +7,7 @@ pub data StructNames {
   stem: Text,       // dateVenue
   type_name: Text,  // dateVenueParams
   fields: List<Text>,
+  variable: Text? = none,  // if the user chose one
 }
 
 pub fn name_structs(package: Package, bundles: [Bundle]) -> List<StructNames> {
@@ -15,7 +16,7 @@ pub fn name_structs(package: Package, bundles: [Bundle]) -> List<StructNames> {
     // Other packages have to be able to build the struct of a function that they can call.
     is_exported = bundle.receivers.any(receiver => package.functions[receiver.function].is_exported)
     fields = name_fields(package, bundle, is_exported)
-    stem = with_initial(fields[0], unicode.lower) + with_initial(fields[1], unicode.upper)
+    stem = stem_of(fields)
     type_name = unused(spelled("{stem}Params", is_exported), name => taken.has(name))
     taken.add(type_name)
     named.push(StructNames { stem, type_name, fields })
@@ -24,8 +25,14 @@ pub fn name_structs(package: Package, bundles: [Bundle]) -> List<StructNames> {
   named
 }
 
-// A function's first struct is `params`, if that's free, and any others are named for their fields.
+pub fn stem_of(fields: [Text]) -> Text {
+  with_initial(fields[0], unicode.lower) + with_initial(fields[1], unicode.upper)
+}
+
+// Unless the user has named it, a function's first struct is `params`, if that's free, and any
+// others are named for their fields.
 pub fn name_variable(names: StructNames, is_taken: fn(Str) -> Bool) -> Text {
+  if names.variable is some(chosen) { return unused(chosen, is_taken) }
   if is_taken("params") { unused(names.stem, is_taken) } else { "params" }
 }
 

@@ -36,3 +36,10 @@ test "a variable is params unless that's taken" {
   expect name_variable(names, name => name == "params") == "aB"
   expect name_variable(names, name => name is "params" | "aB") == "aB2"
 }
+
+test "a variable has the user's name for it, with the first number that makes that free" {
+  names = StructNames { stem: "aB", type_name: "shoot", fields: ["a", "b"], variable: "booked" }
+  expect name_variable(names, name => name == "params") == "booked"
+  expect name_variable(names, name => name is "booked" | "booked3") == "booked2"
+  expect name_variable(names, name => name is "booked" | "booked2") == "booked3"
+}
