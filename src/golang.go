@@ -9,6 +9,14 @@ import (
 	"bundler/src/gocode"
 )
 
+func Classify(word string) Word {
+	return Word{
+		IsName:     token.IsIdentifier(word),
+		IsBuiltIn:  types.Universe.Lookup(word) != nil,
+		IsExported: token.IsExported(word),
+	}
+}
+
 func ImportPaths(sources []Source) ([]string, error) {
 	code, err := gocode.Parse(toGoSources(sources))
 	if err != nil {

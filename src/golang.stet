@@ -115,7 +115,11 @@ pub fn Package.unpin_exported(edit self) {
   }
 }
 
+// What Go makes of a word. A keyword isn't a name.
+pub data Word { is_name: Bool, is_built_in: Bool, is_exported: Bool }
+
 pub port Golang {
+  classify(word: Str) readonly -> Word
   import_paths(sources: [Source]) readonly -> List<Text> fails InvalidPackage
   inspect(sources: [Source], libraries: [Library]) readonly -> Package fails InvalidPackage
 

@@ -275,3 +275,19 @@ test "a file that isn't checked might put any type in an interface" {
     (name, text),
   ]) == :reflected
 }
+
+fn classified(text: Str) -> (Bool, Bool, Bool) {
+  word = Golang.classify(text)
+  (word.is_name, word.is_built_in, word.is_exported)
+}
+
+test classified {
+  "shoot2" => (true, false, false)
+  "Été"    => (true, false, true)
+  "日付"   => (true, false, false)
+  "error"  => (true, true, false)
+  "iota"   => (true, true, false)
+  "type"   => (false, false, false)
+  "2nd"    => (false, false, false)
+  "a-b"    => (false, false, false)
+}
