@@ -1,0 +1,150 @@
+// Checks the user's choices against the package, from the top down, and makes a plan of them.
+import ./golang { FunctionId, Package, VariableId }
+import ./groups { Carrier }
+import ./naming { StructNames }
+import ./plan { Draft, Plan }
+import ./proposal { Entry, Heading, Taker }
+import ./signature { Signature }
+
+// The first line that's at fault.
+pub data Fault { line: Int, reason: Text }
+
+// The column of a field with this name is ignored.
+const dropped = "_"
+
+type Checker {
+  package: read Package,
+  function_ids: Map<Text, FunctionId>,  // by their labels
+  draft: Draft,
+  names: List<StructNames> = [],            // from the top down
+  chosen_on: Map<VariableId, Int> = Map(),  // the line that has each parameter
+}
+
+// Returns the plan, and the names for each of its bundles.
+pub fn make_plan(package: Package, entries: [Entry]) -> (Plan, List<StructNames>) {
+  var function_ids = Map<Text, FunctionId>()
+  for id, label in proposal.function_labels(package) { function_ids[label] = id }
+
+  var checker = Checker { package, function_ids, draft: Draft(package) }
+  for entry in entries { checker.add_struct(entry) }
+
+  chosen = checker.draft.finish()
+  names = chosen.bundles.map(bundle => copy checker.names[bundle.round])
+  (chosen, names)
+}
+
+fn refuse(line: Int, take reason: Text) -> Fault { Fault { line, reason } }
+
+fn Checker.add_struct(edit self, entry: Entry) {
+  heading = entry.heading
+    else fail refuse(entry.line, `expected a struct, as in name{a, b} or name{a, b} as variable`)
+  fields = heading.columns.filter(column => column != dropped)
+  if @struct_problem(heading.name, fields, entry.takers) is some(reason) {
+    fail refuse(entry.line, reason)
+  }
+
+  var carriers = List<Carrier>(), packed = Map<FunctionId, Signature>()
+  for taker in entry.takers {
+    carrier = @choose_parameters(heading, taker, carriers.first())
+    id = @package.variables[carrier[0]].function
+    edit trial = packed.get_or_insert(id, @draft.signatures[id])
+    if not trial.pack(carrier.filter_map(variable => @package.variables[variable].position)) {
+      fail refuse(
+        taker.line,
+        "{@package.functions[id].name} has no place for {heading.name} that keeps its arguments' side effects in order",
+      )
+    }
+
+    carriers.push(carrier)
+  }
+
+  if not @draft.add(carriers) { panic("the struct has a home, and a place in each function") }
+  @names.push(StructNames {
+    stem: naming.stem_of(fields),
+    type_name: heading.name,
+    fields,
+    variable: heading.variable,
+  })
+}
+
+// A line that's malformed, or names no function, may have been meant for any. That line is then the
+// one to blame.
+fn Checker.struct_problem(self, name: Str, fields: [Text], takers: [Taker]) -> Text? {
+  if fields.size < 2 { return "{name} needs at least two fields" }
+
+  labels = takers.filter_map(taker => taker.use?.function)
+  if Set.of(labels).size + takers.count(taker => taker.use is none) < 2 {
+    return "{name} needs at least two different functions"
+  }
+
+  functions = labels.filter_map(label => @function_ids.get(label))
+  if functions.size == takers.size and plan.find_home(@package, functions) is none {
+    files = Set.of(functions.map(id => @package.functions[id].file))
+      .map(id => @package.files[id].source.name)
+    return "no file can hold {name}: none of {files.join(", ")} is in every build that needs it"
+  }
+
+  none
+}
+
+// Returns the parameters in a line's kept columns. `first` has those of the struct's first line.
+fn Checker.choose_parameters(
+  edit self,
+  heading: Heading,
+  taker: Taker,
+  first: Carrier?,
+) -> Carrier {
+  line = taker.line
+  use = taker.use else fail refuse(line, "expected a function, as in name(a, b) or Type.name(a, b)")
+  id = @function_ids.get(use.function)
+    else fail refuse(line, "there's no function {use.function} in this build")
+  function = @package.functions[id]
+  if function.pin is some(pin) {
+    fail refuse(line, "{use.function} keeps its signature: {pin.reason}")
+  }
+
+  if use.parameters.size != heading.columns.size {
+    listed = use.parameters.size.with_noun("parameter", "parameters")
+    fail refuse(
+      line,
+      "{use.function} lists {listed}, but {heading.name} has {heading.columns.size} columns",
+    )
+  }
+
+  var carrier = Carrier()
+  for column, name in use.parameters {
+    if heading.columns[column] == dropped { continue }
+    parameter = function.parameters.first_where(it => @package.variables[it.variable].name == name)
+      else fail refuse(line, "{use.function} has no parameter {name}")
+    if parameter.obstacle is some(obstacle) {
+      fail refuse(line, "{use.function}'s {name} can't become a field: {obstacle.reason}")
+    }
+
+    if @chosen_on.get(parameter.variable) is some(earlier) {
+      fail refuse(line, "{use.function}'s {name} is already chosen, on line {earlier}")
+    }
+
+    if first is some(above)
+        and @package.variables[above[carrier.size]].type_id
+          != @package.variables[parameter.variable].type_id {
+      fail refuse(
+        line,
+        "{@typed(parameter.variable)} differs in type from {@typed(above[carrier.size])}",
+      )
+    }
+
+    @chosen_on[parameter.variable] = line
+    carrier.push(parameter.variable)
+  }
+
+  carrier
+}
+
+// Describes a parameter, as in "quote's start (int)".
+fn Checker.typed(self, id: VariableId) -> Text {
+  variable = @package.variables[id]
+  function = @package.functions[variable.function]
+  span = function.parameters[variable.position else panic("only parameters are chosen")].type_span
+  written = @package.files[function.file].source.text[span.start..span.end]
+  "{function.name}'s {variable.name} ({written})"
+}

@@ -1,0 +1,115 @@
+import ./golang { Golang, Source }
+
+const library = `
+  package p
+
+  type Studio struct{}
+  type row []int
+  var n chan int
+
+  func (*Studio) book(date string, start, end int) {}
+  func quote(day string, from, until int) {}
+  func line(x1, y1, x2, y2 int) {}
+  func odd[T any](a, _ int, b T, c row, d []int, rest ...int) {}
+  func busy(a, x, b int) { busy(<-n, <-n, <-n) }
+  func held(a, b int) { _ = held }
+  func Open(a, b int) {}
+  func Held(a, b int) { _ = Held }
+
+  // Alone, (a, b) fits at a and (x, y) at y. They don't fit together.
+  func crowded(x, a, m, y, b int) { crowded(0, <-n, <-n, <-n, 0); crowded(<-n, 0, 0, 0, <-n) }
+  `
+
+// Gives the fault, or else each struct. A semicolon stands for a line break.
+fn outcome(choices: Str) -> Text {
+  var package = Golang.inspect(
+    [
+      Source { name: "a.go", text: library },
+      Source { name: "b.go", text: "//go:build !plan9\n\npackage p; func tagged(a, b int) \{}" },
+      Source { name: "c_test.go", text: `package p; func tested(a, b int) {}` },
+      Source { name: "d_plan9.go", text: `package p; func abroad(a, b int) {}` },
+    ],
+    [],
+  )
+
+  package.unpin_exported()
+  (chosen, names) = make_plan(package, proposal.read(choices.replace(";", "\n"))) catch fault {
+    return "{fault.line}: {fault.reason}"
+  }
+
+  List
+    .filled_by(names.size, id => {
+      receivers = chosen.bundles[id].receivers.map(receiver => {
+        parameters = receiver.parameters.map(variable => package.variables[variable].name)
+        "{package.functions[receiver.function].name}({parameters.join(" ")})"
+      })
+
+      "{names[id].type_name}({names[id].fields.join(" ")}): {receivers.join(" ")}"
+    })
+    .join("; ")
+}
+
+test "choices are carried out whether or not their values travel together" {
+  expect outcome("") == ""
+  expect outcome(`s{to, _, at}; line(y2, x1, x2); Studio.book(end, ?, start); line(y1, x1, x1)`)
+    == "s(to at): Studio.book(end start) line(y1 x1) line(y2 x2)"
+  expect outcome(`s{a, b}; line(x1, y1); tested(a, b); t{c, d}; busy(a, x); line(x2, y2)`)
+    == "t(c d): line(x2 y2) busy(a x); s(a b): line(x1 y1) tested(a b)"
+}
+
+// Gives the outcome of a struct whose third line is this one.
+fn function_line(line: Str) -> Text { outcome("s\{a, b}; quote(from, until); {line}") }
+
+test function_line {
+  "line(x1 y1)"      => "3: expected a function, as in name(a, b) or Type.name(a, b)"
+  "book(start, end)" => "3: there's no function book in this build"
+  "abroad(a, b)"     => "3: there's no function abroad in this build"
+  "line(x1, z)"      => "3: line has no parameter z"
+  "line(x1)"         => "3: line lists 1 parameter, but s has 2 columns"
+  "line(x1, y1, x2)" => "3: line lists 3 parameters, but s has 2 columns"
+  "held(a, b)"       => "3: held keeps its signature: it's used as a value"
+  "odd(a, _)"        => "3: odd's _ can't become a field: it has no name"
+  "odd(a, b)"        => "3: odd's b can't become a field: its type has a type parameter"
+  "odd(a, rest)"     => "3: odd's rest can't become a field: it's variadic"
+  "line(x1, x1)"     => "3: line's x1 is already chosen, on line 3"
+  "odd(a, c)"        => "3: odd's c (row) differs in type from quote's until (int)"
+  "busy(a, b)"       => "3: busy has no place for s that keeps its arguments' side effects in order"
+}
+
+test "a function's line is judged by the lines above it" {
+  expect outcome(`s{a, b}; line(x1, y1); busy(a, x); t{a, b}; quote(from, until); line(x2, y1)`)
+    == "6: line's y1 is already chosen, on line 2"
+  expect outcome(`s{_, a, b}; odd(_, a, c); odd(_, d, a); line(x1, y1, x2)`)
+    == "3: odd's d ([]int) differs in type from odd's a (int)"
+
+  (first, second) = each(("a, b", "x, y"), ("x, y", "a, b"))
+  no_place = "5: crowded has no place for t that keeps its arguments' side effects in order"
+  expect outcome(
+    "s\{a, b}; crowded({first}); line(x1, y1); t\{a, b}; crowded({second}); tested(a, b)"
+  ) == no_place
+  expect outcome("t\{a, b}; crowded({first}); line(x1, y1); tested(a, b); crowded({second})")
+    == no_place
+}
+
+test "a struct needs two fields, two functions and a file" {
+  expect outcome(each(`s{a, b`, "line(x1, y1)"))
+    == `1: expected a struct, as in name{a, b} or name{a, b} as variable`
+  expect outcome(`s{_, a}; line(x1, y1); quote(from, until)`) == "1: s needs at least two fields"
+  expect outcome(each(`s{a, b}`, `s{a, b}; line(x1, y1); line(x2, y2)`))
+    == "1: s needs at least two different functions"
+  expect outcome(`s{a, b}; tagged(a, b); tested(a, b)`)
+    == "1: no file can hold s: none of b.go, c_test.go is in every build that needs it"
+  expect outcome(`s{a, b}; tagged(a, b); tested(a, b); line(x1, y1)`)
+    == "s(a b): line(x1 y1) tagged(a b) tested(a b)"
+}
+
+fn line_at_fault(choices: Str) -> Int? { outcome(choices).cut(':').0.to_int() }
+
+test line_at_fault {
+  `s{a, b}; busy(a, b); line(x1 y1); t{`             => 2
+  `s{a, b}; line(x1, z); t{a, b`                     => 1
+  `s{a, b}; line(x1, y1); t{a, b; busy(a, x)`        => 1
+  `s{a, b}; tagged(a, z); tested(a, b)`              => 1
+  `s{a, b}; tagged(a, b); tested(a, b); lin(x1, y1)` => 4
+  `s{a, b}; tagged(a, b); tested(a, b); line(x1 y1)` => 4
+}
