@@ -49,7 +49,7 @@
 - A source file that's a symbolic link is refused. Nothing is downloaded, so the package's modules have to be there already.
 - `--propose` is a dry run in all other ways: it gives the search's warning, and fails if the revision wouldn't compile. A function that takes a struct twice counts its calls twice.
 - Choices are checked after the package is, so one that doesn't compile exits with 1 whatever they say. Bytes that aren't UTF-8 matter only outside a comment.
-- A struct's line isn't blamed for what a faulty line below it might mend. A misspelled or malformed line counts as one of its functions, and as one whose file might hold it. A malformed line with a `{` and no parenthesis counts as the next struct's.
+- A struct's line isn't blamed for what a faulty line below it might mend. A misspelled or malformed line counts as one of its functions, and as one whose file might hold it. A malformed line with a `{` and no parenthesis counts as the next struct's. An exported function that keeps its signature doesn't make the struct need exported names.
 - A line still needs a word for each dropped column, and any word will do.
 - A name is legal if Go accepts it there. So a struct can't be `_` or `init`, and its variable can't be `_`. A field or a variable may have a built-in name.
 - A struct's name is also taken if an import gives it to a file that's built here. What a dot import gives to a file of another build isn't seen.

@@ -1,5 +1,5 @@
 // Checks the user's choices against the package, from the top down, and makes a plan of them.
-import ./golang { FunctionId, Package, VariableId }
+import ./golang { FunctionId, Golang, Package, VariableId }
 import ./groups { Carrier }
 import ./naming { StructNames }
 import ./plan { Draft, Plan }
@@ -15,7 +15,9 @@ const dropped = "_"
 type Checker {
   package: read Package,
   function_ids: Map<Text, FunctionId>,  // by their labels
+  package_names: Set<Text>,
   draft: Draft,
+  struct_lines: Map<Text, Int> = Map(),     // by their names
   names: List<StructNames> = [],            // from the top down
   chosen_on: Map<VariableId, Int> = Map(),  // the line that has each parameter
 }
@@ -25,7 +27,13 @@ pub fn make_plan(package: Package, entries: [Entry]) -> (Plan, List<StructNames>
   var function_ids = Map<Text, FunctionId>()
   for id, label in proposal.function_labels(package) { function_ids[label] = id }
 
-  var checker = Checker { package, function_ids, draft: Draft(package) }
+  var checker = Checker {
+    package,
+    function_ids,
+    package_names: Set.of(package.names),
+    draft: Draft(package),
+  }
+
   for entry in entries { checker.add_struct(entry) }
 
   chosen = checker.draft.finish()
@@ -39,9 +47,11 @@ fn Checker.add_struct(edit self, entry: Entry) {
   heading = entry.heading
     else fail refuse(entry.line, `expected a struct, as in name{a, b} or name{a, b} as variable`)
   fields = heading.columns.filter(column => column != dropped)
-  if @struct_problem(heading.name, fields, entry.takers) is some(reason) {
-    fail refuse(entry.line, reason)
-  }
+  problem = @name_problem(heading, fields)
+    else @struct_problem(heading.name, fields, entry.takers)
+    else @export_problem(heading.name, fields, entry.takers)
+  if problem is some(reason) { fail refuse(entry.line, reason) }
+  @struct_lines[heading.name] = entry.line
 
   var carriers = List<Carrier>(), packed = Map<FunctionId, Signature>()
   for taker in entry.takers {
@@ -65,6 +75,41 @@ fn Checker.add_struct(edit self, entry: Entry) {
     fields,
     variable: heading.variable,
   })
+}
+
+fn Checker.name_problem(self, heading: Heading, fields: [Text]) -> Text? {
+  name = heading.name
+  word = Golang.classify(name)
+  if not word.is_name or name is "_" | "init" { return "{name} isn't a legal name for a struct" }
+  if word.is_built_in {
+    return "{name} is built into Go, so the struct needs another name"
+  }
+
+  if @struct_lines.get(name) is some(line) { return "{name} is already a struct, on line {line}" }
+  if @package_names.has(name) {
+    return "{name} is already a name in the package's source files"
+  }
+
+  var seen = Set<Text>()
+  for field in fields {
+    if not Golang.classify(field).is_name { return "{field} isn't a legal name for a field" }
+    if seen.has(field) { return "{name} has two fields named {field}" }
+    seen.add(field)
+  }
+
+  variable = try heading.variable
+  if variable != "_" and Golang.classify(variable).is_name { return none }
+  "{variable} isn't a legal name for a variable"
+}
+
+// Other packages have to be able to build the struct of a function that they can call. One that's
+// pinned takes no struct, so its own line is the one to blame.
+fn Checker.export_problem(self, name: Str, fields: [Text], takers: [Taker]) -> Text? {
+  exported = try takers
+    .filter_map(taker => @function_ids.get(try taker.use?.function))
+    .first_where(id => @package.functions[id].is_exported and @package.functions[id].pin is none)
+  hidden = try ([copy name] + fields).first_where(word => not Golang.classify(word).is_exported)
+  "{@package.functions[exported].name} is exported, so {hidden} has to begin with a capital letter"
 }
 
 // A line that's malformed, or names no function, may have been meant for any. That line is then the

@@ -28,6 +28,8 @@ fn outcome(choices: Str) -> Text {
       Source { name: "b.go", text: "//go:build !plan9\n\npackage p; func tagged(a, b int) \{}" },
       Source { name: "c_test.go", text: `package p; func tested(a, b int) {}` },
       Source { name: "d_plan9.go", text: `package p; func abroad(a, b int) {}` },
+      Source { name: "e_test.go", text: `package p_test; var external int // remark` },
+      Source { name: "f.s", text: "DATA ·assembled(SB)/8, $0" },
     ],
     [],
   )
@@ -101,6 +103,42 @@ test "a struct needs two fields, two functions and a file" {
     == "1: no file can hold s: none of b.go, c_test.go is in every build that needs it"
   expect outcome(`s{a, b}; tagged(a, b); tested(a, b); line(x1, y1)`)
     == "s(a b): line(x1 y1) tagged(a b) tested(a b)"
+}
+
+// Gives the outcome of a struct with this line, which is the fourth.
+fn struct_line(line: Str) -> Text {
+  outcome("above\{a, b}; line(x1, y1); busy(a, x); {line}; line(x2, y2); quote(from, until)")
+    .trim_prefix("above(a b): line(x1 y1) busy(a x); ")
+}
+
+test struct_line {
+  `remark{len, line} as nil` => "remark(len line): quote(from until) line(x2 y2)"
+  `été{été, _x} as above`    => "été(été _x): quote(from until) line(x2 y2)"
+  `2nd{a, b}`                => "4: 2nd isn't a legal name for a struct"
+  `range{a, b}`              => "4: range isn't a legal name for a struct"
+  `_{a, b}`                  => "4: _ isn't a legal name for a struct"
+  `init{a, b}`               => "4: init isn't a legal name for a struct"
+  `s{a, type}`               => "4: type isn't a legal name for a field"
+  `s{a, b} as go`            => "4: go isn't a legal name for a variable"
+  `s{a, b} as _`             => "4: _ isn't a legal name for a variable"
+  `s{a, a}`                  => "4: s has two fields named a"
+  `error{a, b}`              => "4: error is built into Go, so the struct needs another name"
+  `above{a, b}`              => "4: above is already a struct, on line 1"
+}
+
+test "a struct can't have any name that's in any of the folder's files" {
+  name = each("p", "Studio", "book", "until", "T", "tested", "abroad", "external", "assembled")
+  expect struct_line("{name}\{a, b}") == "4: {name} is already a name in the package's source files"
+}
+
+test "the struct of a library's exported function is exported, with its fields" {
+  expect outcome(`S{A, _, B}; line(x1, x2, y1); Open(a, _, b)`) == "S(A B): line(x1 y1) Open(a b)"
+  expect outcome(`s{A, B}; line(x1, y1); Open(a, b)`)
+    == "1: Open is exported, so s has to begin with a capital letter"
+  expect outcome(`S{A, b}; line(x1 y1); Open(a, b)`)
+    == "1: Open is exported, so b has to begin with a capital letter"
+  expect outcome(`s{a, b}; line(x1, y1); Held(a, b)`)
+    == "3: Held keeps its signature: it's used as a value"
 }
 
 fn line_at_fault(choices: Str) -> Int? { outcome(choices).cut(':').0.to_int() }
