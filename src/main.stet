@@ -1,17 +1,18 @@
-// bundler [--dry-run] [--exported] [--min-size N] [--propose] FOLDER
+// bundler [--dry-run] [--exported] [--min-size N] [--propose | --choices FILE] FOLDER
 //
 // Turns the values that a Go package always passes along together into structs.
 import cli
 import exec
 import io
 import system
+import ./choices
 import ./earlier_runs
 import ./golang { Golang, InvalidPackage, Library, Package, Source }
 import ./groups { GroupSize }
 import ./libraries
-import ./naming
+import ./naming { StructNames }
 import ./package_folder
-import ./plan
+import ./plan { Plan }
 import ./proposal
 import ./report
 import ./rewrite
@@ -23,12 +24,18 @@ data Options {
   exported: Bool,  // also change a library's exported functions, which breaks their outside callers
   min_size: GroupSize = 2,  // bundle only groups of at least N values
   propose: Bool,  // print the structs in a form to edit, and change no file
-}
+  choices: cli.File?,  // make just the structs in FILE, which has that form
+} where not propose or choices is none, "--propose and --choices can't be used together"
 
-Options is cli.Cli { folder as "FOLDER", dry_run as "-n --dry-run" }
+Options is cli.Cli {
+  folder as "FOLDER", dry_run as "-n --dry-run", choices as "--choices FILE"
+}
 
 // The revised package doesn't compile, which is a fault of this program's.
 data BadRevision { message: Text }
+
+data ChoicesFile { name: Text, text: Text }
+data WrongChoices { message: Text }
 
 // The package has the calls and the pins that Go reported, apart from those that --exported lifts.
 spec fn keeps_facts(package: Package, reported: Package, options: Options) -> Bool {
@@ -58,6 +65,12 @@ fn run(options: Options) {
     last Golang.inspect returned reported and keeps_facts(revised, reported, options)
   }
 
+  // This comes before the lock, since the file may be a pipe from another run.
+  given = options.choices.map(file => ChoicesFile {
+    name: file.text(),
+    text: io.read(file.path()).utf8_lossy(),
+  })
+
   path = options.folder.path()
   is_dry = options.dry_run or options.propose
   folder = if is_dry { io.Folder.open_to_read(path) } else { io.Folder.open_to_edit(path) }
@@ -70,12 +83,12 @@ fn run(options: Options) {
   earlier_runs.exclude_their_structs(edit package)
   if options.exported { package.unpin_exported() }
 
-  chosen = plan.make(package, options.min_size)
-  if not chosen.cut_short.is_empty() {
-    io.print_error("bundler: {report.warning(package, chosen.cut_short)}")
+  (chosen, names) = if given is some(file) {
+    follow(package, file)
+  } else {
+    search(package, options.min_size)
   }
 
-  names = naming.name_structs(package, chosen.bundles)
   revision = rewrite.revise(package, chosen, names)
   if not chosen.bundles.is_empty() {
     revised = tidy(revision.sources, sources, imported)
@@ -85,10 +98,28 @@ fn run(options: Options) {
   io.write_stdout(
     if options.propose {
       proposal.write(package, chosen.bundles, names, revision.literals)
+    } else if given is not none {
+      report.structs(package, chosen.bundles, names)
     } else {
-      report.describe(package, chosen.bundles, names, options.min_size)
+      report.structs(package, chosen.bundles, names) + report.pins(package, options.min_size)
     }
   )
+}
+
+fn search(package: Package, min_size: GroupSize) -> (Plan, List<StructNames>) {
+  chosen = plan.make(package, min_size)
+  if not chosen.cut_short.is_empty() {
+    io.print_error("bundler: {report.warning(package, chosen.cut_short)}")
+  }
+
+  names = naming.name_structs(package, chosen.bundles)
+  (chosen, names)
+}
+
+fn follow(package: Package, file: ChoicesFile) -> (Plan, List<StructNames>) {
+  choices.make_plan(package, proposal.read(file.text)) catch fault {
+    fail WrongChoices { message: "{file.name}:{fault.line}: {fault.reason}" }
+  }
 }
 
 fn tidy(revised: [Source], originals: [Source], imported: [Library]) -> List<Source> {
@@ -107,6 +138,7 @@ fn main() -> u8 {
       InvalidPackage(invalid) => report_error(1, invalid.message)
       libraries.Unavailable(unavailable) => report_error(2, unavailable.message)
       package_folder.Conflict(conflict) => report_error(2, "{conflict}")
+      WrongChoices(wrong) => report_error(2, wrong.message)
       io.Error(reason) => report_error(2, "{reason}")
       BadRevision(bad) =>
         report_error(3, "nothing was saved, as the revision wouldn't compile: {bad.message}")

@@ -4,12 +4,7 @@ import ./groups { GroupSize }
 import ./naming { StructNames }
 import ./plan { Bundle }
 
-pub fn describe(
-  package: Package,
-  bundles: [Bundle],
-  names: [StructNames],
-  min_size: GroupSize,
-) -> Text {
+pub fn structs(package: Package, bundles: [Bundle], names: [StructNames]) -> Text {
   var text = if bundles.is_empty() { "There's nothing to bundle.\n" } else { "" }
   for index, bundle in bundles {
     removed = bundle.removed_arguments.with_noun("argument", "arguments")
@@ -20,6 +15,11 @@ pub fn describe(
     }
   }
 
+  text
+}
+
+pub fn pins(package: Package, min_size: GroupSize) -> Text {
+  var text = ""
   for id in functions_with_groups(package, min_size) {
     function = package.functions[id]
     if function.pin is some(pin) {
