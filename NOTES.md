@@ -3,7 +3,7 @@
 ## Open questions about the spec
 - **How should a proposal tell apart functions named `_`?** Go allows several, and they can take a struct. Here the second is `_@2`, the third `_@3`, and likewise `Studio._@2`.
 - **Should wrong choices stop an interrupted save from being finished?** Here they don't, since the package is broken until then, and choices can only be checked against a whole one. So such a run changes the files that the earlier run had committed, and no others.
-- **Does the order of one function's two lines matter?** Not to the revision: they're placed in the order of its parameters, as a plain run would, unless only the written order has room for both. But each line has to have a place "given the lines above", so one that only fits after the other is refused if it's written first.
+- **Does the order of one function's two lines matter?** The ticket says that a struct's functions may come in any order, but also that each line needs a place "given the lines above". Here they're placed in the order of the function's parameters, as in a plain run, even if the upper line only fits after the lower. Only if that has no room for both are they placed as written, and the first that doesn't fit is at fault.
 
 ## Rules that must always hold
 1. Every function receives the same values as before.

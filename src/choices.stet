@@ -4,13 +4,15 @@ import ./groups { Carrier }
 import ./naming { StructNames }
 import ./plan { Draft, Plan }
 import ./proposal { Entry, Heading, Taker }
-import ./signature { Signature }
 
 // The first line that's at fault.
 pub data Fault { line: Int, reason: Text }
 
 // The column of a field with this name is ignored.
 const dropped = "_"
+
+// A function's line, once its parameters have been found.
+data Chosen { line: Int, function: FunctionId, carrier: Carrier }
 
 type Checker {
   package: read Package,
@@ -53,22 +55,20 @@ fn Checker.add_struct(edit self, entry: Entry) {
   if problem is some(reason) { fail refuse(entry.line, reason) }
   @struct_lines[heading.name] = entry.line
 
-  var carriers = List<Carrier>(), packed = Map<FunctionId, Signature>()
+  var lines = List<Chosen>()
   for taker in entry.takers {
-    carrier = @choose_parameters(heading, taker, carriers.first())
-    id = @package.variables[carrier[0]].function
-    edit trial = packed.get_or_insert(id, @draft.signatures[id])
-    if not trial.pack(carrier.filter_map(variable => @package.variables[variable].position)) {
-      fail refuse(
-        taker.line,
-        "{@package.functions[id].name} has no place for {heading.name} that keeps its arguments' side effects in order",
-      )
+    chosen = @choose_parameters(heading, taker, lines.first()?.carrier) catch fault {
+      _ = @placing_order(heading.name, lines)  // A line above this one may have no place.
+      fail fault
     }
 
-    carriers.push(carrier)
+    lines.push(chosen)
   }
 
-  if not @draft.add(carriers) { panic("the struct has a home, and a place in each function") }
+  if not @draft.add(@placing_order(heading.name, lines)) {
+    panic("the struct has a home, and a place in each function")
+  }
+
   @names.push(StructNames {
     stem: naming.stem_of(fields),
     type_name: heading.name,
@@ -132,13 +132,8 @@ fn Checker.struct_problem(self, name: Str, fields: [Text], takers: [Taker]) -> T
   none
 }
 
-// Returns the parameters in a line's kept columns. `first` has those of the struct's first line.
-fn Checker.choose_parameters(
-  edit self,
-  heading: Heading,
-  taker: Taker,
-  first: Carrier?,
-) -> Carrier {
+// Finds the parameters in a line's kept columns. `first` has those of the struct's first line.
+fn Checker.choose_parameters(edit self, heading: Heading, taker: Taker, first: Carrier?) -> Chosen {
   line = taker.line
   use = taker.use else fail refuse(line, "expected a function, as in name(a, b) or Type.name(a, b)")
   id = @function_ids.get(use.function)
@@ -182,7 +177,7 @@ fn Checker.choose_parameters(
     carrier.push(parameter.variable)
   }
 
-  carrier
+  Chosen { line, function: id, carrier }
 }
 
 // Describes a parameter, as in "quote's start (int)".
@@ -192,4 +187,38 @@ fn Checker.typed(self, id: VariableId) -> Text {
   span = function.parameters[variable.position else panic("only parameters are chosen")].type_span
   written = @package.files[function.file].source.text[span.start..span.end]
   "{function.name}'s {variable.name} ({written})"
+}
+
+// Sorts the lines as the search would, so that their own order doesn't matter. But if that leaves
+// no room for all of one function's lines, those are placed from the top down.
+fn Checker.placing_order(self, name: Str, lines: [Chosen]) -> List<Carrier> {
+  var carriers = List<Carrier>(), misfits = List<Chosen>()
+  for own in lines.sorted_by(it => it.function).chunks_by(it => it.function) {
+    declared = own.sorted_by(it => plan.declared_place(it.carrier))
+    order = if @first_misfit(declared) is none { declared } else { copy own }
+    if @first_misfit(order) is some(misfit) { misfits.push(misfit) }
+    carriers += order.map(it => copy it.carrier)
+  }
+
+  if misfits.min_by(it => it.line) is some(first) {
+    function = @package.functions[first.function].name
+    fail refuse(
+      first.line,
+      "{function} has no place for {name} that keeps its arguments' side effects in order",
+    )
+  }
+
+  carriers
+}
+
+// Tries placing one function's lines in this order.
+fn Checker.first_misfit(self, lines: [Chosen]) -> Chosen? {
+  var trial = copy @draft.signatures[lines[0].function]
+  for chosen in lines {
+    if not trial.pack(chosen.carrier.filter_map(id => @package.variables[id].position)) {
+      return chosen
+    }
+  }
+
+  none
 }

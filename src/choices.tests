@@ -16,6 +16,12 @@ const library = `
   func Open(a, b int) {}
   func Held(a, b int) { _ = Held }
 
+  // (b, d) has no place until (a, c) has taken c out from between them.
+  func locked(a, b, c, x, d int) { locked(0, 0, <-n, 0, <-n); locked(0, <-n, 0, <-n, 0) }
+
+  // If (b, d, e) goes first, it takes b's place, and (a, c, f) then has none.
+  func wide(a, b, x, c, d, e, f int) { wide(<-n, 0, 0, 0, <-n, 0, 0); wide(0, 0, <-n, <-n, 0, 0, 0) }
+
   // Alone, (a, b) fits at a and (x, y) at y. They don't fit together.
   func crowded(x, a, m, y, b int) { crowded(0, <-n, <-n, <-n, 0); crowded(<-n, 0, 0, 0, <-n) }
   `
@@ -93,6 +99,18 @@ test "a function's line is judged by the lines above it" {
     == no_place
 }
 
+test "a function's two lines are placed as declared, or else as written" {
+  expect outcome(`s{a, b}; line(x1, y1); locked(b, d)`).starts_with("3: locked has no place")
+  expect outcome(
+    "s\{a, b}; line(x1, y1); {each("locked(a, c); locked(b, d)", "locked(b, d); locked(a, c)")}"
+  ) == "s(a b): line(x1 y1) locked(a c) locked(b d)"
+
+  expect outcome(`s{a, b, c}; wide(a, c, f); line(x1, y1, x2); wide(b, d, e)`)
+    == "s(a b c): line(x1 y1 x2) wide(a c f) wide(b d e)"
+  expect outcome(`s{a, b, c}; wide(b, d, e); line(x1, y1, x2); wide(a, c, f)`)
+    .starts_with("4: wide has no place")
+}
+
 test "a struct needs two fields, two functions and a file" {
   expect outcome(each(`s{a, b`, "line(x1, y1)"))
     == `1: expected a struct, as in name{a, b} or name{a, b} as variable`
@@ -144,6 +162,7 @@ test "the struct of a library's exported function is exported, with its fields" 
 fn line_at_fault(choices: Str) -> Int? { outcome(choices).cut(':').0.to_int() }
 
 test line_at_fault {
+  `s{a, b}; locked(b, d); busy(a, b)`                => 2
   `s{a, b}; busy(a, b); line(x1 y1); t{`             => 2
   `s{a, b}; line(x1, z); t{a, b`                     => 1
   `s{a, b}; line(x1, y1); t{a, b; busy(a, x)`        => 1

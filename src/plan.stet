@@ -123,14 +123,8 @@ pub fn Draft.new(package: Package) -> Draft {
 }
 
 // Adds a bundle that's taken as each of these carriers, or else returns false and adds nothing.
+// They're placed in this order, which has to list the functions as they're declared.
 pub fn Draft.add(edit self, carriers: [Carrier]) -> Bool {
-  // Where a function takes the struct twice, the first to be placed may crowd out the second. So if
-  // the search's order doesn't work, the given one is tried.
-  @add_in_order(sorted_as_declared(carriers))
-    or @add_in_order(carriers.sorted_by(carrier => @package.variables[carrier[0]].function))
-}
-
-fn Draft.add_in_order(edit self, carriers: [Carrier]) -> Bool {
   proposal = propose(@package, @signatures, @call_counts, carriers, round: @chosen.size)
   candidate = proposal.candidate else return false
   if candidate.bundle.receivers.size < carriers.size { return false }
@@ -341,15 +335,13 @@ fn propose(
 
 // Sorts the carriers, and puts each one's variables in the order that the first has them.
 fn in_declared_order(group: Group) -> List<Carrier> {
-  carriers = sorted_as_declared(group.carriers)
+  carriers = group.carriers.sorted_by(declared_place)
   fields = List.filled_by(carriers[0].size, field => field).sorted_by(field => carriers[0][field])
   carriers.map(carrier => fields.map(field => carrier[field]))
 }
 
 // Parameters are numbered as they're declared, and before all other variables.
-fn sorted_as_declared(carriers: [Carrier]) -> List<Carrier> {
-  carriers.sorted_by(carrier => carrier.sorted().reversed())
-}
+pub fn declared_place(carrier: Carrier) -> Carrier { carrier.sorted().reversed() }
 
 // Returns none unless each variable is a parameter that can become a field.
 fn field_positions(package: Package, carrier: Carrier) -> List<Size>? {

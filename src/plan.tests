@@ -255,7 +255,7 @@ fn carriers_of(package: Package, words: Str) -> List<Carrier> {
   }))
 }
 
-test "a draft keeps each struct's order of fields, and sorts the functions and the structs" {
+test "a draft keeps each struct's order of fields, and lists the structs best first" {
   package = inspect(`
     func one(a, b, c, d int) { two(1, 2); three(1, 2); three(1, 2) }
     func two(e, f int) {}
@@ -263,7 +263,7 @@ test "a draft keeps each struct's order of fields, and sorts the functions and t
     `)
 
   var draft = Draft(package)
-  expect draft.add(carriers_of(package, "fe ba")) and draft.add(carriers_of(package, "gh dc"))
+  expect draft.add(carriers_of(package, "ba fe")) and draft.add(carriers_of(package, "dc gh"))
   expect describe_plan(package, draft.finish())
     == ["2: one(d c) three(g h)", "1: one(b a) two(f e)"]
   expect draft.finish().bundles.map(bundle => bundle.round) == [1, 0]
@@ -281,19 +281,4 @@ test "a draft adds none of a struct unless it can add all of it" {
   var draft = Draft(package)
   expect not draft.add(carriers_of(package, each("ab cd ef", "ab cd gh", "ab cd ba", "ab")))
   expect draft.finish() == Draft(package).finish()
-}
-
-test "a function's two structs are placed in the given order only if the declared one has no room" {
-  // a has to stay before d, and x before c. Once b's struct is in b's place, a's fits nowhere.
-  package = inspect(`
-    func wide(a, b, x, c, d, e, f int) {}
-    func narrow(g, h, i int) {}
-    func init() { wide(<-n, 0, 0, 0, <-n, 0, 0); wide(0, 0, <-n, <-n, 0, 0, 0) }
-    var n chan int
-    `)
-
-  var declared = Draft(package), given = Draft(package)
-  expect not declared.add(carriers_of(package, "bde acf ghi"))
-  expect given.add(carriers_of(package, "ghi acf bde"))
-  expect describe_plan(package, given.finish()) == ["8: wide(a c f) wide(b d e) narrow(g h i)"]
 }
