@@ -1,4 +1,8 @@
+import random { Rng }
+import ./drawn_packages
 import ./golang { Golang, Source }
+import ./report
+import ./rewrite
 
 const library = `
   package p
@@ -169,4 +173,52 @@ test line_at_fault {
   `s{a, b}; tagged(a, z); tested(a, b)`              => 1
   `s{a, b}; tagged(a, b); tested(a, b); lin(x1, y1)` => 4
   `s{a, b}; tagged(a, b); tested(a, b); line(x1 y1)` => 4
+}
+
+fn draw_package(edit rng: Rng) -> List<Source> {
+  if rng.below(2) == 0 { return [drawn_packages.draw_crowded(edit rng)] }
+  has_side_effects = rng.below(2) == 0
+  drawn_packages.draw(edit rng, has_side_effects)
+}
+
+// Shuffles the lines below each struct's.
+fn shuffle_functions(edit rng: Rng, proposed: Str) -> Text {
+  proposed.split_text("\n\n")
+    .map(paragraph => {
+      var lines = paragraph.lines()
+      if lines.size > 2 { rng.shuffle(edit lines[2..]) }
+      lines.join("\n")
+    })
+    .join("\n")
+}
+
+test "a proposal gives the files that the search does, in any order of each struct's functions" {
+  set_time_limit(120s)
+  var rng = random.new(8), reordered = 0, taken_twice = 0
+  for _ in 0..2000 {
+    sources = draw_package(edit rng)
+    package = Golang.inspect(sources, [])
+    found = plan.make(package, 2)
+    found_names = naming.name_structs(package, found.bundles)
+    expected = rewrite.revise(package, found, found_names)
+    proposed = proposal.write(package, found.bundles, found_names, expected.literals)
+    for text in [proposed, shuffle_functions(edit rng, proposed)] {
+      (chosen, names) = make_plan(package, proposal.read(text))
+
+      // The sources are here so that a failure prints them.
+      expect (sources, text, rewrite.revise(package, chosen, names)) == (sources, text, expected)
+      expect report.structs(package, chosen.bundles, names).lines()
+        == report.structs(package, found.bundles, found_names)
+          .lines()
+          .filter(line => not line.starts_with("  not by"))
+    }
+
+    if not found.bundles.map(bundle => bundle.round).is_sorted() { reordered += 1 }
+    taken_twice += found.bundles.count(bundle => {
+      Set.of(bundle.receivers.map(receiver => receiver.function)).size < bundle.receivers.size
+    })
+  }
+
+  // The packages have to give both orders a chance to matter.
+  expect reordered > 10 and taken_twice > 10
 }

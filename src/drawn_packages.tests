@@ -97,3 +97,29 @@ pub fn draw_wide(edit rng: Rng) -> Source {
 
   Source { name: "a.go", text }
 }
+
+// Draws wide functions that hand pairs of their parameters to narrow ones. So one function takes
+// several structs, or one twice, and side effects make the place of each depend on the others.
+pub fn draw_crowded(edit rng: Rng) -> Source {
+  parameters = List.filled_by(8, number => "v{number}")
+  var text: Text = prelude
+  for id in 0..3 { text.add("func pair{id}(a, b []int) \{}\n") }
+  for id in 0..2 {
+    var order = copy parameters, body = List<Text>()
+    rng.shuffle(edit order)
+    for pair in order.chunks(2) {
+      call = "pair{rng.below(3)}({pair.join(", ")})"
+      for _ in 0..=rng.below(3) { body.push(call) }
+    }
+
+    for _ in 0..rng.below(4) {
+      body.push(
+        "f{id}({parameters.map(_ => if rng.below(3) == 0 { "tick()" } else { "nil" }).join(", ")})"
+      )
+    }
+
+    text.add("func f{id}({parameters.join(", ")} []int) \{ {body.join("; ")} }\n")
+  }
+
+  Source { name: "a.go", text }
+}

@@ -698,3 +698,14 @@ test "--choices needs a file that can be read, and no --propose" with scenarios 
     expect read_file("p/main.go") == booking
   })
 }
+
+test "an unedited proposal revises the files as a plain run does" with scenarios {
+  source = each(booking, studio, two_rounds, blank_functions, plugin)
+  options = each("", "--exported", "--min-size 3")
+  with_files([("plain/a.go", source), ("p/a.go", source)], () => {
+    write_file("choices.txt", run_command("{options} --propose p").stdout)
+    expect run_command("{options} --choices choices.txt p").exit_code == 0
+    expect run_command("{options} plain").exit_code == 0
+    expect read_file("p/a.go") == read_file("plain/a.go")
+  })
+}
