@@ -1,6 +1,7 @@
 import random { Rng }
 import ./drawn_packages
 import ./golang { Golang, Source }
+import ./plain_search { Line, Struct, Taken, Verdict }
 import ./report
 import ./rewrite
 
@@ -221,4 +222,104 @@ test "a proposal gives the files that the search does, in any order of each stru
 
   // The packages have to give both orders a chance to matter.
   expect reordered > 10 and taken_twice > 10
+}
+
+// Draws structs of any parameters, whatever the calls pass. Most lines keep clear of those above.
+fn draw_choices(edit rng: Rng, package: Package) -> (Text, List<Struct>) {
+  var text = "", structs = List<Struct>(), used = Set<VariableId>()
+  for id in 0..=rng.below(3) {
+    fields = List.filled_by(2 + rng.below(3) / 2, field => "field{field}")
+    var lines = List<Line>()
+    var paragraph = "struct{id}\{{fields.join(", ")}} as {["a", "v0", "new"][rng.below(3)]}\n"
+    for _ in 0..2 + rng.below(3) {
+      function = package.functions[rng.below(package.functions.size)]
+      var parameters = function.parameters
+        .map(it => it.variable)
+        .filter(it => not used.has(it) or rng.below(20) == 0)
+      if parameters.size < fields.size { continue }
+      rng.shuffle(edit parameters)
+      parameters.truncate(fields.size)
+      used.extend(parameters)
+      paragraph.add(
+        "{function.name}({parameters.map(it => package.variables[it].name).join(", ")})\n"
+      )
+      lines.push(Line { number: text.count("\n") + paragraph.count("\n"), parameters })
+    }
+
+    if lines.is_empty() { continue }
+    text.add(paragraph)
+    structs.push(lines)
+  }
+
+  (text, structs)
+}
+
+fn taken_in(chosen: Plan) -> Set<Taken> {
+  Set.of(chosen.bundles.flat_map(bundle => bundle.receivers.map(receiver => Taken {
+    parameters: receiver.parameters.sorted(),
+    anchor: chosen.signatures[receiver.function].packs[receiver.pack].anchor,
+  })))
+}
+
+// For each function, the names of its plain parameters and the types of its structs, sorted.
+fn parameters_in(package: Package) -> List<List<Text>> {
+  package.functions.map(
+    function => function.parameters
+      .map(parameter => {
+        written = package.files[function.file].source.text[
+          parameter.type_span.start..parameter.type_span.end
+        ]
+        if written.starts_with("struct") {
+          copy written
+        } else {
+          copy package.variables[parameter.variable].name
+        }
+      })
+      .sorted()
+  )
+}
+
+fn parameters_after(package: Package, structs: [Struct], text: Str) -> List<List<Text>> {
+  var expected = parameters_in(package)
+  for lines in structs {
+    (name, _) = text.lines()[lines[0].number - 2].cut('{')
+    for line in lines {
+      variables = line.parameters.map(id => package.variables[id])
+      edit own = expected[variables[0].function]
+      own.retain(it => variables.all(variable => variable.name != it))
+      own.push(name)
+      own.sort()
+    }
+  }
+
+  expected
+}
+
+test "drawn choices are refused where a plain check refuses them, or else carried out whole" {
+  set_time_limit(120s)
+  var rng = random.new(9), made = 0, crowded = 0
+  for _ in 0..3000 {
+    sources = draw_package(edit rng)
+    package = Golang.inspect(sources, [])
+    (text, structs) = draw_choices(edit rng, package)
+
+    // The sources are here so that a failure prints them.
+    expected = (sources, text, plain_search.judge(package, structs))
+    (chosen, names) = make_plan(package, proposal.read(text)) catch fault {
+      expect (sources, text, Verdict.refused(fault.line)) == expected
+      if fault.reason.contains("has no place") { crowded += 1 }
+      continue
+    }
+
+    expect (sources, text, Verdict.made(taken_in(chosen))) == expected
+
+    revised = rewrite.revise(package, chosen, names).sources
+    unchanged = sources.filter(source => revised.all(other => other.name != source.name))
+    after = (Golang.tidy(revised, unchanged, []) + unchanged).sorted_by(source => source.name)
+    expect (sources, text, parameters_in(Golang.inspect(after, [])))
+      == (sources, text, parameters_after(package, structs, text))
+    made += structs.size
+  }
+
+  expect made > 500 and crowded > 100
 }

@@ -1,5 +1,6 @@
-// A slow and obvious way to choose bundles, to compare with `plan.make`. It follows NOTES.md, tries
-// every set of variables, and has to share no code with groups, signature or plan.
+// A slow and obvious way to choose bundles, to compare with `plan.make`, and to judge a user's
+// choices. It follows NOTES.md, tries every set of variables, and has to share no code with groups,
+// signature, plan or choices.
 import ./golang { Call, Effect, FunctionId, Package, VariableId }
 
 // Variables of one function, in ascending order.
@@ -117,10 +118,13 @@ fn Model.weigh(self, group: [Values]) -> Choice? {
     }
   }
 
-  functions = @functions_of(choice)
+  if @can_share_struct(@functions_of(choice)) { choice } else { none }
+}
+
+fn Model.can_share_struct(self, functions: Set<FunctionId>) -> Bool {
   files = functions.map(id => copy @package.files[@package.functions[id].file].build_conditions)
   has_home = files.any(home => files.all(other => home.all(condition => other.has(condition))))
-  if functions.size >= 2 and has_home { choice } else { none }
+  functions.size >= 2 and has_home
 }
 
 fn Model.first_place(self, parameters: Values) -> Taken? {
@@ -161,4 +165,60 @@ fn observe(effects: [Effect], order: [Size]) -> Map<Size, Int> {
   }
 
   seen
+}
+
+// A function's line in a user's choices. Its parameters are in the order of the fields.
+pub data Line { number: Int, parameters: List<VariableId> }
+
+// The struct's own line is just above the first of these.
+pub type Struct = List<Line>
+
+pub type Verdict = refused(line: Int) | made(Set<Taken>)
+
+pub fn judge(package: Package, structs: [Struct]) -> Verdict {
+  var model = Model { package }
+  for lines in structs {
+    functions = Set.of(lines.map(line => model.function_of(line.parameters[0])))
+    if not model.can_share_struct(functions) { return :refused(lines[0].number - 1) }
+
+    var faults = List<Int>(), sound = List<Line>()
+    for line in lines {
+      if not model.is_sound(line, sound) {
+        faults.push(line.number)
+        break
+      }
+
+      sound.push(line)
+    }
+
+    for function in functions {
+      own = sound.filter(line => model.function_of(line.parameters[0]) == function)
+      declared = own.sorted_by(line => line.parameters.sorted().reversed())
+      if model.take_all(declared) is not none and model.take_all(own) is some(number) {
+        faults.push(number)
+      }
+    }
+
+    if faults.min() is some(first) { return :refused(first) }
+  }
+
+  :made(Set.of(model.taken))
+}
+
+fn Model.is_sound(self, line: Line, above: [Line]) -> Bool {
+  types = line.parameters.map(id => @package.variables[id].type_id)
+  Set.of(line.parameters).size == line.parameters.size
+    and line.parameters.all(id => @is_free(id) and above.all(other => not other.parameters.has(id)))
+    and above.all(other => other.parameters.map(id => @package.variables[id].type_id) == types)
+}
+
+// Takes each line's parameters, or else takes none and returns the first line that has no place.
+fn Model.take_all(edit self, lines: [Line]) -> Int? {
+  var trial = copy self
+  for line in lines {
+    trial.taken.push(trial.first_place(line.parameters.sorted()) else return line.number)
+  }
+
+  @taken = trial.taken
+  none
 }
