@@ -1,7 +1,7 @@
 // generator SEED CHAINS BUILDS FOLDER writes a random Go package, made of that many chains of
 // functions, with one build or two. Each function prints the values that it receives, and each side
 // effect prints itself as it happens. For an even seed the package is a library, and FOLDER/user is
-// a program that imports it.
+// a program that imports it. FOLDER/choices.txt has random choices for it.
 package main
 
 import (
@@ -155,6 +155,7 @@ func main() {
 	}
 	// Before Go 1.22, all of a loop's iterations share its variables.
 	save(folder, "go.mod", "module random\n\ngo "+pick("1.21", "1.23")+"\n")
+	save(folder, "choices.txt", drawChoices())
 }
 
 func save(folder, name, text string) {
@@ -193,6 +194,7 @@ func addChain(id int) {
 	for i := range 2 + random.Intn(4) {
 		chain = append(chain, drawFunction(fmt.Sprintf("%s%d_%d", pick("f", "f", "f", "f", "f", "F"), id, i), pool, isGeneric))
 	}
+	choosable = append(choosable, chain...)
 
 	start := "{\n" + declare(pool) + call(chain[0], pool, nil) + "\n}\n"
 	for i, f := range chain {
