@@ -26,6 +26,17 @@ type Checker {
 
 // Returns the plan, and the names for each of its bundles.
 pub fn make_plan(package: Package, entries: [Entry]) -> (Plan, List<StructNames>) {
+  claim if succeeds { result.0.keeps_rules(package) }
+
+  // The choices are carried out whole, and nothing else is bundled.
+  claim if succeeds {
+    result.0.bundles.size == entries.size
+      and plan.have_all_packs(result.0.bundles, result.0.signatures)
+      and every bundle in result.0.bundles {
+        bundle.round < entries.size and bundle.receivers.size == entries[bundle.round].takers.size
+      }
+  }
+
   var function_ids = Map<Text, FunctionId>()
   for id, label in proposal.function_labels(package) { function_ids[label] = id }
 
@@ -36,7 +47,14 @@ pub fn make_plan(package: Package, entries: [Entry]) -> (Plan, List<StructNames>
     draft: Draft(package),
   }
 
-  for entry in entries { checker.add_struct(entry) }
+  for index, entry in entries {
+    invariant checker.draft.is_of(package) and checker.draft.bundles().size == index
+    invariant every done, bundle in checker.draft.bundles() {
+      bundle.round == done and bundle.receivers.size == entries[done].takers.size
+    }
+
+    checker.add_struct(entry)
+  }
 
   chosen = checker.draft.finish()
   names = chosen.bundles.map(bundle => copy checker.names[bundle.round])
@@ -46,6 +64,12 @@ pub fn make_plan(package: Package, entries: [Entry]) -> (Plan, List<StructNames>
 fn refuse(line: Int, take reason: Text) -> Fault { Fault { line, reason } }
 
 fn Checker.add_struct(edit self, entry: Entry) {
+  claim if (old @draft).is_of(@package) { @draft.is_of(@package) }
+  claim identical(@package, old @package)
+  claim if succeeds {
+    @draft.extends(old @draft) and @draft.bundles().last()?.receivers.size == entry.takers.size
+  }
+
   heading = entry.heading
     else fail refuse(entry.line, `expected a struct, as in name{a, b} or name{a, b} as variable`)
   fields = heading.columns.filter(column => column != dropped)
@@ -56,7 +80,9 @@ fn Checker.add_struct(edit self, entry: Entry) {
   @struct_lines[heading.name] = entry.line
 
   var lines = List<Chosen>()
-  for taker in entry.takers {
+  for index, taker in entry.takers {
+    invariant lines.size == index
+
     chosen = @choose_parameters(heading, taker, lines.first()?.carrier) catch fault {
       _ = @placing_order(heading.name, lines)  // A line above this one may have no place.
       fail fault
@@ -192,8 +218,15 @@ fn Checker.typed(self, id: VariableId) -> Text {
 // Sorts the lines as the search would, so that their own order doesn't matter. But if that leaves
 // no room for all of one function's lines, those are placed from the top down.
 fn Checker.placing_order(self, name: Str, lines: [Chosen]) -> List<Carrier> {
+  claim if succeeds { result.size == lines.size }
+
   var carriers = List<Carrier>(), misfits = List<Chosen>()
-  for own in lines.sorted_by(it => it.function).chunks_by(it => it.function) {
+  by_function = lines.sorted_by(it => it.function)
+  runs = by_function.chunks_by(it => it.function)
+  prove runs.flat_map(run => run) == by_function
+  for index, own in runs {
+    invariant carriers.size == runs[..index].flat_map(run => run).size
+
     declared = own.sorted_by(it => plan.declared_place(it.carrier))
     order = if @first_misfit(declared) is none { declared } else { copy own }
     if @first_misfit(order) is some(misfit) { misfits.push(misfit) }

@@ -107,6 +107,8 @@ fn run(options: Options) {
 }
 
 fn search(package: Package, min_size: GroupSize) -> (Plan, List<StructNames>) {
+  claim result.0.keeps_rules(package)
+
   chosen = plan.make(package, min_size)
   if not chosen.cut_short.is_empty() {
     io.print_error("bundler: {report.warning(package, chosen.cut_short)}")
@@ -117,6 +119,8 @@ fn search(package: Package, min_size: GroupSize) -> (Plan, List<StructNames>) {
 }
 
 fn follow(package: Package, file: ChoicesFile) -> (Plan, List<StructNames>) {
+  claim if succeeds { result.0.keeps_rules(package) }
+
   choices.make_plan(package, proposal.read(file.text)) catch fault {
     fail WrongChoices { message: "{file.name}:{fault.line}: {fault.reason}" }
   }

@@ -51,6 +51,34 @@ spec fn Bundle.shares_pack(self, other: Bundle) -> Bool {
   }
 }
 
+// All that `make` claims, for a plan that's made another way.
+pub spec fn Plan.keeps_rules(self, package: Package) -> Bool {
+  signature.are_of(@signatures, package)
+    and (every id, function in package.functions {
+      function.pin is none or @signatures[id].packs.is_empty()
+    })
+    and (every bundle in @bundles { bundle.is_in(@signatures, package) })
+    and every later in 0..@bundles.size {
+      every earlier in 0..later {
+        @bundles[earlier].removed_arguments >= @bundles[later].removed_arguments
+          and not @bundles[earlier].shares_pack(@bundles[later])
+      }
+    }
+}
+
+// No parameter is packed but for one of these bundles.
+pub spec fn have_all_packs(bundles: [Bundle], signatures: [Signature]) -> Bool {
+  every id in 0..signatures.size {
+    every pack in 0..signatures[id].packs.size {
+      any bundle in bundles { has_pack(bundle.receivers, id, pack) }
+    }
+  }
+}
+
+spec fn has_pack(receivers: [Receiver], function: Int, pack: Int) -> Bool {
+  any receiver in receivers { receiver.function == function and receiver.pack == pack }
+}
+
 data Proposal {
   candidate: Candidate?,  // none unless at least two functions can take the group
   // A function has parameters for the group, but can't take it. It might take fewer of its values.
@@ -117,24 +145,51 @@ pub type Draft {
   chosen: List<Candidate> = [],
 }
   claim signature.are_of(@signatures, @package) and are_chosen(@chosen, @signatures, @package)
+  claim have_all_packs(@bundles(), @signatures)
+
+pub spec fn Draft.bundles(self) -> [Bundle] { @chosen.map(candidate => candidate.bundle) }
+pub spec fn Draft.is_of(self, package: Package) -> Bool { identical(@package, package) }
+
+// It has the same bundles, and one more from the next round.
+pub spec fn Draft.extends(self, earlier: Draft) -> Bool {
+  count = earlier.bundles().size
+  @bundles().size == count + 1
+    and @bundles()[..count] == earlier.bundles()
+    and @bundles()[count].round == count
+}
 
 pub fn Draft.new(package: Package) -> Draft {
+  claim result.is_of(package) and result.bundles().is_empty()
+
   Draft { package, call_counts: count_calls(package), signatures: signature.all_of(package) }
 }
 
 // Adds a bundle that's taken as each of these carriers, or else returns false and adds nothing.
 // They're placed in this order, which has to list the functions as they're declared.
 pub fn Draft.add(edit self, carriers: [Carrier]) -> Bool {
+  claim identical(@package, old @package)
+  claim if not result { identical(self, old self) }
+  claim if result {
+    @extends(old self)
+      and @bundles().last() is some(added)
+      and added.receivers.map(receiver => receiver.parameters) == carriers
+  }
+
   proposal = propose(@package, @signatures, @call_counts, carriers, round: @chosen.size)
   candidate = proposal.candidate else return false
   if candidate.bundle.receivers.size < carriers.size { return false }
 
+  spec before = @signatures
   candidate.adopt(edit @signatures)
+  proof stays_chosen(@chosen, candidate, before, @signatures, @package)
   @chosen.push(candidate)
   true
 }
 
 pub fn Draft.finish(self) -> Plan {
+  claim result.keeps_rules(@package) and have_all_packs(result.bundles, result.signatures)
+  claim is_permutation(result.bundles, @bundles())
+
   bundles = best_first(@chosen).map(candidate => copy candidate.bundle)
   Plan { bundles, signatures: @signatures, cut_short: [] }
 }
@@ -296,12 +351,19 @@ fn propose(
 ) -> Proposal {
   proved require signature.are_of(signatures, package)
   claim if result.candidate is some(candidate) { candidate.is_for(package, signatures) }
+  claim if result.candidate is some(candidate) {
+    candidate.bundle.round == round
+      and adds_only(signatures, candidate.signatures, candidate.bundle.receivers)
+      and is_all_or_fewer(candidate.bundle.receivers, carriers)
+  }
 
   var packed = Map<FunctionId, Signature>(), receivers = List<Receiver>()
   var out_of_order = List<FunctionId>(), is_hindered = false
-  for carrier in carriers {
+  for index, carrier in carriers {
     invariant every function, proposed in packed { proposed.is_of(package, function) }
     invariant adds_to(signatures, packed, receivers, package)
+    invariant adds_only(signatures, packed, receivers)
+    invariant is_all_or_fewer(receivers, carriers[..index])
 
     positions = field_positions(package, carrier) else continue
     function = package.variables[carrier[0]].function

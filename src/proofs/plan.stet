@@ -27,6 +27,27 @@ spec fn adds_to(
     }
 }
 
+// Each pack that the proposed signatures add is a receiver's.
+spec fn adds_only(
+  signatures: [Signature],
+  proposed: Map<FunctionId, Signature>,
+  receivers: [Receiver],
+) -> Bool {
+  every function, packed in proposed {
+    function < signatures.size
+      and every pack in signatures[function].packs.size..packed.packs.size {
+        has_pack(receivers, function, pack)
+      }
+  }
+}
+
+// If there's a receiver for each carrier, they have the same parameters.
+spec fn is_all_or_fewer(receivers: [Receiver], carriers: [Carrier]) -> Bool {
+  receivers.size < carriers.size
+    or (receivers.size == carriers.size
+      and every i in 0..carriers.size { receivers[i].parameters == carriers[i] })
+}
+
 // Adopting the candidate turns the signatures `before` into those `after`.
 spec fn Candidate.turns(self, before: [Signature], after: [Signature]) -> Bool {
   after.size == before.size
