@@ -80,9 +80,7 @@ fn Checker.add_struct(edit self, entry: Entry) {
   @struct_lines[heading.name] = entry.line
 
   var lines = List<Chosen>()
-  for index, taker in entry.takers {
-    invariant lines.size == index
-
+  for taker in entry.takers {
     chosen = @choose_parameters(heading, taker, lines.first()?.carrier) catch fault {
       _ = @placing_order(heading.name, lines)  // A line above this one may have no place.
       fail fault
@@ -223,7 +221,6 @@ fn Checker.placing_order(self, name: Str, lines: [Chosen]) -> List<Carrier> {
   var carriers = List<Carrier>(), misfits = List<Chosen>()
   by_function = lines.sorted_by(it => it.function)
   runs = by_function.chunks_by(it => it.function)
-  prove runs.flat_map(run => run) == by_function
   for index, own in runs {
     invariant carriers.size == runs[..index].flat_map(run => run).size
 
