@@ -26,7 +26,8 @@ pub fn name_structs(package: Package, bundles: [Bundle]) -> List<StructNames> {
 }
 
 pub fn stem_of(fields: [Text]) -> Text {
-  with_initial(fields[0], unicode.lower) + with_initial(fields[1], unicode.upper)
+  // The full mapping would turn İ into an i and a mark, which no name may have.
+  with_initial(fields[0], unicode.lower_simple) + with_initial(fields[1], unicode.upper)
 }
 
 // Unless the user has named it, a function's first struct is `params`, if that's free, and any

@@ -43,3 +43,5 @@ test "a variable has the user's name for it, with the first number that makes th
   expect name_variable(names, name => name is "booked" | "booked3") == "booked2"
   expect name_variable(names, name => name is "booked" | "booked2") == "booked3"
 }
+
+expect stem_of(["İsim", "yaş"]) == "isimYaş"
