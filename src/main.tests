@@ -709,3 +709,25 @@ test "an unedited proposal revises the files as a plain run does" with scenarios
     expect read_file("p/a.go") == read_file("plain/a.go")
   })
 }
+
+test "wrong choices still let an interrupted save be finished, unless they can't be read"
+    with scenarios {
+  files: List<(Str, Str)> = [
+    ("p/g.go", callee),
+    ("p/.bundler-committed/old/g.go", callee),
+    ("p/.bundler-committed/new/g.go", bystander),
+    ("choices.txt", "wrong"),
+  ]
+
+  with_files(files, () => {
+    expect run_command("--choices lost.txt p").exit_code == 2 and read_file("p/g.go") == callee
+    expect run_command("--choices choices.txt p").stderr.starts_with("bundler: choices.txt:1: ")
+    expect read_file("p/g.go") == bystander
+  })
+}
+
+test "a run with choices and another run act as if one ran after the other" with scenarios {
+  with_files([("p/f.go", caller), ("p/g.go", callee), ("c", "s\{x, y}\nf(a, b)\ng(b, a)")], () => {
+    check_concurrent("--choices c p", each("p", "--propose p"))
+  })
+}
