@@ -4,6 +4,7 @@
 - **How should a proposal tell apart functions named `_`?** Go allows several, and they can take a struct. Here the second is `_@2`, the third `_@3`, and likewise `Studio._@2`.
 - **Should wrong choices stop an interrupted save from being finished?** Here they don't, since the package is broken until then, and choices can only be checked against a whole one. So such a run changes the files that the earlier run had committed, and no others.
 - **Does the order of one function's two lines matter?** The ticket says that a struct's functions may come in any order, but also that each line needs a place "given the lines above". Here they're placed in the order of the function's parameters, as in a plain run, even if the upper line only fits after the lower. Only if that has no room for both are they placed as written, and the first that doesn't fit is at fault.
+- **Should an exported struct be refused if a file that isn't checked has a dot import?** Here it isn't, as a plain run's isn't. But that import isn't loaded, so if it has the struct's name too, and no file writes that name, the other build breaks.
 
 ## Rules that must always hold
 1. Every function receives the same values as before.
@@ -17,7 +18,7 @@
 9. Unless I'm warned, the search has missed no group.
 10. An unedited proposal, given back with the same options, revises my files exactly as a plain run would.
 11. My choices are carried out whole or refused whole, and no other parameter is bundled.
-12. No choices can break rules 1 to 4 or 6 to 8.
+12. No choices can break a rule above, apart from 5 and 9, which are on ranking and finding groups.
 
 ## Other rules
 - Values are "always passed along together" if some call hands two or more on together, and at least two functions could take them. Other calls may pass unrelated values to those functions, and they build the struct on the spot.
@@ -52,5 +53,5 @@
 - A struct's line isn't blamed for what a faulty line below it might mend. A misspelled or malformed line counts as one of its functions, and as one whose file might hold it. A malformed line with a `{` and no parenthesis counts as the next struct's. An exported function that keeps its signature doesn't make the struct need exported names.
 - A line still needs a word for each dropped column, and any word will do.
 - A name is legal if Go accepts it there. So a struct can't be `_` or `init`, and its variable can't be `_`. A field or a variable may have a built-in name.
-- A struct's name is also taken if an import gives it to a file that's built here. What a dot import gives to a file of another build isn't seen.
+- A struct's name is also taken if an import gives it to a file that's built here.
 - A variable's name is taken in a function if its declaration has that word anywhere, or one of the new structs has that name. Of two structs that want one name there, the one that's first in the report gets it. Without `as`, it's `params`, or else it's named after the first two kept fields.

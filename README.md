@@ -28,6 +28,8 @@ test/booking.expected shows the result.
 | `-n`, `--dry-run` | Prints the report, and changes no file. |
 | `--min-size N` | Bundles only groups of at least N values. The default is 2. |
 | `--exported` | Also changes a library's exported functions. Their callers in other packages are left for you to update. |
+| `--propose` | A dry run that prints the structs in a form that you can edit, in place of the report. |
+| `--choices FILE` | Searches for nothing, and makes just the structs in FILE. `--min-size` then has no effect. |
 
 The search has a limit, which a function that passes on more than eight values can reach. The run then goes on, and writes one line on standard error:
 
@@ -35,18 +37,49 @@ The search has a limit, which a function that passes on more than eight values c
 
 A package main counts as a library if it has no `func main`, or one with no statements, since it may be a plugin whose host looks its functions up by name. A plugin whose `main` has a statement isn't protected.
 
-It exits with 1 if the package doesn't compile, with 2 for a wrong option or trouble with files or with the go command, such as a go.mod or go.sum that needs updating, and with 3 if the revision wouldn't compile, in which case nothing is saved.
+It exits with 1 if the package doesn't compile, with 2 for a wrong option, wrong choices or trouble with files or with the go command, such as a go.mod or go.sum that needs updating, and with 3 if the revision wouldn't compile, in which case nothing is saved.
 
 Go decides whether a whole struct escapes to the heap, and not each field, so bundling can add allocations. A closure that uses one field also keeps the others in memory. Measure hot code afterward.
 
+## Choosing and naming the structs
+    $ cp -r examples/booking tmp/mine
+    $ tmp/main --propose tmp/mine | tee tmp/choices.txt
+    # calls: 5, literals: 2
+    dateVenueParams{date, venue, start, end}
+      quote(date, venue, start, end)
+      Studio.book(date, venue, start, end)
+      confirm(day, place, from, until)
+
+Structs come in the order chosen, and each function has its own parameters in the fields' order. `calls` counts the calls to those functions, and `literals` the places that would build the struct. Given back unedited, with the same options, a proposal does what a plain run would. Or edit it first:
+
+    shoot{day, _, begins, ends} as booked  # The venue stays a parameter.
+      quote(date, venue, start, end)
+      confirm(day, place, from, until)
+
+    $ tmp/main --choices tmp/choices.txt tmp/mine
+    shoot{day, begins, ends} removes 6 arguments
+      taken by quote, confirm
+
+- You may delete, reorder, rename or add structs, fields and functions, whether or not their values travel together. Structs are made from the top down. Blank lines, spacing, CRLF, comments and the order of a struct's functions don't matter.
+- A field named `_` is dropped, and its column is ignored. A function that takes the struct twice has two lines.
+- `as booked` names the struct's parameters and variables. Where that's taken in a function, it's `booked2`, `booked3` and so on.
+
+Wrong choices are refused whole, with exit 2 and the first line at fault:
+
+    bundler: tmp/choices.txt:3: Studio.Reserve keeps its signature: it satisfies an interface
+
+- **A struct** needs two fields, two different functions, and one of those in a file that's in every build that needs it. Its names have to be legal and its fields' distinct. Its own can't be built in, another struct's, or any name in the package's source files. If a library's exported function takes it, it and its fields have to be exported.
+- **A function** has to be free to change its signature, and to have a place for the struct that keeps side effects in order. Its line needs a parameter for each column, which can become a field, isn't chosen already, and has the type of the column's first.
+
 ## What's proved
-Go code (src/golang.go and src/gocode) reports the facts about a package, and nothing is proved about it. Stet code makes the decisions. Given those facts:
+Go code (src/golang.go and src/gocode) reports the facts about a package, and nothing is proved about it. Stet code makes the decisions. Given those facts, and with or without `--choices`:
 - **Pins.** A function that Go reports as having to keep its signature is given no struct, and the code that rewrites a parameter list or an argument list is never run for it. `--exported` lifts only the reason that it's exported.
 - **One bundle for each parameter.** In the finished plan, each function that takes a struct has the struct's parameters packed for it, and no parameter is packed for two structs.
 - **Order.** For each call that Go reports, the order of arguments that the rewriter works from has each old one exactly once, with a struct's values side by side. In it, an argument with side effects never changes places with another that has side effects or reads something that can change.
 - **No needless refusal.** A signature accepts a struct whenever its function isn't pinned, the parameters are free and one of their places keeps that order in the calls recorded for it. It takes the first such place. That no other calls are recorded is only tested.
-- **Ranking.** Groups are chosen in rounds. A group never wins a round over one that shares a function with it and is counted as removing more arguments, and one with the highest count always wins. The plan lists its structs by that count. Finding the groups, counting, and putting just the winners in the plan are only tested, so nothing proves that a struct is made at all.
-- **Dry runs.** In a dry run, the program itself changes no file. That the go commands which it runs leave your module alone is only tested.
+- **Ranking.** In a search, groups are chosen in rounds. A group never wins a round over one that shares a function with it and is counted as removing more arguments, and one with the highest count always wins. The plan lists its structs by that count. Finding the groups, counting, and putting just the winners in the plan are only tested, so nothing proves that a struct is made at all.
+- **Choices.** If they're accepted, the plan has as many structs as were read, each taken as many times as it has lines, and no parameter is packed but for one of those structs. Reading the file, finding the functions and parameters that it names, and deciding what to refuse are only tested, so nothing proves that any choices are accepted.
+- **Dry runs.** With `-n` or `--propose`, the program itself changes no file. That the go commands which it runs leave your module alone is only tested.
 
 The proofs stop at the plan and at that order of arguments. None is about the text that's written.
 
@@ -54,7 +87,9 @@ The proofs stop at the plan and at that order of arguments. None is about the te
 Files are saved only after go/format and go/types have accepted the revised package. That covers the files that are built on this machine. Go's compiler isn't run on them, and no other platform or tag is checked, so build the package afterward.
 
 ## What's only tested
-- **That every function receives the same values.** Random programs and libraries print each function's arguments and each side effect, and have to print the same after bundling. They have several files, generics, loops, named results, directives, and callers in assembly or by `//go:linkname`. Between two calls they change variables by assignment, pointers, pointer methods and slices of arrays, so a struct that's built once and goes stale would show. They have no goroutines.
+- **That every function receives the same values.** Random programs and libraries print each function's arguments and each side effect, and have to print the same after bundling. They have several files, generics, loops, named results, directives, and callers in assembly or by `//go:linkname`. Between two calls they change variables by assignment, pointers, pointer methods and slices of arrays, so a struct that's built once and goes stale would show. They have no goroutines. Some are given random choices, whose values needn't travel together.
+- **That an unedited proposal does what a plain run would.** The files have to be the same for the random programs, and for 2,000 drawn packages, where each struct's functions are also shuffled.
+- **That choices are refused at the first line at fault, and then change no file.** 3,000 drawn ones have to get a plain check's verdict, and those that pass have to give just the parameters that they ask for. Faults of form and of naming have examples only.
 - **That the search misses no group unless it warns, counts rightly and breaks ties as NOTES.md says.** On 3,000 small drawn packages, half of which may have side effects in their calls, the chosen structs have to be those of a plain search that tries every set of variables (src/plain_search.tests). Their functions have at most six parameters. On 200 more, whose functions pass on up to eleven values, a run has to warn, or else report the plain search's counts and functions.
 - Finding the functions that satisfy an interface or are used as values, finding the calls, and telling which arguments have side effects.
 - Naming, turning the plan into text, and leaving the structs of an earlier run out of new ones.
