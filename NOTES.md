@@ -1,10 +1,8 @@
 # Notes
 
 ## Open questions about the spec
-- **How should a proposal tell apart functions named `_`?** Go allows several, and they can take a struct. Here the second is `_@2`, the third `_@3`, and likewise `Studio._@2`.
-- **Should wrong choices stop an interrupted save from being finished?** Here they don't, since the package is broken until then, and choices can only be checked against a whole one. So such a run changes the files that the earlier run had committed, and no others.
-- **Does the order of one function's two lines matter?** The ticket says that a struct's functions may come in any order, but also that each line needs a place "given the lines above". Here they're placed in the order of the function's parameters, as in a plain run, even if the upper line only fits after the lower. Only if that has no room for both are they placed as written, and the first that doesn't fit is at fault.
-- **Should an exported struct be refused if a file that isn't checked has a dot import?** Here it isn't, as a plain run's isn't. But that import isn't loaded, so if it has the struct's name too, and no file writes that name, the other build breaks.
+- **What should a star do to a function that changes one of the struct's values?** Through a shared pointer, the change would reach other functions, which rule 1 forbids. Here the function still takes a pointer, but begins by copying the struct, and its calls build a new one where they'd have handed it on. So the star saves no copying there. Refusing the line would be the other way.
+- **Does "a line with a second star" cover a function's line?** Here it's only a struct's line, outside its comment. Any word still does for a dropped column, so `f(a, *, *, b)` is accepted as before.
 
 ## Rules that must always hold
 1. Every function receives the same values as before.
@@ -19,6 +17,9 @@
 10. An unedited proposal, given back with the same options, revises my files exactly as a plain run would.
 11. My choices are carried out whole or refused whole, and no other parameter is bundled.
 12. No choices can break a rule above, apart from 5 and 9, which are on ranking and finding groups.
+13. Every function listed under a starred struct takes it by pointer, and no other struct is taken that way.
+14. A struct that's passed by pointer is never changed by the revised code, in the caller or in the function that's called.
+15. Stars are opt-in: a plain run and `--propose` add none, and choices without one pass every struct by value.
 
 ## Other rules
 - Values are "always passed along together" if some call hands two or more on together, and at least two functions could take them. Other calls may pass unrelated values to those functions, and they build the struct on the spot.
@@ -33,7 +34,7 @@
 - A method counts as satisfying an interface if it matches any one method of an interface that the package writes or imports.
 - A `func main` with only comments or lone semicolons, or with no body, has no statements. Only the one in this machine's build counts.
 - An exported method keeps its signature, even with `--exported`, unless it's in a program, its type can't get into an interface, and the folder has no unchecked or constrained files.
-- These parameters never become fields: unnamed, blank and variadic ones, a `context.Context`, one whose type has a type parameter, one that `:=` assigns to, one that's passed a generic function, and a struct from an earlier run, which is recognized by its comment.
+- These parameters never become fields: unnamed, blank and variadic ones, a `context.Context`, one whose type has a type parameter, one that `:=` assigns to, one that's passed a generic function, and a struct from an earlier run or a pointer to one, even if I added the `*` by hand. The struct is recognized by its comment, and the parameter by a type that's written as `shoot` or `*shoot`.
 - A value is followed only where it's passed as a plain variable to a parameter of the identical type, and only to the first such parameter that's free. Any two or more of a group's values are a group too.
 - A wide function may miss its best group, but only with the warning in README.md. The search skips a combination of variables that are each in 200 others already, which takes a function that passes on more than eight. The warning names the functions where any round skipped one, and not others that the same values would have reached. It's written even if the run then fails.
 - Of two groups that remove as many arguments, the one with more fields wins, and then the one that's declared first. What's left of the loser may still be bundled.
@@ -42,16 +43,20 @@
 - Unless I name them, a field has its value's commonest name, and a struct is named after its first two fields. It's then exported only if an exported function of a library takes it.
 - A struct is declared above the first function that takes it, in a file that's in every build that needs it. A group with no such file is skipped, and a choice with none is refused. Constraints are compared by the parts that `&&` joins, so `linux` is known to cover `linux && amd64` and a_linux_test.go, but `unix` isn't known to cover `linux`.
 - Only the files that change are formatted and saved. An import that's no longer used is dropped, or made blank if nothing else imports that package or a directive in the file needs it.
-- Nothing is saved if a source file is edited during the run. After an interrupted save, the next run finishes it from .bundler-committed, unless one of the remaining files has been edited.
+- Nothing is saved if a source file is edited during the run. After an interrupted save, the next run finishes it from .bundler-committed, unless one of the remaining files has been edited. It does so before it checks my choices, so wrong ones don't stop it.
 - The package and its imports are read as this machine builds them with no tags. Other flags in GOFLAGS, such as `-mod=vendor`, still count, from the environment or from `go env -w`. A package that imports a vendored package under another path, as some of Go's own commands do, may be refused.
 - go.work.sum is treated as go.sum is, wherever the workspace is: no run writes it, and a package that needs it updated is refused with exit 2.
 - Go's caches, and whatever my own flags tell a tool to write, aren't my module's files. So even a dry run writes wherever GOCACHE, GOMODCACHE and GOTMPDIR say.
 - `-mod=mod` acts as `-mod=readonly`, so it still bypasses vendor/, and a package that needs go.mod or go.sum updated is refused with exit 2. Go's `-debug-` flags, which write files, are ignored.
 - A source file that's a symbolic link is refused. Nothing is downloaded, so the package's modules have to be there already.
 - `--propose` is a dry run in all other ways: it gives the search's warning, and fails if the revision wouldn't compile. A function that takes a struct twice counts its calls twice.
+- Several functions may be named `_`. In a proposal and in choices the second is `_@2`, the third `_@3`, and likewise `Studio._@2`.
+- One function's two lines are placed in the order of its parameters, as in a plain run, even if the upper line only fits after the lower. Only if that has no room for both are they placed as written, and the first that doesn't fit is at fault.
 - Choices are checked after the package is, so one that doesn't compile exits with 1 whatever they say. Bytes that aren't UTF-8 matter only outside a comment.
 - A struct's line isn't blamed for what a faulty line below it might mend. A misspelled or malformed line counts as one of its functions, and as one whose file might hold it. A malformed line with a `{` and no parenthesis counts as the next struct's. An exported function that keeps its signature doesn't make the struct need exported names.
 - A line still needs a word for each dropped column, and any word will do.
 - A name is legal if Go accepts it there. So a struct can't be `_` or `init`, and its variable can't be `_`. A field or a variable may have a built-in name.
-- A struct's name is also taken if an import gives it to a file that's built here.
+- A struct's name is also taken if an import gives it to a file that's built here. Another build's dot imports aren't loaded, so a clash with one of their names isn't refused.
 - A variable's name is taken in a function if its declaration has that word anywhere, or one of the new structs has that name. Of two structs that want one name there, the one that's first in the report gets it. Without `as`, it's `params`, or else it's named after the first two kept fields.
+- A star changes nothing about which choices are refused, where a struct goes or what its variables are named. One that's built once for several calls is `booked := &shoot{…}`.
+- A function counts as changing a value of a starred struct if it assigns to the parameter or to a part of it that isn't behind a pointer, takes such an address, slices it as an array or uses one of its pointer methods, anywhere in its body. Its copy is named after the variable, as in `bookedCopy`, with a number if that's taken.
