@@ -1,5 +1,5 @@
-// Recognizes the structs that earlier runs declared, by their comment. If one of them became a
-// field of another, its values would have joined two bundles.
+// Recognizes the structs that earlier runs declared, by their comment. If one of them, or a
+// pointer to one, became a field of another, its values would have joined two bundles.
 import ./golang { Package }
 
 const comment_end = " holds values that are passed along together."
@@ -24,9 +24,8 @@ pub fn exclude_their_structs(edit package: Package) {
   for edit function in package.functions {
     text = package.files[function.file].source.text
     for edit parameter in function.parameters {
-      if type_names.has(text[parameter.type_span.start..parameter.type_span.end]) {
-        parameter.obstacle = :earlier_struct
-      }
+      written = text[parameter.type_span.start..parameter.type_span.end]
+      if type_names.has(written.trim_prefix("*").trim()) { parameter.obstacle = :earlier_struct }
     }
   }
 }

@@ -194,6 +194,29 @@ test "a later run knows a struct whose comment ended up after other code" with s
   })
 }
 
+test "a pointer to an earlier struct doesn't become a field, but other pointers do" with scenarios {
+  (written, is_field) =
+    each(("*shoot", false), ("* shoot", false), ("*mine", true), ("[]*shoot", true))
+
+  source = """
+    package p
+    // shoot holds values that are passed along together.
+    type shoot struct\{ a, b int }
+    type mine struct\{ a, b int }
+    func f(s {written}, c int) \{ g(s, c) }
+    func g(s {written}, c int) \{}
+    """
+
+  with_files([("p/a.go", source)], () => {
+    expect run_command("p").stdout
+      == if is_field {
+        "sCParams\{s, c} removes 1 argument\n  taken by f, g\n"
+      } else {
+        "There's nothing to bundle.\n"
+      }
+  })
+}
+
 test "--exported gives a library's functions a struct that its callers can build" with scenarios {
   source = `
     package p
