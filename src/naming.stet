@@ -7,7 +7,18 @@ pub data StructNames {
   stem: Text,       // dateVenue
   type_name: Text,  // dateVenueParams
   fields: List<Text>,
-  variable: Text? = none,  // if the user chose one
+  variable: Text? = none,    // if the user chose one
+  is_pointer: Bool = false,  // if the user starred it
+}
+
+// The type of its parameters, such as shoot or *shoot.
+pub fn StructNames.parameter_type(self) -> Text {
+  if @is_pointer { "*{@type_name}" } else { copy @type_name }
+}
+
+// What comes before the braces where it's built, such as shoot or &shoot.
+pub fn StructNames.literal_head(self) -> Text {
+  if @is_pointer { "&{@type_name}" } else { copy @type_name }
 }
 
 pub fn name_structs(package: Package, bundles: [Bundle]) -> List<StructNames> {

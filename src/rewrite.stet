@@ -160,7 +160,7 @@ fn Rewriter.build_once(edit self, id: BundleId, carrier: Carrier, call_places: [
   }
 
   holder = @add_holder(id, carrier)
-  statement = "{holder} := {@names[id].type_name}\{{values.join(", ")}}"
+  statement = "{holder} := {@names[id].literal_head()}\{{values.join(", ")}}"
   file = @package.functions[@package.variables[carrier[0]].function].file
   @edits[file].push(new_line_after(@package.files[file].source.text, met_at, statement))
   @literals[id] += 1
@@ -204,7 +204,7 @@ fn Rewriter.rewrite_signature(edit self, id: FunctionId) {
 
         lists.merge(
           replaced,
-          "{@holders[(bundle, receiver.parameters)]} {@names[bundle].type_name}",
+          "{@holders[(bundle, receiver.parameters)]} {@names[bundle].parameter_type()}",
         )
       }
     })
@@ -286,7 +286,7 @@ fn Rewriter.struct_argument(
   })
 
   Item {
-    pieces: [Piece.text("{@names[bundle].type_name}\{")]
+    pieces: [Piece.text("{@names[bundle].literal_head()}\{")]
       + lists.join(values, list.layout)
       + [Piece.text("}")],
   }

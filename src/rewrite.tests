@@ -8,10 +8,10 @@ import ./samples { main_file }
 fn count_arguments(package: Package) -> Int { package.calls.sum(call => call.arguments.size) }
 
 // All of the package's files, with the revised ones formatted and type-checked.
-fn revised_files(originals: [Source]) -> List<Source> {
+fn revised_files(originals: [Source], is_pointer: Bool = false) -> List<Source> {
   package = Golang.inspect(originals, [])
   chosen = plan.make(package, 2)
-  names = naming.name_structs(package, chosen.bundles)
+  names = naming.name_structs(package, chosen.bundles).map(it => StructNames { ..it, is_pointer })
   Revision { sources, literals } = revise(package, chosen, names)
   unchanged = originals.filter(original => sources.all(source => source.name != original.name))
   tidied = Golang.tidy(sources, unchanged, []) + unchanged
@@ -27,8 +27,8 @@ fn revised_files(originals: [Source]) -> List<Source> {
 }
 
 // The revised declarations, with two spaces for each tab.
-fn revised(declarations: Str) -> Text {
-  revised_files([main_file(declarations)])[0].text
+fn revised(declarations: Str, is_pointer: Bool = false) -> Text {
+  revised_files([main_file(declarations)], is_pointer)[0].text
     .trim_prefix("package main")
     .trim()
     .replace("\t", "  ")
@@ -198,6 +198,40 @@ test "each call builds its own struct where one for all could be stale or out of
   )
 
   expect revised("{chain} func main() \{ {body} }").count(`aBParams{a: x, b: y})`) == 2
+}
+
+test "a starred struct is declared as any other, and is taken, built and handed on by pointer" {
+  expect revised(
+    `
+      func f(a, x, b int) { g(a, b); g(b, a) }
+
+      func g(a, b int) { println(a, b) }
+
+      func main() {
+        x, y := 1, 2
+        f(x, 0, y)
+        g(x, y)
+      }
+      `,
+    is_pointer: true,
+  ) == `
+    // aBParams holds values that are passed along together.
+    type aBParams struct {
+      a int
+      b int
+    }
+
+    func f(params *aBParams, x int) { g(params); g(&aBParams{a: params.b, b: params.a}) }
+
+    func g(params *aBParams) { println(params.a, params.b) }
+
+    func main() {
+      x, y := 1, 2
+      params := &aBParams{a: x, b: y}
+      f(params, 0)
+      g(params)
+    }
+    `
 }
 
 test "a type parameter that an alias ignores still can't be in a field" {
