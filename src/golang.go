@@ -111,6 +111,10 @@ func (d *describer) addFunction(function *gocode.Function) {
 		ParameterList: d.span(list.Opening+1, list.Closing),
 		Names:         function.Names(),
 	}
+	if body := function.Syntax.Body; body != nil {
+		offset := d.code.Offset(body.Lbrace + 1)
+		described.BodyStart = &offset
+	}
 	if pin := Pin(d.pins.Of(function)); pin != Pin(gocode.Unpinned) {
 		described.Pin = &pin
 	}

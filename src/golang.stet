@@ -30,6 +30,7 @@ pub data Function {
   start: Size,           // counting its doc comment and its directives
   parameter_list: Span,  // what's between the parentheses
   parameters: List<Parameter>,
+  body_start: Size?,  // just after the opening brace, if it has a body
   pin: Pin?,
   is_exported: Bool,  // to other packages, which none of a program's functions are
   names: List<Text>,  // every identifier in its declaration

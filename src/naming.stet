@@ -48,6 +48,11 @@ pub fn name_variable(names: StructNames, is_taken: fn(Str) -> Bool) -> Text {
   if is_taken("params") { unused(names.stem, is_taken) } else { "params" }
 }
 
+// Names a function's own copy of the struct that `pointer` points to.
+pub fn name_copy(pointer: Str, is_taken: fn(Str) -> Bool) -> Text {
+  unused("{pointer}Copy", is_taken)
+}
+
 // Each field gets the name that its value most often has. A tie goes to the longer name.
 fn name_fields(package: Package, bundle: Bundle, is_exported: Bool) -> List<Text> {
   var fields = List<Text>()

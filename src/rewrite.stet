@@ -57,6 +57,13 @@ pub fn revise(package: Package, plan: Plan, names: [StructNames]) -> Revision {
     if places.size > 1 { rewriter.build_once(bundle, carrier, places) }
   }
 
+  // These come last, so that a copy takes no name that another variable wants.
+  for id, bundle in plan.bundles {
+    for receiver in bundle.receivers {
+      if not rewriter.can_share(id, receiver.parameters) { rewriter.copy_on_entry(id, receiver) }
+    }
+  }
+
   for call in package.calls {
     if not plan.signatures[call.callee].packs.is_empty() { rewriter.rewrite_call(call) }
   }
@@ -109,15 +116,37 @@ fn Rewriter.use_fields(edit self, id: BundleId, receiver: Receiver) {
 // Returns the name of a new variable, which will hold the carrier's values.
 fn Rewriter.add_holder(edit self, id: BundleId, carrier: Carrier) -> Text {
   function = @package.variables[carrier[0]].function
-  name = naming.name_variable(@names[id], candidate => {
-    @package.functions[function].names.any(old_name => old_name == candidate)
-      or @new_names.has((function, copy candidate))
-      or @type_names.has(candidate)
-  })
-
+  name = naming.name_variable(@names[id], candidate => @is_taken(function, candidate))
   @new_names.add((function, name))
   @holders[(id, carrier)] = name
   name
+}
+
+fn Rewriter.is_taken(self, function: FunctionId, name: Str) -> Bool {
+  @package.functions[function].names.any(old_name => old_name == name)
+    or @new_names.has((function, copy name))
+    or @type_names.has(name)
+}
+
+// Whether the struct that holds these variables can go from one function to another as it is.
+// Through a pointer, the other function would see them change, even after the call has returned.
+fn Rewriter.can_share(self, id: BundleId, carrier: Carrier) -> Bool {
+  not @names[id].is_pointer
+    or carrier.all(variable => @package.variables[variable].settled_at is not none)
+}
+
+// Points a function's parameter at a copy, so that its changes don't reach the caller's struct.
+fn Rewriter.copy_on_entry(edit self, id: BundleId, receiver: Receiver) {
+  pointer = copy @holders[(id, receiver.parameters)]
+  name = naming.name_copy(pointer, candidate => @is_taken(receiver.function, candidate))
+  @new_names.add((receiver.function, name))
+
+  function = @package.functions[receiver.function]
+  start = function.body_start else panic("a function with no body keeps its signature")
+  text = @package.files[function.file].source.text
+  @edits[function.file].push(
+    new_line_after(text, start, "{name} := *{pointer}\n{pointer} = &{name}")
+  )
 }
 
 // Finds the variables that calls would build a struct from, and where each of those calls is.
@@ -262,8 +291,8 @@ fn Rewriter.argument_slots(self, call: Call) -> List<Slot> {
   @plan.signatures[call.callee].slots(call.arguments.size)
 }
 
-// Passes on a struct that already has these values, or else builds one. A literal lists them in
-// the order of `positions`, which is the order in which they were evaluated.
+// Passes on a struct that already has these values and can be shared, or else builds one. A literal
+// lists them in the order of `positions`, which is the order in which they were evaluated.
 fn Rewriter.struct_argument(
   edit self,
   call: Call,
@@ -274,7 +303,8 @@ fn Rewriter.struct_argument(
   (bundle, _) = @packs[(call.callee, pack)]
   by_field = @plan.signatures[call.callee].packs[pack].positions
   if passed_variables(call, by_field) is some(carrier)
-      and @holders.get((bundle, carrier)) is some(holder) {
+      and @holders.get((bundle, carrier)) is some(holder)
+      and @can_share(bundle, carrier) {
     return lists.merge(positions.map(position => list.items[position]), holder)
   }
 

@@ -234,6 +234,83 @@ test "a starred struct is declared as any other, and is taken, built and handed 
     `
 }
 
+test "a function that changes a starred struct copies it, and doesn't hand its copy on" {
+  expect revised(
+    `
+      func f(a, b int) { g(a, b); h(a, b) }
+
+      func g(a, b int) { // It's late.
+        defer h(a, b)
+        b++
+      }
+
+      func h(a, b int) {}
+      `,
+    is_pointer: true,
+  )
+    .ends_with(`
+      func f(params *aBParams) { g(params); h(params) }
+
+      func g(params *aBParams) { // It's late.
+        paramsCopy := *params
+        params = &paramsCopy
+        defer h(&aBParams{a: params.a, b: params.b})
+        params.b++
+      }
+
+      func h(params *aBParams) {}
+      `)
+}
+
+// Whether a function with this statement copies its starred struct. Just then, it builds a new one.
+fn is_copied(statement: Str) -> Bool {
+  declarations = `
+    type T struct{ n int; row [2]int; next *T; list []int }
+    func (t *T) bump() {}
+    func (t T) peek() {}
+    func g(a T, b int) {}
+    `
+
+  text = revised("{declarations}\nfunc f(a T, b int) \{{statement}; g(a, b)}", is_pointer: true)
+  expect text.contains("paramsCopy := *params") == not text.contains("g(params)")
+  text.contains("paramsCopy := *params")
+}
+
+test is_copied {
+  "b = 1"                      => true
+  "a.row[0]++"                 => true
+  "_ = &b"                     => true
+  "_ = a.row[:]"               => true
+  "a.bump()"                   => true
+  `for b = range a.list {}`    => true
+  `go func() { b-- }()`        => true
+  "a.peek()"                   => false
+  "a.next.n, a.list[0] = 1, 2" => false
+  `{ b := b; b++ }`            => false
+  `go func() { _ = b }()`      => false
+}
+
+test "a copy hides no name that its function uses, and only a struct that changes has one" {
+  text = revised(
+    `
+      var paramsCopy int
+      func line(x1, y1, x2, y2 int) { x1 = paramsCopy; dot(x1, y1); dot(x2, y2) }
+      func dot(x, y int) {}
+      `,
+    is_pointer: true,
+  )
+
+  expect text.contains(`
+    func line(params *x1Y1Params, x1Y1 *x1Y1Params) {
+      paramsCopy2 := *params
+      params = &paramsCopy2
+      params.x1 = paramsCopy
+      dot(&x1Y1Params{x1: params.x1, y1: params.y1})
+      dot(x1Y1)
+    }
+    `)
+}
+
 test "a type parameter that an alias ignores still can't be in a field" {
   expect revised(`
     type ID[T any] = int
