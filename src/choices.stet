@@ -98,6 +98,7 @@ fn Checker.add_struct(edit self, entry: Entry) {
     type_name: heading.name,
     fields,
     variable: heading.variable,
+    is_pointer: heading.is_starred,
   })
 }
 

@@ -147,6 +147,11 @@ test struct_line {
   `s{a, a}`                  => "4: s has two fields named a"
   `error{a, b}`              => "4: error is built into Go, so the struct needs another name"
   `above{a, b}`              => "4: above is already a struct, on line 1"
+  `*above{a, b}`             => "4: above is already a struct, on line 1"
+  `*error{a, b}`             => "4: error is built into Go, so the struct needs another name"
+  `*row{a, b}`               => "4: row is already a name in the package's source files"
+  `s*{a, b}`                 => "4: s* isn't a legal name for a struct"
+  `s{*a, b}`                 => "4: *a isn't a legal name for a field"
 }
 
 test "a struct can't have any name that's in any of the folder's files" {
@@ -156,7 +161,8 @@ test "a struct can't have any name that's in any of the folder's files" {
 
 test "the struct of a library's exported function is exported, with its fields" {
   expect outcome(`S{A, _, B}; line(x1, x2, y1); Open(a, _, b)`) == "S(A B): line(x1 y1) Open(a b)"
-  expect outcome(`s{A, B}; line(x1, y1); Open(a, b)`)
+  expect outcome(`*S{A, B}; line(x1, y1); Open(a, b)`) == "S(A B): line(x1 y1) Open(a b)"
+  expect outcome(each(`s{A, B}; line(x1, y1); Open(a, b)`, `*s{A, B}; line(x1, y1); Open(a, b)`))
     == "1: Open is exported, so s has to begin with a capital letter"
   expect outcome(`S{A, b}; line(x1 y1); Open(a, b)`)
     == "1: Open is exported, so b has to begin with a capital letter"

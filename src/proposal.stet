@@ -3,6 +3,8 @@
 //     shoot{date, venue} as booked
 //       confirm(day, place)
 //       quote(date, venue)
+//
+// The user may put a star before a struct's name, to have it passed by pointer.
 import unicode
 import ./golang { Package }
 import ./naming { StructNames }
@@ -41,7 +43,7 @@ pub fn function_labels(package: Package) -> List<Text> {
 
 // A struct's line, and the lines below it. What a line holds is none if it's malformed.
 pub data Entry { line: Int, heading: Heading?, takers: List<Taker> = [] }
-pub data Heading { name: Text, columns: List<Text>, variable: Text? }
+pub data Heading { name: Text, columns: List<Text>, variable: Text?, is_starred: Bool = false }
 pub data Taker { line: Int, use: Use? }
 pub data Use { function: Text, parameters: List<Text> }
 
@@ -65,7 +67,10 @@ pub fn read(text: Str) -> List<Entry> {
 }
 
 fn read_heading(text: Str) -> Heading? {
-  (name, some(rest)) = text.cut('{') else return none
+  after_star = unicode.trim(text).strip_prefix("*")
+  if after_star?.has('*') == true { return none }
+
+  (name, some(rest)) = (after_star else text).cut('{') else return none
   (columns, some(after)) = rest.cut('}') else return none
   variable: Text? = match unicode.words(after) {
     [] => none
@@ -73,7 +78,12 @@ fn read_heading(text: Str) -> Heading? {
     else => return none
   }
 
-  Heading { name: try read_word(name), columns: try read_words(columns, ","), variable }
+  Heading {
+    name: try read_word(name),
+    columns: try read_words(columns, ","),
+    variable,
+    is_starred: after_star is not none,
+  }
 }
 
 fn read_use(text: Str) -> Use? {

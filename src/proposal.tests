@@ -19,6 +19,12 @@ test "blank lines, spacing, CRLF, comments and a byte-order mark don't matter" {
 expect read("# There's nothing to bundle.\n").is_empty()
 expect read(`as{as} as as`)[0].heading == Heading { name: "as", columns: ["as"], variable: "as" }
 
+test "a star may have any spacing, and isn't part of the name" {
+  line = each(`*s{a, b}`, ` * s {a, b} # **`, "\u{feff}*\ts\{a, b}", "\u{a0}*\u{a0}s\{a, b}")
+  expect read(line)[0].heading
+    == Heading { name: "s", columns: ["a", "b"], variable: none, is_starred: true }
+}
+
 test "a malformed struct's line still ends the struct above it" {
   line = each(
     `s{a, b`,
@@ -35,6 +41,12 @@ test "a malformed struct's line still ends the struct above it" {
     `s{a, b} as v w`,
     `s{a, b} as v,w`,
     `s{a, # b}`,
+    `*{a, b}`,
+    `**s{a, b}`,
+    `* * s{a, b}`,
+    `*s*{a, b}`,
+    `*s{*a, b}`,
+    `*s{a, b} as *v`,
   )
 
   expect read("first\{a, b}\n{line}")[1..] == [Entry { line: 2, heading: none }]

@@ -8,7 +8,9 @@ pub fn structs(package: Package, bundles: [Bundle], names: [StructNames]) -> Tex
   var text = if bundles.is_empty() { "There's nothing to bundle.\n" } else { "" }
   for index, bundle in bundles {
     removed = bundle.removed_arguments.with_noun("argument", "arguments")
-    text.add("{names[index].type_name}\{{names[index].fields.join(", ")}} removes {removed}\n")
+    text.add(
+      "{names[index].parameter_type()}\{{names[index].fields.join(", ")}} removes {removed}\n"
+    )
     text.add("  taken by {list(package, bundle.receivers.map(receiver => receiver.function))}\n")
     if not bundle.out_of_order.is_empty() {
       text.add("  not by {list(package, bundle.out_of_order)}: it would reorder side effects\n")
