@@ -236,7 +236,8 @@ fn draw_choices(edit rng: Rng, package: Package) -> (Text, List<Struct>) {
   for id in 0..=rng.below(3) {
     fields = List.filled_by(2 + rng.below(3) / 2, field => "field{field}")
     var lines = List<Line>()
-    var paragraph = "struct{id}\{{fields.join(", ")}} as {["a", "v0", "new"][rng.below(3)]}\n"
+    star = if rng.below(2) == 0 { "*" } else { "" }
+    var paragraph = "{star}struct{id}\{{fields.join(", ")}} as {["a", "v0", "new"][rng.below(3)]}\n"
     for _ in 0..2 + rng.below(3) {
       function = package.functions[rng.below(package.functions.size)]
       var parameters = function.parameters
@@ -267,7 +268,8 @@ fn taken_in(chosen: Plan) -> Set<Taken> {
   })))
 }
 
-// For each function, the names of its plain parameters and the types of its structs, sorted.
+// For each function, the names of its plain parameters and the types of its structs, sorted. A
+// pointer's type has its star, as the struct's line does.
 fn parameters_in(package: Package) -> List<List<Text>> {
   package.functions.map(
     function => function.parameters
@@ -275,7 +277,7 @@ fn parameters_in(package: Package) -> List<List<Text>> {
         written = package.files[function.file].source.text[
           parameter.type_span.start..parameter.type_span.end
         ]
-        if written.starts_with("struct") {
+        if written.trim_prefix("*").starts_with("struct") {
           copy written
         } else {
           copy package.variables[parameter.variable].name

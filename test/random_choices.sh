@@ -28,4 +28,11 @@ for seed in ${SEEDS:-1 2}; do
   [ "$(grep -c ' removes ' report)" = "$(grep -c '^C' choices)" ]
   run "$seed" 2 > after
   cmp before after
+
+  # The same choices have to be accepted with stars, and change nothing that's printed.
+  sed 's/^C/*C/' choices > starred
+  "$PROGRAM" --choices starred "$seed.original" > starred_report
+  sed 's/^C/*C/' report | cmp - starred_report
+  run "$seed.original" 2 > after
+  cmp before after
 done
