@@ -37,6 +37,13 @@ pub fn make_plan(package: Package, entries: [Entry]) -> (Plan, List<StructNames>
       }
   }
 
+  // Just the starred structs are passed by pointer.
+  claim if succeeds {
+    result.1.size == result.0.bundles.size and every id, bundle in result.0.bundles {
+      result.1[id].is_pointer == entries[bundle.round].heading?.is_starred
+    }
+  }
+
   var function_ids = Map<Text, FunctionId>()
   for id, label in proposal.function_labels(package) { function_ids[label] = id }
 
@@ -51,6 +58,10 @@ pub fn make_plan(package: Package, entries: [Entry]) -> (Plan, List<StructNames>
     invariant checker.draft.is_of(package) and checker.draft.bundles().size == index
     invariant every done, bundle in checker.draft.bundles() {
       bundle.round == done and bundle.receivers.size == entries[done].takers.size
+    }
+
+    invariant checker.names.size == index and every done, named in checker.names {
+      named.is_pointer == entries[done].heading?.is_starred
     }
 
     checker.add_struct(entry)
@@ -68,6 +79,12 @@ fn Checker.add_struct(edit self, entry: Entry) {
   claim identical(@package, old @package)
   claim if succeeds {
     @draft.extends(old @draft) and @draft.bundles().last()?.receivers.size == entry.takers.size
+  }
+
+  claim if succeeds {
+    @names.size == old @names.size + 1
+      and @names[..old @names.size] == old @names
+      and @names[old @names.size].is_pointer == entry.heading?.is_starred
   }
 
   heading = entry.heading

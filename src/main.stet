@@ -65,6 +65,11 @@ fn run(options: Options) {
     last Golang.inspect returned reported and keeps_facts(revised, reported, options)
   }
 
+  // Only the user's choices can ask for a pointer.
+  claim before rewrite.revise(_, _, given_names) {
+    options.choices is not none or every named in given_names { not named.is_pointer }
+  }
+
   // This comes before the lock, since the file may be a pipe from another run.
   given = options.choices.map(file => ChoicesFile {
     name: file.text(),
@@ -108,6 +113,7 @@ fn run(options: Options) {
 
 fn search(package: Package, min_size: GroupSize) -> (Plan, List<StructNames>) {
   claim result.0.keeps_rules(package)
+  claim every names in result.1 { not names.is_pointer }
 
   chosen = plan.make(package, min_size)
   if not chosen.cut_short.is_empty() {

@@ -22,6 +22,8 @@ pub fn StructNames.literal_head(self) -> Text {
 }
 
 pub fn name_structs(package: Package, bundles: [Bundle]) -> List<StructNames> {
+  claim every names in result { not names.is_pointer }
+
   var taken = Set.of(package.names), named = List<StructNames>()
   for bundle in bundles {
     // Other packages have to be able to build the struct of a function that they can call.
