@@ -271,6 +271,7 @@ fn winners(candidates: [Candidate]) -> List<Candidate> {
   functions = ranked.map(it => it.bundle.receivers.map(receiver => receiver.function))
   chosen = unbeaten(functions)
 
+  // `unbeaten` sees every receiver's function, so what it keeps apart doesn't overlap.
   prove every index in 0..ranked.size {
     every receiver in ranked[index].bundle.receivers { functions[index].has(receiver.function) }
   }
