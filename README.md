@@ -63,6 +63,7 @@ Structs come in the order chosen, and each function has its own parameters in th
 - You may delete, reorder, rename or add structs, fields and functions, whether or not their values travel together. Structs are made from the top down. Blank lines, spacing, CRLF, comments and the order of a struct's functions don't matter.
 - A field named `_` is dropped, and its column is ignored. A function that takes the struct twice has two lines.
 - `as booked` names the struct's parameters and variables. Where that's taken in a function, it's `booked2`, `booked3` and so on.
+- `*shoot{…}` passes the struct by pointer, as described below.
 
 Wrong choices are refused whole, with exit 2 and the first line at fault:
 
@@ -70,6 +71,28 @@ Wrong choices are refused whole, with exit 2 and the first line at fault:
 
 - **A struct** needs two fields, two different functions, and one of those in a file that's in every build that needs it. Its names have to be legal and its fields' distinct. Its own can't be built in, another struct's, or any name in the package's source files. If a library's exported function takes it, it and its fields have to be exported.
 - **A function** has to be free to change its signature, and to have a place for the struct that keeps side effects in order. Its line needs a parameter for each column, which can become a field, isn't chosen already, and has the type of the column's first.
+
+A dot import in a file for another platform or tag isn't loaded. So if it brings in an exported struct's name, whether you or a plain run chose that, the clash isn't seen and that build breaks.
+
+### Passing a struct by pointer
+    *shoot{date, venue, start, end} as booked
+      confirm(day, place, from, until)
+      quote(date, venue, start, end)
+
+Each function then takes `booked *shoot`, and each call passes `booked` or `&shoot{…}`. The report shows the star. It isn't part of the name, and a struct's line may have only one. Starred and plain structs may be mixed, even in one function. A plain run and `--propose` never add a star, and later runs don't make a `*shoot` a field.
+
+Functions that only read the struct share it. One that may change a value works on a copy, and builds a new struct for each call, so that no other function sees the change:
+
+```go
+func confirm(booked *shoot, couple string) {
+	bookedCopy := *booked
+	booked = &bookedCopy
+	booked.end++
+	quote(&shoot{date: booked.date, venue: booked.venue, start: booked.start, end: booked.end})
+}
+```
+
+The star saves no copying there. Taking a value's address or using its pointer methods counts as changing it, and so does calling any of its methods if a platform or a tag decides which files the package has. When you write a call yourself, don't pass nil, or change the struct while the function or a closure of its may still read it.
 
 ## What's proved
 Go code (src/golang.go and src/gocode) reports the facts about a package, and nothing is proved about it. Stet code makes the decisions. Given those facts, and with or without `--choices`:
@@ -79,6 +102,7 @@ Go code (src/golang.go and src/gocode) reports the facts about a package, and no
 - **No needless refusal.** A signature accepts a struct whenever its function isn't pinned, the parameters are free and one of their places keeps that order in the calls recorded for it. It takes the first such place. That no other calls are recorded is only tested.
 - **Ranking.** In a search, groups are chosen in rounds. A group never wins a round over one that shares a function with it and is counted as removing more arguments, and one with the highest count always wins. The plan lists its structs by that count. Finding the groups, counting, and putting just the winners in the plan are only tested, so nothing proves that a struct is made at all.
 - **Choices.** If they're accepted, the plan has as many structs as were read, each taken as many times as it has lines, and no parameter is packed but for one of those structs. Reading the file, finding the functions and parameters that it names, and deciding what to refuse are only tested, so nothing proves that any choices are accepted.
+- **Stars.** A chosen struct is marked for passing by pointer just if its line was read as starred, and without `--choices` none is. Reading the star, and writing the pointers and the copies, are only tested.
 - **Dry runs.** With `-n` or `--propose`, the program itself changes no file. That the go commands which it runs leave your module alone is only tested.
 
 The proofs stop at the plan and at that order of arguments. None is about the text that's written.
@@ -88,11 +112,12 @@ Files are saved only after go/format and go/types have accepted the revised pack
 
 ## What's only tested
 - **That every function receives the same values.** Random programs and libraries print each function's arguments and each side effect, and have to print the same after bundling. They have several files, generics, loops, named results, directives, and callers in assembly or by `//go:linkname`. Between two calls they change variables by assignment, pointers, pointer methods and slices of arrays, so a struct that's built once and goes stale would show. They have no goroutines. Some are given random choices, whose values needn't travel together.
+- **That a star changes no value that a function sees.** The random programs are also run with most of their proposed structs starred, and with their random choices starred. A hand-written one adds goroutines, closures that outlive their call, and a caller in another package.
 - **That an unedited proposal does what a plain run would.** The files have to be the same for the random programs, and for 2,000 drawn packages, where each struct's functions are also shuffled.
-- **That choices are refused at the first line at fault, and then change no file.** 3,000 drawn ones have to get a plain check's verdict, and those that pass have to give just the parameters that they ask for. Faults of form and of naming have examples only.
+- **That choices are refused at the first line at fault, and then change no file.** 3,000 drawn ones have to get a plain check's verdict, and those that pass have to give just the parameters that they ask for, with a pointer for each starred struct and for no other. Faults of form and of naming have examples only.
 - **That the search misses no group unless it warns, counts rightly and breaks ties as NOTES.md says.** On 3,000 small drawn packages, half of which may have side effects in their calls, the chosen structs have to be those of a plain search that tries every set of variables (src/plain_search.tests). Their functions have at most six parameters. On 200 more, whose functions pass on up to eleven values, a run has to warn, or else report the plain search's counts and functions.
 - Finding the functions that satisfy an interface or are used as values, finding the calls, and telling which arguments have side effects.
-- Naming, turning the plan into text, and leaving the structs of an earlier run out of new ones.
+- Naming, turning the plan into text, and leaving the structs of an earlier run, and pointers to them, out of new ones.
 - That another build, in which files are left out or types and methods differ, still compiles and prints the same.
 - That a dry run changes no file of your module, and that no run changes go.mod, go.sum or go.work.sum, even with `-mod=mod` in GOFLAGS. `go list` does write to Go's caches, even if you keep them in the module.
 - That no module is downloaded, and that GOOS, GOARCH and `-tags` make no difference.
