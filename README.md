@@ -95,20 +95,22 @@ func confirm(booked *shoot, couple string) {
 The star saves no copying there. Taking a value's address or using its pointer methods counts as changing it, and so does calling any of its methods if a platform or a tag decides which files the package has. When you write a call yourself, don't pass nil, or change the struct while the function or a closure of its may still read it.
 
 ## What's proved
-Go code (src/golang.go and src/gocode) reports the facts about a package, and nothing is proved about it. Stet code makes the decisions. Given those facts, and with or without `--choices`:
-- **Pins.** A function that Go reports as having to keep its signature is given no struct, and the code that rewrites a parameter list or an argument list is never run for it. `--exported` lifts only the reason that it's exported.
-- **One bundle for each parameter.** In the finished plan, each function that takes a struct has the struct's parameters packed for it, and no parameter is packed for two structs.
-- **Order.** For each call that Go reports, the order of arguments that the rewriter works from has each old one exactly once, with a struct's values side by side. In it, an argument with side effects never changes places with another that has side effects or reads something that can change.
-- **No needless refusal.** A signature accepts a struct whenever its function isn't pinned, the parameters are free and one of their places keeps that order in the calls recorded for it. It takes the first such place. That no other calls are recorded is only tested.
-- **Ranking.** In a search, groups are chosen in rounds. A group never wins a round over one that shares a function with it and is counted as removing more arguments, and one with the highest count always wins. The plan lists its structs by that count. Finding the groups, counting, and putting just the winners in the plan are only tested, so nothing proves that a struct is made at all.
-- **Choices.** If they're accepted, the plan has as many structs as were read, each taken as many times as it has lines, and no parameter is packed but for one of those structs. Reading the file, finding the functions and parameters that it names, and deciding what to refuse are only tested, so nothing proves that any choices are accepted.
-- **Stars.** A chosen struct is marked for passing by pointer just if its line was read as starred, and without `--choices` none is. Reading the star, and writing the pointers and the copies, are only tested.
+The proofs are about the *plan*: which functions take which structs, and in what order each call's arguments go. Two jobs on either side of it are only tested, so it isn't proved that your program behaves as before:
+- **Reading your package.** Go code (src/golang.go and src/gocode) finds the calls, the functions that have to keep their signatures, and the arguments that have side effects or can change. The proofs trust it. It looks at one build, which is this machine's with the tests included, and it can be wrong about the others, even the one without tests. REVIEWS.md has examples.
+- **Writing the new text,** including the pointers and copies for a starred struct.
+
+Given what was read, these are proved:
+- **Kept signatures.** A function that has to keep its signature takes no struct, and neither its parameter list nor its calls' argument lists are rearranged. `--exported` frees only functions that are kept just for being exported.
+- **One struct for each parameter.** A run puts no parameter in two structs.
+- **Order.** A call keeps each of its arguments exactly once. One with side effects never changes places with another that has side effects or reads something that can change. Two that can only panic may change places.
+- **A struct's place.** It takes the place of the first of its parameters that keeps that order, given the structs placed before it. A function is turned down for order only if there's no such place. That only the function's own calls count here is only tested.
+- **Ranking.** A search chooses groups in rounds. A group never wins a round over one that shares a function with it and removes more arguments, and one that removes the most always wins. Finding the groups, counting their arguments and making just the winners into structs are only tested, so nothing proves that any struct is made.
+- **Choices.** If yours are accepted, there are as many structs as you listed, each is taken once for each line under it, and there's no other struct. Reading your file, matching its names to functions and parameters, and deciding what to refuse are only tested, so nothing proves that any choices are accepted.
+- **Stars.** A struct is marked for passing by pointer if its line was read as starred, and otherwise never. Without `--choices`, none is.
 - **Dry runs.** With `-n` or `--propose`, the program itself changes no file. That the go commands which it runs leave your module alone is only tested.
 
-The proofs stop at the plan and at that order of arguments. None is about the text that's written.
-
 ## What's checked on every run
-Files are saved only after go/format and go/types have accepted the revised package. That covers the files that are built on this machine. Go's compiler isn't run on them, and no other platform or tag is checked, so build the package afterward.
+Files are saved only after go/format and go/types have accepted the revised package, together with its own tests, as this machine builds it without cgo. Go's compiler isn't run. Nothing checks the package without its tests, its external tests, its cgo files, or another platform or tag. So run `go build` afterward, as well as your tests.
 
 ## What's only tested
 - **That every function receives the same values.** Random programs and libraries print each function's arguments and each side effect, and have to print the same after bundling. They have several files, generics, loops, named results, directives, and callers in assembly or by `//go:linkname`. Between two calls they change variables by assignment, pointers, pointer methods and slices of arrays, so a struct that's built once and goes stale would show. They have no goroutines. Some are given random choices, whose values needn't travel together.
