@@ -115,3 +115,94 @@ README.md or NOTES.md names each of these. All were seen, with exit 0 and no war
 - Type switches, labels, `goto`, `select`, iterators, generic receivers, shadowed names, comments among arguments, a BOM, CRLF, `//line`, non-ASCII names and a vendor folder.
 - A second run, three runs at once, `--propose` piped into `--choices`, a linked folder, file modes, a file cut short, empty choices and misplaced stars.
 - 600 densely connected functions of about 12 parameters took 1.3 s, with the warning.
+
+## 2027-01-09, a second review, at b80b125, with Go 1.26
+Five more bugs were found, and none is fixed. As above, each input is `package main` in a module with `go 1.24`, and the command is `tmp/main .`. In all but the third, the run exits with 0, warns of nothing and saves the package.
+
+### 1. A revised file drops out of the build
+Go's build ignores a `// +build` line that has no blank line after it, though `go vet` complains. So both of these files are built:
+```go
+// a.go
+package main
+var rate = 1
+func main() { println(rate) }
+```
+b.go, from its first line:
+```go
+// +build pro
+package main
+func init() { set(2, 3) }
+func set(a, b int) { store(a, b) }
+func store(a, b int) { rate = a * b }
+```
+`go run .` should still print 6, or the package should be left alone (rules 1 and 6). It prints 1, since b.go now begins with `//go:build pro`. gofmt would add that line too, but here the check before saving passes without the file that was revised.
+- With `// +build !linux` on a file that has just `func main() { set(2, 3) }`, the package is saved and no longer builds: `function main is undeclared`.
+- With `// +build integration` on the only test file, `go test` now passes with `[no test files]`.
+
+### 2. A slice gets other bounds
+```go
+func skip(pos *int) int { *pos++; return *pos + 2 }
+func word(text string, pos int) { show(text[pos:skip(&pos)]); rest(text, pos) }
+func rest(text string, pos int) { show(text[pos:]) }
+func show(s string) { println(s) }
+func main() { word("abcdef", 0) }
+```
+`show` should still receive `bc` first (SPEC.md: every function receives the same values). It receives `abc`. The same happens with a closure that changes `pos`, with `s[:pos:next()]`, and with a star. Go's specification leaves this order open, but the same compiler gives the two answers, and neither README.md nor NOTES.md makes an exception for it.
+
+### 3. After an interrupted save is undone, the next run breaks the package
+1. Commit a.go, with `func main() {}`, `func set(a, b int) { store(a, b) }` and `func store(a, b int) { println(a * b) }`, and 300 files like `func u1() { set(1, 1) }`.
+2. Run the command, and kill it just after a.go is replaced.
+3. Run `git checkout .`. The package is as it was, and builds. The untracked .bundler-committed stays.
+4. Run the command again.
+
+The package should be revised completely or left alone (rule 6). The run changes the 300 files but not a.go, removes .bundler-committed, and exits with 1: `f000.go:3:17: undefined: aBParams`. It doesn't say that it changed anything, and the package no longer builds. NOTES.md speaks only of edits to the remaining files, but its rule 6 has no exception.
+
+### 4. Wrong values from assembly whose header is in a subfolder
+```
+// asm/call.h
+#define CALLF CALL ·f(SB)
+
+// a.s, for amd64
+#include "asm/call.h"
+TEXT ·viaAsm(SB),0,$24-0
+	MOVQ $1, 0(SP)
+	MOVQ $2, 8(SP)
+	MOVQ $3, 16(SP)
+	CALLF
+	RET
+
+// a.go
+func viaAsm()
+func f(a, n, b int) { println(n); g(a, b) }
+func g(a, b int) { println(a, b) }
+func main() { viaAsm() }
+```
+It should still print `2` and `1 3`, since NOTES.md says that the functions which assembly and headers name keep their signatures. `f` is changed, and it prints `3` and `1 2`. The same happens with a header named call.inc beside a.s.
+
+### 5. A method that satisfies an interface in another build loses its signature
+```go
+// small.go, with //go:build !big
+type size = int32
+
+// big.go, with //go:build big
+type size = int64
+
+// a.go
+type sink interface{ put(key string, n int64) }
+type disk struct{}
+func (disk) put(key string, n size) { store(key, n) }
+func store(key string, n size) { println(key, n) }
+func main() { _, ok := any(disk{}).(sink); println(ok) }
+```
+`go run -tags big .` should still print `true` (rule 4, and README.md says that a build whose types differ prints the same). The report says `taken by disk.put, store`, and it prints `false`.
+
+### Needless refusals, which change no file
+- A comment such as `//line number: starts at one`, indented on its own line above a parameter that's bundled, gives exit 3 with `invalid line number`.
+- A doc.go with `package documentation`, which Go ignores, gives exit 1.
+- `GOFLAGS=-json` gives exit 2 for a package with imports.
+
+### Tried, with no bug
+- 1,536 programs of Go's own test/ folder, as dry runs. None crashed or gave exit 3, and 19 were refused, for cgo, another build or a missing import. 251 of them were then revised three ways: by the search, with each function's parameters chosen, and with those starred. All still built, and those that can be run printed the same, but for one that checks its line numbers and one that checks that it needs no initialization at run time.
+- 98 statements in a function's *body* that use a bundled parameter while a call or an assignment changes it, plain and starred. Only the three slices of bug 2 differed.
+- Calls through generic interfaces and aliases, `new(f(a, b))`, stray carriage returns in raw strings and comments, choices with a BOM, a file name that isn't UTF-8, wrong options, and 16 other settings of Go's environment.
+- Large inputs. A chain of 2,000 overlapping groups took 2 s, a call with 50,000 arguments 0.5 s, and a generated file of 19 MB 9 s. 40,000 functions over 20,000 types took 19 s, against 1.6 s for a quarter of that.
