@@ -877,3 +877,82 @@ test "a second star is at fault, and so is a starred struct's name on a plain on
     expect read_file("p/main.go") == booking
   })
 }
+
+test "a test's stub doesn't hide that the real method changes a variable" with scenarios {
+  source = `
+    package main
+    type count struct{ n int }
+    func (c *count) add() { c.n++ }
+    type tally struct{ count }
+    func show(name string, t tally)   { println(name, t.n) }
+    func report(name string, t tally) { show(name, t) }
+    func main() { name, t := "a", tally{}; report(name, t); t.add(); report(name, t) }
+    `
+
+  with_files([("p/a.go", source), ("p/a_test.go", `package main; func (tally) add() {}`)], () => {
+    expect run_command("--propose p") == CommandResult {
+      stdout: "# calls: 3, literals: 2\nnameTParams\{name, t}\n  show(name, t)\n  report(name, t)\n",
+    }
+  })
+}
+
+test "a min that only some builds have keeps its signature" with scenarios {
+  source = `
+    package main
+    func span(start, end int) int  { return width(start, end) }
+    func width(start, end int) int { return end - min(start, end) }
+    func main() { println(span(1, 3)) }
+    `
+
+  own_min = `
+    package main
+    func min(a, b int) int { if a < b { return a }; return b }
+    func check(start, end int) bool { return span(start, end) >= 0 }
+    `
+
+  (name, constraint) = each(("p/a_test.go", ""), ("p/b.go", "//go:build !plan9\n\n"))
+  with_files([("p/a.go", source), (name, constraint + own_min)], () => {
+    expect run_command("--propose p") == CommandResult {
+      stdout: `
+        # calls: 3, literals: 1
+        startEndParams{start, end}
+          span(start, end)
+          width(start, end)
+          check(start, end)
+
+        `,
+    }
+  })
+}
+
+test "neither a test's stub nor the method that it hides can be chosen" with scenarios {
+  source = `
+    package main
+    type mailer struct{}
+    func (mailer) send(to, subject, body string) { println(to, subject, body) }
+    type studio struct{ mailer }
+    func notify(to, body string) { studio{}.send(to, "Booked", body) }
+    func main() { notify("ann", "hi") }
+    `
+
+  method = each("studio.send", "mailer.send")
+  files: List<(Str, Str)> = [
+    ("p/a.go", source),
+    ("p/a_test.go", `package main; func (studio) send(to, subject, body string) {}`),
+    ("choices.txt", "letter\{to, body}\n  notify(to, body)\n  {method}(to, body)\n"),
+  ]
+
+  with_files(files, () => {
+    expect run_command("--choices choices.txt p") == CommandResult {
+      exit_code: 2,
+      stderr: "bundler: choices.txt:3: {method} keeps its signature: one of its calls may mean something else without the tests, or on another platform\n",
+    }
+  })
+}
+
+test "a test's main doesn't make a plugin a program" with scenarios {
+  main_test = `package main; func main() { println() }`
+  with_files([("p/a.go", quotes), ("p/a_test.go", main_test)], () => {
+    expect run_command("p").stdout.contains("Quote keeps its signature: it's exported")
+  })
+}
