@@ -399,3 +399,35 @@ test "arrays that are as long only in this build don't share a field" {
     elsewhere: `const size = 8`,
   ).contains(`func g(h [4]byte, n int)`)
 }
+
+// Each call builds without its hider, which gives its name another meaning.
+const hidden_calls: List<(Text, Text)> = [
+  ("_ = min(a, b)", `func min(a, b int) int { g(a, b); return a }`),
+  ("println(a, b)", `func println(a, b int, rest ...any) {}`),
+  ("print(a, b)", `var print = func(a, b int) {}`),
+  ("outer\{}.method(a, b)", `func (outer) method(a, b int) { g(a, b) }`),
+  ("(&outer\{}).method(a, b)", `func (*middle) method(a, b int) { g(a, b) }`),
+  ("_ = outer\{}.method", `func (outer) method() {}`),
+  ("outer\{}.field(a, b)", `func (outer) field(a, b int) { g(a, b) }`),
+  ("outer\{}.abstract(a, b)", `func (middle) abstract(a, b int) { g(a, b) }`),
+  ("var _ func(int, int) = outer\{}.method", `func (outer) method(a, b int) {}`),
+]
+
+test "whatever a test or a platform hides, the package still compiles without that file" {
+  (statement, hider) = each(hidden_calls)
+  (name, constraint) = each(("a_test.go", ""), ("a.go", "//go:build !plan9\n\n"))
+  real = main_file("""
+    type inner struct\{ field func(a, b int) }
+    func (inner) method(a, b int) \{ g(a, b) }
+    type sender interface\{ abstract(...int) }
+    type middle struct\{ inner; sender }
+    type outer struct\{ middle }
+    func f(a, b int) \{ g(a, b); {statement} }
+    func g(a, b int) \{}
+    """)
+
+  files = revised_files([real, Source { name, text: "{constraint}package main; {hider}" }])
+  revised = files.filter(file => file.name == "main.go")
+  expect revised[0].text.contains("func g(params aBParams)")
+  _ = Golang.inspect(revised, [])
+}

@@ -1,7 +1,8 @@
 // generator SEED CHAINS BUILDS FOLDER writes a random Go package, made of that many chains of
 // functions, with one build or two. Each function prints the values that it receives, and each side
 // effect prints itself as it happens. For an even seed the package is a library, and FOLDER/user is
-// a program that imports it. FOLDER/choices.txt has random choices for it.
+// a program that imports it. FOLDER/choices.txt has random choices for it. For seeds 3 and 4 of
+// every four, its tests hide names that the real files use.
 package main
 
 import (
@@ -136,6 +137,9 @@ func main() {
 		if id%10 == 0 && hasTwoBuilds {
 			addLookalikes(id)
 		}
+	}
+	if seed%4 == 3 || seed%4 == 0 {
+		addHiders()
 	}
 
 	if packageName != "main" {
