@@ -20,6 +20,7 @@
 13. Every function listed under a starred struct takes it by pointer, and no other struct is taken that way.
 14. A struct that's passed by pointer is never changed by the revised code, in the caller or in the function that's called.
 15. Stars are opt-in: a plain run and `--propose` add none, and choices without one pass every struct by value.
+16. My test files never make a run break or change my real program.
 
 ## Other rules
 - Values are "always passed along together" if some call hands two or more on together, and at least two functions could take them. Other calls may pass unrelated values to those functions, and they build the struct on the spot.
@@ -31,8 +32,10 @@
 - A function also keeps its signature if it's called as `f(g())` with several results, is declared or called in a generated file, has no body, or has a directive such as `//go:linkname`.
 - Files for other platforms or build tags, cgo files, assembly, headers and external tests are never changed, and the functions that they name keep their signatures. So do those that a `//go:linkname` in the folder names, but one in another folder isn't seen. A package that needs its cgo files to compile is refused.
 - If a platform or a tag decides which Go files the package has, its types may differ in another build. Then methods that share a name keep their signatures, an alias isn't identical to the type that it names, a type such as `[size]byte` isn't put in a field, and a variable counts as changing if it's sliced, has a method called on it or has a part assigned to.
+- A function keeps its signature if one of its calls means something else without the tests, or on another platform. That's a function with a built-in name that's called from a file which may be built without it, and both a test's stub and the method that it hides, if a real file uses that name for them. If a platform or a tag decides which files the package has, it's also a method whose name is used after a dot and is shared with an interface's method or a field of a function's type.
+- If a test declares a built-in name, or a method of a real type, the package is also read without its tests, and whatever either reading forbids isn't done. A package that only compiles with its tests is still revised.
 - A method counts as satisfying an interface if it matches any one method of an interface that the package writes or imports.
-- A `func main` with only comments or lone semicolons, or with no body, has no statements. Only the one in this machine's build counts.
+- A `func main` with only comments or lone semicolons, or with no body, has no statements. Only the one in this machine's build counts, and not one in a test.
 - An exported method keeps its signature, even with `--exported`, unless it's in a program, its type can't get into an interface, and the folder has no unchecked or constrained files.
 - These parameters never become fields: unnamed, blank and variadic ones, a `context.Context`, one whose type has a type parameter, one that `:=` assigns to, one that's passed a generic function, and a struct from an earlier run or a pointer to one, even if I added the `*` by hand. The struct is recognized by its comment, and the parameter by a type that's written as `shoot` or `*shoot`.
 - A value is followed only where it's passed as a plain variable to a parameter of the identical type, and only to the first such parameter that's free. Any two or more of a group's values are a group too.

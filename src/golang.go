@@ -163,7 +163,7 @@ func (d *describer) variableID(object *types.Var, function int) int {
 	described := Variable{
 		Name:     object.Name(),
 		Function: function,
-		TypeID:   d.typeIDs.Of(object.Type()),
+		TypeID:   d.typeIDs.Of(object),
 	}
 	if place, exists := d.usage.SettledAt(object); exists {
 		offset := d.code.Offset(place)

@@ -46,6 +46,7 @@ pub table Pin         | reason: Str {
   linked              | "the compiler or the linker relies on it"
   ambiguous           | "in another build, its calls may mean another method of that name"
   reflected           | "other packages may reach it through an interface or reflection"
+  hidden              | "one of its calls may mean something else without the tests, or on another platform"
   exported            | "it's exported, and --exported wasn't given"
 }
 

@@ -189,6 +189,41 @@ test own_pin {
   "package p\n//go:linkname now\n\nfunc book(a, b int) \{}"      => none
 }
 
+// The pin of a function `min` in a file with this name and constraint, if a.go has this code.
+fn pin_of_min(name: Str, constraint: Str, elsewhere: Str) -> Pin? {
+  own = "{constraint}\n\npackage p; func min(a, b int) int \{ return min(b, a) }"
+  sources = [Source { name, text: own }, Source { name: "a.go", text: "package p; {elsewhere}" }]
+  Golang.inspect(sources, []).functions[0].pin
+}
+
+test pin_of_min {
+  "b.go", "", "var _ = min(1, 2)"                  => none
+  "b.go", "//go:build !plan9", "var _ = min(1, 2)" => :hidden
+  "b.go", "//go:build !plan9", ""                  => none
+  "b_test.go", "", "var _ = min(1, 2)"             => :hidden
+  "b_test.go", "", "var _, _ = min(1, 2), min"     => :used_as_value
+  "b_test.go", "", ""                              => none
+}
+
+test "a test's methods and helpers pin nothing unless they hide a name that's used" {
+  real = `
+    package p
+    type mailer struct{}
+    func (mailer) send(a, b int) {}
+    func (mailer) post(a, b int) {}
+    type studio struct{ mailer }
+    func f(s studio) { s.post(1, 2); s.mailer.send(1, 2) }
+    `
+
+  stub = each(`func (studio) send(a, b int) {}`, `func max(a, b int) {}`, `type any = interface{}`)
+  package = Golang.inspect(
+    [Source { name: "a.go", text: real }, Source { name: "a_test.go", text: "package p; {stub}" }],
+    [],
+  )
+
+  expect package.functions.all(function => function.pin is none)
+}
+
 // Tidies a file beside one that uses unsafe, the one package that needs no export data.
 fn tidied(text: Str, neighbor: Str) -> Text {
   uses_unsafe = Source { name: neighbor, text: `package p; import "unsafe"; var _ unsafe.Pointer` }

@@ -17,6 +17,9 @@ const (
 
 func (u *Usage) Effect(expression ast.Expr) Effect {
 	effect := Inert
+	if u.withoutTests != nil && !isTest(u.code.fileAt(expression.Pos()).Source) {
+		effect = u.withoutTests.Effect(expression)
+	}
 	ast.Inspect(expression, func(node ast.Node) bool {
 		part, isExpression := node.(ast.Expr)
 		if !isExpression {

@@ -11,6 +11,7 @@ import (
 	"go/token"
 	"go/types"
 	"slices"
+	"sort"
 	"strings"
 )
 
@@ -42,6 +43,10 @@ type Package struct {
 	isProgram      bool     // and not a library or a plugin
 	sources        []Source // all of the folder's
 	fileSet        *token.FileSet
+	// If the tests may hide a name, the same syntax is also checked without them. That gives each
+	// variable outside the tests a twin.
+	withoutTests *Package
+	twins        map[*types.Var]*types.Var
 }
 
 // Parse parses the files that belong to the package, and sets the others aside.
@@ -88,6 +93,9 @@ func Load(sources []Source, libraries ExportData) (*Package, error) {
 	}
 	p.hasOtherBuilds = p.dependsOnBuild()
 	p.isProgram = p.Types.Name() == "main" && p.hasWorkingMain()
+	if p.testsMayHide() {
+		p.checkWithoutTests(libraries)
+	}
 	return p, nil
 }
 
@@ -121,6 +129,10 @@ func usesCgo(file *ast.File) bool {
 	return slices.ContainsFunc(file.Imports, func(spec *ast.ImportSpec) bool {
 		return spec.Path.Value == `"C"`
 	})
+}
+
+func (p *Package) fileAt(position token.Pos) File {
+	return p.Files[sort.Search(len(p.Files), func(i int) bool { return position <= p.Files[i].Syntax.FileEnd })]
 }
 
 // Offset gives a position as a number of bytes from the start of its file.

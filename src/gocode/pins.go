@@ -20,6 +20,7 @@ const (
 	Linked             Pin = "linked"
 	Ambiguous          Pin = "ambiguous"
 	Reflected          Pin = "reflected"
+	Hidden             Pin = "hidden"
 	Exported           Pin = "exported"
 )
 
@@ -27,6 +28,7 @@ const (
 type Pins struct {
 	code             *Package
 	byUse            map[*types.Func]Pin
+	byOtherBuilds    map[token.Pos]Pin
 	interfaceMethods map[string][]*types.Func
 	outsideNames     map[string]bool
 	linkedNames      map[string]bool
@@ -41,6 +43,7 @@ func (u *Usage) FindPins() *Pins {
 	return &Pins{
 		code:             p,
 		byUse:            u.pinsByUse(),
+		byOtherBuilds:    u.pinsOfOtherBuilds(),
 		interfaceMethods: p.interfaceMethods(),
 		outsideNames:     p.outsideNames(),
 		linkedNames:      p.linkedNames(),
@@ -68,6 +71,8 @@ func (pins *Pins) Of(function *Function) Pin {
 		return Ambiguous
 	case object.Exported() && isMethod && (!pins.isClosed || pins.boxedTypes[function.receiverType()]):
 		return Reflected
+	case pins.byOtherBuilds[object.Pos()] != Unpinned:
+		return pins.byOtherBuilds[object.Pos()]
 	case pins.code.Exports(function):
 		return Exported
 	}
@@ -80,12 +85,12 @@ func (p *Package) Exports(function *Function) bool {
 }
 
 // hasWorkingMain tells a program from a plugin, whose host looks its functions up by name. A plugin
-// has no main function, or one with no statements.
+// has no main function outside its tests, or one with no statements.
 func (p *Package) hasWorkingMain() bool {
 	for _, file := range p.Files {
 		for _, declaration := range file.Syntax.Decls {
 			function, isFunction := declaration.(*ast.FuncDecl)
-			if isFunction && function.Recv == nil && function.Name.Name == "main" {
+			if isFunction && function.Recv == nil && function.Name.Name == "main" && !isTest(file.Source) {
 				return function.Body != nil && slices.ContainsFunc(function.Body.List, isWritten)
 			}
 		}

@@ -54,6 +54,7 @@ type Usage struct {
 	// needsVariable holds the variables that a field couldn't stand in for.
 	needsVariable map[*types.Var]Obstacle
 	readableAt    map[*types.Var]token.Pos
+	withoutTests  *Usage // if the package has such a build
 }
 
 func (p *Package) FindUsage() *Usage {
@@ -78,6 +79,9 @@ func (p *Package) FindUsage() *Usage {
 				return true
 			})
 		}
+	}
+	if p.withoutTests != nil {
+		u.addUsageWithoutTests()
 	}
 	return u
 }
