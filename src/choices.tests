@@ -323,7 +323,7 @@ test "drawn choices are refused where a plain check refuses them, or else carrie
 
     revised = rewrite.revise(package, chosen, names).sources
     unchanged = sources.filter(source => revised.all(other => other.name != source.name))
-    after = (Golang.tidy(revised, unchanged, []) + unchanged).sorted_by(source => source.name)
+    after = (Golang.tidy(revised, sources, []) + unchanged).sorted_by(source => source.name)
     expect (sources, text, parameters_in(Golang.inspect(after, [])))
       == (sources, text, parameters_after(package, structs, text))
     made += structs.size

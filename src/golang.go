@@ -33,8 +33,8 @@ func Inspect(sources []Source, libraries []Library) (Package, error) {
 	return describe(code), nil
 }
 
-func Tidy(revised, unchanged []Source, libraries []Library) (tidied []Source, _ error) {
-	sources, err := gocode.Tidy(toGoSources(revised), toGoSources(unchanged), exportData(libraries))
+func Tidy(revised, originals []Source, libraries []Library) (tidied []Source, _ error) {
+	sources, err := gocode.Tidy(toGoSources(revised), toGoSources(originals), exportData(libraries))
 	if err != nil {
 		return nil, InvalidPackage{err.Error()}
 	}

@@ -126,7 +126,7 @@ pub port Golang {
   inspect(sources: [Source], libraries: [Library]) readonly -> Package fails InvalidPackage
 
   // Returns the revised files, formatted and without unused imports. Fails unless the whole package
-  // then type-checks.
-  tidy(revised: [Source], unchanged: [Source], libraries: [Library]) readonly -> List<Source>
+  // then type-checks, with its tests and, if they may hide a name and it did before, without them.
+  tidy(revised: [Source], originals: [Source], libraries: [Library]) readonly -> List<Source>
     fails InvalidPackage
 }

@@ -227,7 +227,8 @@ test "a test's methods and helpers pin nothing unless they hide a name that's us
 // Tidies a file beside one that uses unsafe, the one package that needs no export data.
 fn tidied(text: Str, neighbor: Str) -> Text {
   uses_unsafe = Source { name: neighbor, text: `package p; import "unsafe"; var _ unsafe.Pointer` }
-  Golang.tidy([Source { name: "a.go", text }], [uses_unsafe], [])[0].text
+  file = Source { name: "a.go", text }
+  Golang.tidy([file], [file, uses_unsafe], [])[0].text
 }
 
 test tidied {
@@ -264,6 +265,14 @@ test "a revision that doesn't type-check is refused" {
   expect tidied("package p; var x = y", "b.go") fails InvalidPackage {
     message: "a.go:3:9: undefined: y",
   }
+}
+
+test "a revision that needs a test's file is refused, unless the original did too" {
+  stub = Source { name: "a_test.go", text: `package p; func min(a int, b string) int { return a }` }
+  revised = Source { name: "a.go", text: `package p; var x = min(1, "")` }
+  original = Source { name: "a.go", text: `package p; var x = 1` }
+  expect Golang.tidy([revised], [original, stub], []) fails InvalidPackage { .. }
+  expect Golang.tidy([revised], [revised, stub], []).size == 1
 }
 
 // The pin of an exported method in a program that runs this statement.

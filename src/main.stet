@@ -133,8 +133,7 @@ fn follow(package: Package, file: ChoicesFile) -> (Plan, List<StructNames>) {
 }
 
 fn tidy(revised: [Source], originals: [Source], imported: [Library]) -> List<Source> {
-  unchanged = originals.filter(source => revised.all(other => other.name != source.name))
-  Golang.tidy(revised, unchanged, imported) catch e { fail BadRevision { message: e.message } }
+  Golang.tidy(revised, originals, imported) catch e { fail BadRevision { message: e.message } }
 }
 
 fn report_error(exit_code: u8, message: Str) -> u8 {

@@ -14,7 +14,7 @@ fn revised_files(originals: [Source], is_pointer: Bool = false) -> List<Source> 
   names = naming.name_structs(package, chosen.bundles).map(it => StructNames { ..it, is_pointer })
   Revision { sources, literals } = revise(package, chosen, names)
   unchanged = originals.filter(original => sources.all(source => source.name != original.name))
-  tidied = Golang.tidy(sources, unchanged, []) + unchanged
+  tidied = Golang.tidy(sources, originals, []) + unchanged
 
   // The numbers that the groups were ranked by have to come true.
   expect count_arguments(package) - count_arguments(Golang.inspect(tidied, []))

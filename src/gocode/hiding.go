@@ -31,11 +31,12 @@ func (p *Package) testsMayHide() bool {
 
 func (p *Package) isInTest(object types.Object) bool { return isTest(p.fileAt(object.Pos()).Source) }
 
-// checkWithoutTests sets withoutTests and twins, unless the package needs its tests to compile.
+// checkWithoutTests sets withoutTests and twins, or else errorWithoutTests.
 func (p *Package) checkWithoutTests(libraries ExportData) {
 	real := *p
 	real.Files = slices.DeleteFunc(slices.Clone(p.Files), func(file File) bool { return isTest(file.Source) })
 	if problems := real.check(libraries); len(problems) > 0 {
+		p.errorWithoutTests = problems[0]
 		return
 	}
 	p.withoutTests, p.twins = &real, map[*types.Var]*types.Var{}

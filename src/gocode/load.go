@@ -43,10 +43,11 @@ type Package struct {
 	isProgram      bool     // and not a library or a plugin
 	sources        []Source // all of the folder's
 	fileSet        *token.FileSet
-	// If the tests may hide a name, the same syntax is also checked without them. That gives each
-	// variable outside the tests a twin.
-	withoutTests *Package
-	twins        map[*types.Var]*types.Var
+	// If the tests may hide a name, the same syntax is also checked without them. That gives either
+	// a package, in which each variable outside the tests has a twin, or an error.
+	withoutTests      *Package
+	twins             map[*types.Var]*types.Var
+	errorWithoutTests error
 }
 
 // Parse parses the files that belong to the package, and sets the others aside.

@@ -11,8 +11,14 @@ import (
 )
 
 // Tidy formats the revised files and drops the imports that they no longer use. It fails unless
-// they then type-check, together with the unchanged ones.
-func Tidy(revised, unchanged []Source, libraries ExportData) ([]Source, error) {
+// the package type-checks with them in place of their originals.
+func Tidy(revised, originals []Source, libraries ExportData) ([]Source, error) {
+	isRevised := map[string]bool{}
+	for _, source := range revised {
+		isRevised[source.Name] = true
+	}
+	unchanged := slices.DeleteFunc(slices.Clone(originals), func(source Source) bool { return isRevised[source.Name] })
+
 	revised, err := formatted(revised)
 	if err != nil {
 		return nil, err
@@ -30,10 +36,18 @@ func Tidy(revised, unchanged []Source, libraries ExportData) ([]Source, error) {
 	if revised, err = formatted(revised); err != nil {
 		return nil, err
 	}
-	if _, err := Load(slices.Concat(revised, unchanged), libraries); err != nil {
+	if p, err = Load(slices.Concat(revised, unchanged), libraries); err != nil {
 		return nil, err
 	}
+	if p.errorWithoutTests != nil && compilesWithoutTests(originals, libraries) {
+		return nil, p.errorWithoutTests
+	}
 	return revised, nil
+}
+
+func compilesWithoutTests(sources []Source, libraries ExportData) bool {
+	_, err := Load(slices.DeleteFunc(slices.Clone(sources), isTest), libraries)
+	return err == nil
 }
 
 func formatted(sources []Source) (results []Source, _ error) {
