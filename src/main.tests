@@ -956,3 +956,55 @@ test "a test's main doesn't make a plugin a program" with scenarios {
     expect run_command("p").stdout.contains("Quote keeps its signature: it's exported")
   })
 }
+
+const bill = `
+  package main
+
+  type studio struct{ name string }
+  type tally struct{ n int }
+
+  func (t *tally) add() { t.n++ }
+  func raise(n *int64)  { *n++ }
+
+  func bill(s *studio, price int64, visits, extras tally, code [4]byte, couple string, hours int) {
+    raise(&price)
+    visits.add()
+    count := &extras.n
+    *count++
+    copy(code[:], "paid")
+    name := &s.name
+    hours += len(*name)
+    show(s, price, visits, extras, code, couple, hours)
+  }
+
+  func show(s *studio, price int64, visits, extras tally, code [4]byte, couple string, hours int) {
+    println(s.name, price, visits.n, extras.n, code[0], couple, hours)
+  }
+
+  func main() { bill(&studio{"a"}, 4, tally{}, tally{}, [4]byte{}, "ann", 2) }
+  `
+
+test "a parameter whose address is taken stays one, and the others are bundled" with scenarios {
+  with_files([("p/a.go", bill)], () => {
+    expect run_command("--propose p") == CommandResult {
+      stdout: `
+        # calls: 2, literals: 1
+        sCoupleParams{s, couple, hours}
+          bill(s, couple, hours)
+          show(s, couple, hours)
+
+        `,
+    }
+  })
+}
+
+test "a parameter whose address is taken can't be chosen, starred or not" with scenarios {
+  name = each("price", "visits", "extras", "code")
+  chosen = "{each("", "*")}order\{a, b}\nshow(couple, {name})\nbill(couple, {name})"
+  with_choices(bill, chosen, () => {
+    expect run_command("--choices choices.txt p") == CommandResult {
+      exit_code: 2,
+      stderr: "bundler: choices.txt:3: bill's {name} can't become a field: its address, or a part's, may be taken\n",
+    }
+  })
+}
