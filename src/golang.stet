@@ -62,6 +62,7 @@ pub table Obstacle | reason: Str {
   generic          | "its type has a type parameter"
   computed_length  | "its type has an array whose length may differ in another build"
   context          | "it's a context.Context"
+  addressed        | "its address, or a part's, may be taken"
   earlier_struct   | "it's a struct from an earlier run"
 }
 

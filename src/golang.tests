@@ -82,6 +82,127 @@ test "some parameters can't become fields" {
     == [:nameless, :redeclared, :generic, :given_generic, :variadic]
 }
 
+// Each has a type that holds an IN, the way from an X of that type to it, and whether that's
+// through a pointer.
+const layers: List<(Text, Text, Bool)> = [
+  ("= IN", "(X)", false),
+  (`struct{ part IN }`, "X.part", false),
+  ("[2]IN", "X[1]", false),
+  ("= box[IN]", "X.item", false),
+  ("= *IN", "(*X)", true),
+  (`*struct{ part IN }`, "X.part", true),
+  ("*[2]IN", "X[1]", true),
+  ("[]IN", "X[1]", true),
+  ("map[int]*IN", "(*X[1])", true),
+]
+
+const core = `
+  package p
+  type box[T any] struct{ item T }
+  type core struct{ n int; row [2]int; list []int; text string; near; *far; sender }
+  type near struct{ close int }
+  type far struct{ distant int }
+  type sender interface{ send() }
+  func (*core) bump()   {}
+  func (core) peek()    {}
+  func (*near) nudge()  {}
+  func (*far) signal()  {}
+
+  `
+
+// Puts a core in each pair of layers, and runs the statement on it. Just the parameters that hold
+// their core themselves should have the obstacle, whatever other builds there are.
+fn expect_obstacle(statement: Str, obstacle: Obstacle?) {
+  var text: Text = core, expected = List<(Text, Obstacle?)>()
+  for i, (inner, inner_way, is_inner_pointer) in layers {
+    text.add("type inner{i} {inner.replace("IN", "core")}\n")
+    for j, (outer, outer_way, is_outer_pointer) in layers {
+      place = inner_way.replace("X", outer_way.replace("X", "v"))
+      text.add("type outer{i}_{j} {outer.replace("IN", "inner{i}")}\n")
+      text.add("func f{i}_{j}(v outer{i}_{j}) \{ {statement.replace("X", place)} }\n")
+      expected.push(
+        ("f{i}_{j}", if is_inner_pointer or is_outer_pointer { none } else { obstacle })
+      )
+    }
+  }
+
+  neighbor = Source { name: each("b.go", "b_plan9.go"), text: "package p" }
+  package = Golang.inspect([Source { name: "a.go", text }, neighbor], [])
+  for index, function in package.functions.last_items(expected.size) {
+    expect (copy function.name, function.parameters[0].obstacle) == expected[index]
+  }
+}
+
+test "a parameter can't be a field just if an address in it is taken, however deep" {
+  statement = each(
+    "_ = &X",
+    "_ = &X.n",
+    "_ = &(X.row)[1]",
+    "_ = &X.list",
+    "_ = &X.close",
+    "_ = &X.far",
+    "_ = X.row[1:]",
+    "X.bump()",
+    "_ = X.bump",
+    "(*core).bump(&X)",
+    "defer X.nudge()",
+    `go func() { X.near.nudge() }()`,
+  )
+
+  expect_obstacle(statement, :addressed)
+}
+
+test "a parameter can be a field if it's only read or assigned, or the address is behind a pointer" {
+  statement = each(
+    "_ = X",
+    "X.n++",
+    "X, X.row[1] = X, 1",
+    `for X.n = range X.row {}`,
+    "_, _ = X.list[1:], X.text[1:]",
+    "_, _ = &X.list[1], &X.distant",
+    "_ = &[]core\{X}",
+    "X.peek(); X.signal(); X.send()",
+    `_ = func() { X.peek(); _ = X.row[1] }`,
+    `{ v := X; v.bump() }`,
+  )
+
+  expect_obstacle(statement, none)
+}
+
+// The obstacles of a T and of a pointer to one, in a function that runs the statement on each.
+fn obstacles_beside(common: Str, statement: Str, others: [Source]) -> List<Obstacle?> {
+  body = "{statement.replace("X", "v")}; {statement.replace("X", "(*p)")}"
+  own = Source { name: "a.go", text: "package p; func f(v T, p *T) \{ {body} }; {common}" }
+  Golang.inspect([own] + others, []).functions[0].parameters.map(it => it.obstacle)
+}
+
+test "a parameter can't be a field if another platform takes an address in it" {
+  (common, here, elsewhere, statement) = each(
+    ("type T int", `func (T) m() {}`, `func (*T) m() {}`, "X.m()"),
+    (`type T struct{ E }; type E int; func (E) m() {}`, "", `func (*T) m() {}`, "X.m()"),
+    (`type T struct{ E }; type E int; func (*E) m() {}`, `func (T) m() {}`, "", "X.m()"),
+    ("", "type T []int", "type T [2]int", "_ = X[:]"),
+    ("type T U", "type U []int", "type U [2]int", "_ = &X[0]"),
+    ("type T = [1]U", "type U = []int", "type U = [2]int", "_ = X[0][:]"),
+    ("", `type T *struct{ n int }`, `type T struct{ n int }`, "_ = &X.n"),
+    ("", `type T struct{ row *[2]int }`, `type T struct{ row [2]int }`, "_ = X.row[:]"),
+    (`type T struct{ U }; type E struct{ n int }`, `type U struct{ *E }`, "type U = E", "_ = &X.n"),
+  )
+
+  builds = [
+    Source { name: "here.go", text: "//go:build !other\n\npackage p; {here}" },
+    Source { name: "other.go", text: "//go:build other\n\npackage p; {elsewhere}" },
+  ]
+
+  expect obstacles_beside(common, statement, builds) == [:addressed, none]
+}
+
+test "a test's stub doesn't hide that a parameter's address is taken" {
+  stub = Source { name: "a_test.go", text: `package p; func (T) m() {}` }
+  expect obstacles_beside(`type T struct{ E }; type E int; func (*E) m() {}`, "X.m()", [stub])
+    == [:addressed, none]
+}
+
 // The effect of passing `argument`, in a function that also has `statement`.
 fn effect_of(statement: Str, argument: Str) -> Effect {
   declarations = `
