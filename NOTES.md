@@ -38,6 +38,7 @@
 - A `func main` with only comments or lone semicolons, or with no body, has no statements. Only the one in this machine's build counts, and not one in a test.
 - An exported method keeps its signature, even with `--exported`, unless it's in a program, its type can't get into an interface, and the folder has no unchecked or constrained files.
 - These parameters never become fields: unnamed, blank and variadic ones, a `context.Context`, one whose type has a type parameter, one that `:=` assigns to, one that's passed a generic function, and a struct from an earlier run or a pointer to one, even if I added the `*` by hand. The struct is recognized by its comment, and the parameter by a type that's written as `shoot` or `*shoot`.
+- Nor does a parameter whose function takes its address, or that of a part that isn't behind a pointer, as a pointer method or a slice of an array does. If a platform or a tag may declare the part's type or method differently, any method, slice or address there counts.
 - A value is followed only where it's passed as a plain variable to a parameter of the identical type, and only to the first such parameter that's free. Any two or more of a group's values are a group too.
 - A wide function may miss its best group, but only with the warning in README.md. The search skips a combination of variables that are each in 200 others already, which takes a function that passes on more than eight. The warning names the functions where any round skipped one, and not others that the same values would have reached. It's written even if the run then fails.
 - Of two groups that remove as many arguments, the one with more fields wins, and then the one that's declared first. What's left of the loser may still be bundled.
@@ -62,4 +63,4 @@
 - A struct's name is also taken if an import gives it to a file that's built here. Another build's dot imports aren't loaded, so a clash with one of their names isn't refused.
 - A variable's name is taken in a function if its declaration has that word anywhere, or one of the new structs has that name. Of two structs that want one name there, the one that's first in the report gets it. Without `as`, it's `params`, or else it's named after the first two kept fields.
 - A star changes nothing about which choices are refused, where a struct goes or what its variables are named. One that's built once for several calls is `booked := &shoot{…}`.
-- A function counts as changing a value of a starred struct if it assigns to the parameter or to a part of it that isn't behind a pointer, takes such an address, slices it as an array or uses one of its pointer methods, anywhere in its body. Its copy is named after the variable, as in `bookedCopy`, with a number if that's taken.
+- A function counts as changing a value of a starred struct if it assigns to the parameter or to a part of it that isn't behind a pointer, anywhere in its body. Its copy is named after the variable, as in `bookedCopy`, with a number if that's taken.

@@ -279,12 +279,10 @@ fn is_copied(statement: Str) -> Bool {
 test is_copied {
   "b = 1"                      => true
   "a.row[0]++"                 => true
-  "_ = &b"                     => true
-  "_ = a.row[:]"               => true
-  "a.bump()"                   => true
   `for b = range a.list {}`    => true
   `go func() { b-- }()`        => true
   "a.peek()"                   => false
+  "a.next.bump()"              => false
   "a.next.n, a.list[0] = 1, 2" => false
   `{ b := b; b++ }`            => false
   `go func() { _ = b }()`      => false

@@ -14,7 +14,7 @@ func Extend(start, end int) int { end++; return end - start }
 
 func later(start, end int) func() int { return func() int { return end - start } }
 
-func place(start, end int) *int { return &end }
+func place(start, end int) *int { last := end; return &last }
 
 func postpone(start, end int) {
 	first := later(start, end)

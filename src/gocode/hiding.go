@@ -54,9 +54,7 @@ func (u *Usage) addUsageWithoutTests() {
 		if u.withoutTests.IsChanged[twin] {
 			u.IsChanged[variable] = true
 		}
-		if u.needsVariable[variable] == NoObstacle {
-			u.needsVariable[variable] = u.withoutTests.needsVariable[twin]
-		}
+		u.needVariable(variable, u.withoutTests.needsVariable[twin])
 	}
 }
 

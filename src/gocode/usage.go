@@ -33,6 +33,7 @@ const (
 	Generic        Obstacle = "generic"
 	ComputedLength Obstacle = "computed_length"
 	Context        Obstacle = "context"
+	Addressed      Obstacle = "addressed"
 )
 
 // Call is a direct call of a Function.
@@ -54,6 +55,8 @@ type Usage struct {
 	// needsVariable holds the variables that a field couldn't stand in for.
 	needsVariable map[*types.Var]Obstacle
 	readableAt    map[*types.Var]token.Pos
+	outsideNames  map[string]bool
+	writtenTypes  map[types.Object]types.Type
 	withoutTests  *Usage // if the package has such a build
 }
 
@@ -64,6 +67,8 @@ func (p *Package) FindUsage() *Usage {
 		IsChanged:     map[*types.Var]bool{},
 		readableAt:    map[*types.Var]token.Pos{},
 		needsVariable: map[*types.Var]Obstacle{},
+		outsideNames:  p.outsideNames(),
+		writtenTypes:  p.writtenTypes(),
 	}
 	for index, file := range p.Files {
 		for i, declaration := range file.Syntax.Decls {
@@ -75,6 +80,7 @@ func (p *Package) FindUsage() *Usage {
 			ast.Inspect(declaration, func(node ast.Node) bool {
 				u.visit(node, index, caller)
 				u.noteChanges(node)
+				u.noteAddress(node)
 				u.noteDeclarations(node)
 				return true
 			})
@@ -115,6 +121,13 @@ func (u *Usage) addCall(call Call) {
 		if _, isGeneric := u.code.Info.Instances[finalName(argument)]; isGeneric && i < parameters.Len() {
 			u.needsVariable[parameters.At(i)] = GivenGeneric
 		}
+	}
+}
+
+// needVariable keeps any obstacle that the variable has already.
+func (u *Usage) needVariable(variable *types.Var, obstacle Obstacle) {
+	if u.needsVariable[variable] == NoObstacle {
+		u.needsVariable[variable] = obstacle
 	}
 }
 

@@ -268,6 +268,10 @@ func (f function) declaration(later []function) string {
 	}
 	for range 1 + random.Intn(3) {
 		lines = append(lines, statement(scope, later))
+		// Most other changes keep a parameter from becoming a field.
+		if len(f.parameters) > 0 && oneIn(3) {
+			lines = append(lines, pick(f.parameters...).change(changingStatements))
+		}
 	}
 
 	// Neither of these would stop the program from compiling if the signature changed.

@@ -1,0 +1,121 @@
+package gocode
+
+// A program can tell a variable from a field by its address, so such a variable has to stay one.
+// Unlike IsChanged, this rule decides what's bundled at all. So it doubts only the types and the
+// members that another build could really declare differently.
+
+import (
+	"go/ast"
+	"go/token"
+	"go/types"
+)
+
+// noteAddress marks the variable that a node takes an address in.
+func (u *Usage) noteAddress(node ast.Node) {
+	var holder *types.Var
+	switch node := node.(type) {
+	case *ast.UnaryExpr:
+		if node.Op == token.AND {
+			holder, _ = u.holderOf(node.X)
+		}
+	case *ast.SliceExpr:
+		holder, _ = u.holderOfElements(node.X)
+	case *ast.SelectorExpr:
+		if selection := u.code.Info.Selections[node]; selection != nil && selection.Kind() == types.MethodVal {
+			receiver := selection.Obj().(*types.Func).Signature().Recv()
+			if found, isUnsure := u.holderOf(node); isUnsure || isPointer(receiver.Type()) {
+				holder = found
+			}
+		}
+	}
+	if holder != nil {
+		u.needVariable(holder, Addressed)
+	}
+}
+
+// holderOf returns the local variable that a place is part of, or nil if it's behind a pointer in
+// every build. isUnsure says that the place may have another type in another build.
+func (u *Usage) holderOf(place ast.Expr) (holder *types.Var, isUnsure bool) {
+	switch place := ast.Unparen(place).(type) {
+	case *ast.Ident:
+		holder = u.code.Local(place)
+	case *ast.IndexExpr:
+		holder, isUnsure = u.holderOfElements(place.X)
+	case *ast.SelectorExpr:
+		holder, isUnsure = u.holderOfMember(place)
+	}
+	if holder == nil {
+		return nil, false
+	}
+	return holder, isUnsure || u.mayDiffer(u.code.Info.TypeOf(place), place.Pos())
+}
+
+func (u *Usage) holderOfElements(container ast.Expr) (holder *types.Var, isUnsure bool) {
+	if holder, isUnsure = u.holderOf(container); holder == nil || isUnsure {
+		return holder, isUnsure
+	}
+	if _, isArray := u.code.Info.TypeOf(container).Underlying().(*types.Array); !isArray {
+		return nil, false
+	}
+	return holder, false
+}
+
+// holderOfMember follows a field or a method through the fields that it's promoted from.
+func (u *Usage) holderOfMember(selector *ast.SelectorExpr) (holder *types.Var, isUnsure bool) {
+	if holder, isUnsure = u.holderOf(selector.X); holder == nil || isUnsure {
+		return holder, isUnsure
+	}
+	selection := u.code.Info.Selections[selector]
+	owner, path := selection.Recv(), selection.Index()
+	if isPointer(owner) {
+		return nil, false
+	}
+	mayBeHidden := len(path) > 1 && u.outsideNames[selector.Sel.Name]
+	if mayBeHidden || u.mayBeLeftOut(selection.Obj(), selector.Pos()) {
+		return holder, true
+	}
+	for _, index := range path[:len(path)-1] {
+		owner = owner.Underlying().(*types.Struct).Field(index).Type()
+		if u.mayDiffer(owner, selector.Pos()) {
+			return holder, true
+		}
+		if isPointer(owner) {
+			return nil, false
+		}
+	}
+	return holder, false
+}
+
+// mayDiffer reports whether another build of the code at use may declare t differently. It says
+// nothing of t's elements and fields.
+func (u *Usage) mayDiffer(t types.Type, use token.Pos) bool {
+	switch t := t.(type) {
+	case *types.Alias:
+		return u.mayBeLeftOut(t.Obj(), use) || u.mayDiffer(t.Rhs(), use)
+	case *types.Named:
+		return u.mayBeLeftOut(t.Obj(), use) || u.mayDiffer(u.writtenTypes[t.Obj()], use)
+	}
+	return false
+}
+
+// mayBeLeftOut reports whether some platform or tag builds the code at use without the declaration.
+func (u *Usage) mayBeLeftOut(declared types.Object, use token.Pos) bool {
+	p := u.code
+	return p.hasOtherBuilds && declared.Pkg() == p.Types && !p.fileAt(declared.Pos()).isBuiltWith(p.fileAt(use))
+}
+
+// writtenTypes finds the B of each `type A B` outside a function, which go/types doesn't keep.
+func (p *Package) writtenTypes() map[types.Object]types.Type {
+	written := map[types.Object]types.Type{}
+	for _, file := range p.Files {
+		for _, declaration := range file.Syntax.Decls {
+			if general, isGeneral := declaration.(*ast.GenDecl); isGeneral && general.Tok == token.TYPE {
+				for _, each := range general.Specs {
+					spec := each.(*ast.TypeSpec)
+					written[p.Info.Defs[spec.Name]] = p.Info.TypeOf(spec.Type)
+				}
+			}
+		}
+	}
+	return written
+}
