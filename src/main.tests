@@ -1008,3 +1008,32 @@ test "a parameter whose address is taken can't be chosen, starred or not" with s
     }
   })
 }
+
+const word = `
+  package main
+
+  func word(text string, pos, n int) {
+    skip := func() int { pos++; return pos + len(text) }
+    println(text[pos:skip()])
+    n++
+    rest(text, pos, n)
+  }
+
+  func rest(text string, pos, n int) { println(text[pos:], n) }
+
+  func main() { word("abcdef", 0, 1) }
+  `
+
+test "a parameter that a closure assigns to stays one, and the others are bundled" with scenarios {
+  chosen = "{each("", "*")}cursor\{text, pos}\n  rest(text, pos)\n  word(text, pos)\n"
+  with_choices(word, chosen, () => {
+    expect run_command("--choices choices.txt p") == CommandResult {
+      exit_code: 2,
+      stderr: "bundler: choices.txt:3: word's pos can't become a field: a closure may assign to it, or to a part\n",
+    }
+
+    expect run_command("p") == CommandResult {
+      stdout: "textNParams\{text, n} removes 2 arguments\n  taken by word, rest\n",
+    }
+  })
+}

@@ -39,3 +39,17 @@ func bill(s *studio, n int, price int64) { c.Twice(&price); show(s, n, price) }
 func show(s *studio, n int, price int64) { println(s.name, n, price) }
 func main() { bill(&studio{"a"}, 2, 4) }
 END
+
+# The compiler reads a variable after the call in these bounds, but a field before it.
+expect_no_change bounds <<'END'
+package main
+func skip(pos *int) int { *pos++; return *pos + 2 }
+func pointed(text string, n, pos int) { println(text[pos:skip(&pos)]); rest(text, n, pos) }
+func closed(text string, n, pos int) {
+	skip := func() int { pos++; return pos + 2 }
+	println(text[pos:skip()])
+	rest(text, n, pos)
+}
+func rest(text string, n, pos int) { println(text[pos:], n) }
+func main() { pointed("abcdef", 1, 0); closed("abcdef", 1, 0) }
+END
