@@ -63,6 +63,7 @@ pub table Obstacle | reason: Str {
   computed_length  | "its type has an array whose length may differ in another build"
   context          | "it's a context.Context"
   addressed        | "its address, or a part's, may be taken"
+  captured         | "a closure may assign to it, or to a part"
   earlier_struct   | "it's a struct from an earlier run"
 }
 

@@ -152,6 +152,22 @@ test "a parameter can't be a field just if an address in it is taken, however de
   expect_obstacle(statement, :addressed)
 }
 
+test "a parameter can't be a field just if a closure assigns to a place in it, however deep" {
+  assignment = each(
+    `X = core{}`,
+    "_, (X.n) = 1, 2",
+    "X.row[1] += 2",
+    "X.close--",
+    "X.list = nil",
+    `for X.n = range 2 {}`,
+    `for _, X.text = range []string{} {}`,
+    `select { case X.n = <-make(chan int): }`,
+  )
+
+  closure = each(`_ = func() { $ }`, `defer func() { go func() { $ }() }()`)
+  expect_obstacle(closure.replace("$", assignment), :captured)
+}
+
 test "a parameter can be a field if it's only read or assigned, or the address is behind a pointer" {
   statement = each(
     "_ = X",
@@ -164,6 +180,10 @@ test "a parameter can be a field if it's only read or assigned, or the address i
     "X.peek(); X.signal(); X.send()",
     `_ = func() { X.peek(); _ = X.row[1] }`,
     `{ v := X; v.bump() }`,
+    `_ = func() { X.list[1], X.distant = 1, 2 }`,
+    `_ = func() { v, n := X, 1; v.n = n }`,
+    `_ = func() {}; X.n = func() int { return X.n }()`,
+    `for range func(func() bool) {} { X.n++ }`,
   )
 
   expect_obstacle(statement, none)
@@ -195,6 +215,15 @@ test "a parameter can't be a field if another platform takes an address in it" {
   ]
 
   expect obstacles_beside(common, statement, builds) == [:addressed, none]
+}
+
+test "a parameter can't be a field if a closure assigns to a part of it on another platform" {
+  builds = [
+    Source { name: "here.go", text: "//go:build !other\n\npackage p; type T []int" },
+    Source { name: "other.go", text: "//go:build other\n\npackage p; type T [2]int" },
+  ]
+
+  expect obstacles_beside("", `func() { X[0]++ }()`, builds) == [:captured, none]
 }
 
 test "a test's stub doesn't hide that a parameter's address is taken" {
