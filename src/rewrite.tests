@@ -280,7 +280,6 @@ test is_copied {
   "b = 1"                      => true
   "a.row[0]++"                 => true
   `for b = range a.list {}`    => true
-  `go func() { b-- }()`        => true
   "a.peek()"                   => false
   "a.next.bump()"              => false
   "a.next.n, a.list[0] = 1, 2" => false

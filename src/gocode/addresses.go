@@ -1,7 +1,9 @@
 package gocode
 
-// A program can tell a variable from a field by its address, so such a variable has to stay one.
-// Unlike IsChanged, this rule decides what's bundled at all. So it doubts only the types and the
+// A program can tell a variable from a field by its address, or by when it's read if a call can
+// change it, as in text[pos:skip()]. Such a variable has to stay one.
+//
+// Unlike IsChanged, these rules decide what's bundled at all. So they doubt only the types and the
 // members that another build could really declare differently.
 
 import (
@@ -31,6 +33,23 @@ func (u *Usage) noteAddress(node ast.Node) {
 	if holder != nil {
 		u.needVariable(holder, Addressed)
 	}
+}
+
+// noteClosures marks the variables that the closures in a declaration assign to, or to a part of.
+func (u *Usage) noteClosures(declaration ast.Decl) {
+	ast.Inspect(declaration, func(node ast.Node) bool {
+		if _, isClosure := node.(*ast.FuncLit); !isClosure {
+			return true
+		}
+		for inner := range ast.Preorder(node) {
+			for _, target := range assignedPlaces(inner) {
+				if holder, _ := u.holderOf(target); holder != nil {
+					u.needVariable(holder, Captured)
+				}
+			}
+		}
+		return false
+	})
 }
 
 // holderOf returns the local variable that a place is part of, or nil if it's behind a pointer in

@@ -80,17 +80,13 @@ func (u *Usage) isHarmlessBuiltin(function ast.Expr) bool {
 
 // noteChanges marks the variables that a node assigns to, or lets other code assign to.
 func (u *Usage) noteChanges(node ast.Node) {
+	for _, target := range assignedPlaces(node) {
+		u.markChanged(target)
+	}
 	info := u.code.Info
 	switch node := node.(type) {
-	case *ast.AssignStmt:
-		for _, target := range node.Lhs {
-			u.markChanged(target)
-		}
-	case *ast.IncDecStmt:
-		u.markChanged(node.X)
 	case *ast.RangeStmt:
-		for _, target := range []ast.Expr{node.Key, node.Value} {
-			u.markChanged(target)
+		for _, target := range assignedPlaces(node) {
 			// Before Go 1.22, all of a loop's iterations share the variables that it declares.
 			if name, isName := target.(*ast.Ident); isName {
 				u.markDeclaredChanged(name)
@@ -119,6 +115,19 @@ func (u *Usage) noteChanges(node ast.Node) {
 			u.markChanged(node.X)
 		}
 	}
+}
+
+// assignedPlaces may include nil, for a variable that a range leaves out.
+func assignedPlaces(node ast.Node) []ast.Expr {
+	switch node := node.(type) {
+	case *ast.AssignStmt:
+		return node.Lhs
+	case *ast.IncDecStmt:
+		return []ast.Expr{node.X}
+	case *ast.RangeStmt:
+		return []ast.Expr{node.Key, node.Value}
+	}
+	return nil
 }
 
 // markChanged marks the variable that holds a place, unless the place is behind a pointer.

@@ -34,6 +34,7 @@ const (
 	ComputedLength Obstacle = "computed_length"
 	Context        Obstacle = "context"
 	Addressed      Obstacle = "addressed"
+	Captured       Obstacle = "captured"
 )
 
 // Call is a direct call of a Function.
@@ -84,6 +85,7 @@ func (p *Package) FindUsage() *Usage {
 				u.noteDeclarations(node)
 				return true
 			})
+			u.noteClosures(declaration)
 		}
 	}
 	if p.withoutTests != nil {

@@ -269,7 +269,7 @@ func (f function) declaration(later []function) string {
 	for range 1 + random.Intn(3) {
 		lines = append(lines, statement(scope, later))
 		// Most other changes keep a parameter from becoming a field.
-		if len(f.parameters) > 0 && oneIn(3) {
+		if len(f.parameters) > 0 && !oneIn(3) {
 			lines = append(lines, pick(f.parameters...).change(changingStatements))
 		}
 	}
