@@ -1037,3 +1037,37 @@ test "a parameter that a closure assigns to stays one, and the others are bundle
     }
   })
 }
+
+const rates = `
+  func init()          { set(2, 3) }
+  func set(a, b int)   { store(a, b) }
+  func store(a, b int) { rate = a * b }
+  `
+
+const rate = `package main; var rate = 1; func main() { println(rate) }`
+
+test "nothing is saved if formatting would take a file out of a build" with scenarios {
+  source = each("// +build pro\npackage main\n\n", "package main\n\n// +build pro\n\n") + rates
+  with_files([("p/a.go", rate), ("p/b.go", source)], () => {
+    expect run_command(each("p", "-n p", "--propose p")) == CommandResult {
+      exit_code: 3,
+      stderr: "bundler: nothing was saved, as formatting b.go would change which builds have it. Move or remove its misplaced // +build or //go:build line\n",
+    }
+
+    expect read_file("p/b.go") == source
+  })
+}
+
+test "a well-placed +build line is no trouble, nor is one in a file that isn't revised"
+    with scenarios {
+  files: List<(Str, Str)> = [
+    ("p/a.go", rate),
+    ("p/b.go", "// +build !plan9\n\npackage main\n\n{rates}"),
+    ("p/c.go", "// +build pro\npackage main\n\nconst edition = \"pro\"\n"),
+  ]
+
+  with_files(files, () => {
+    expect run_command("p")
+      == CommandResult { stdout: "aBParams\{a, b} removes 2 arguments\n  taken by set, store\n" }
+  })
+}
