@@ -35,6 +35,9 @@ func Inspect(sources []Source, libraries []Library) (Package, error) {
 
 func Tidy(revised, originals []Source, libraries []Library) (tidied []Source, _ error) {
 	sources, err := gocode.Tidy(toGoSources(revised), toGoSources(originals), exportData(libraries))
+	if changed, isChanged := err.(gocode.ChangedBuilds); isChanged {
+		return nil, ChangedBuilds(changed)
+	}
 	if err != nil {
 		return nil, InvalidPackage{err.Error()}
 	}

@@ -8,6 +8,9 @@ pub data Library { path: Text, export_data: List<u8> }
 // The package doesn't parse or type-check. The message is Go's, with the file and line.
 pub data InvalidPackage { message: Text }
 
+// Once it's formatted, this file wouldn't be in the same builds as before.
+pub data ChangedBuilds { file: Text }
+
 // A Go file that's built on this machine.
 pub data File {
   source: Source,
@@ -129,6 +132,7 @@ pub port Golang {
 
   // Returns the revised files, formatted and without unused imports. Fails unless the whole package
   // then type-checks, with its tests and, if they may hide a name and it did before, without them.
+  // `originals` are all of the folder's files, including those that were revised.
   tidy(revised: [Source], originals: [Source], libraries: [Library]) readonly -> List<Source>
-    fails InvalidPackage
+    fails InvalidPackage | ChangedBuilds
 }

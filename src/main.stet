@@ -7,7 +7,7 @@ import io
 import system
 import ./choices
 import ./earlier_runs
-import ./golang { Golang, InvalidPackage, Library, Package, Source }
+import ./golang { ChangedBuilds, Golang, InvalidPackage, Library, Package, Source }
 import ./groups { GroupSize }
 import ./libraries
 import ./naming { StructNames }
@@ -133,7 +133,9 @@ fn follow(package: Package, file: ChoicesFile) -> (Plan, List<StructNames>) {
 }
 
 fn tidy(revised: [Source], originals: [Source], imported: [Library]) -> List<Source> {
-  Golang.tidy(revised, originals, imported) catch e { fail BadRevision { message: e.message } }
+  Golang.tidy(revised, originals, imported) catch InvalidPackage(e) {
+    fail BadRevision { message: e.message }
+  }
 }
 
 fn report_error(exit_code: u8, message: Str) -> u8 {
@@ -151,6 +153,10 @@ fn main() -> u8 {
       io.Error(reason) => report_error(2, "{reason}")
       BadRevision(bad) =>
         report_error(3, "nothing was saved, as the revision wouldn't compile: {bad.message}")
+      ChangedBuilds(changed) => report_error(
+        3,
+        "nothing was saved, as formatting {changed.file} would change which builds have it. Move or remove its misplaced // +build or //go:build line",
+      )
     }
   }
 

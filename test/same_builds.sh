@@ -6,7 +6,7 @@ set -e
 mkdir original
 printf 'module m\n\ngo 1.23\n' > original/go.mod
 system=$(go env GOHOSTOS)
-code='func set(a, b int) { store(a, b) }\nfunc store(a, b int) {'
+code='var _ int\nfunc set(a, b int) { store(a, b) }\nfunc store(a, b int) {'
 count=0
 for line in '// +build pro' '//+build !pro' '// +build !windows' "// +build $system" \
     '// +build !pro,!lean windows' '//go:build pro' '//go:build !pro || lean'; do
@@ -27,7 +27,7 @@ done
 # Prints a line for each package in each build, which begins with the package's number.
 list_builds() {
   for os in "$system" windows plan9; do
-    for tags in "" pro lean pro,lean; do
+    for tags in "" pro lean pro,lean windows; do
       GOOS=$os go list -C "$1" -e -tags "$tags" \
         -f "{{slice .ImportPath 2}} $os $tags {{.GoFiles}} {{.InvalidGoFiles}}" ./...
     done

@@ -26,8 +26,8 @@ func isBuiltOn(system, processor string, source Source) (bool, error) {
 // The condition of a test's file, which no tag can be mistaken for.
 const inTests = "go test"
 
-// buildConditions takes a file that's built on this machine.
-func buildConditions(source Source, syntax *ast.File) (conditions []string) {
+// nameConditions takes a file that's built on this machine.
+func nameConditions(source Source) (conditions []string) {
 	// Only a name that doesn't ask for a system or a processor matches one that doesn't exist.
 	system, processor, nameOnly := build.Default.GOOS, build.Default.GOARCH, Source{source.Name, "package p"}
 	if isBuilt, _ := isBuiltOn("none", processor, nameOnly); !isBuilt {
@@ -39,7 +39,12 @@ func buildConditions(source Source, syntax *ast.File) (conditions []string) {
 	if isTest(source) {
 		conditions = append(conditions, inTests)
 	}
+	return conditions
+}
 
+// buildConditions takes a file that's built on this machine.
+func buildConditions(source Source, syntax *ast.File) []string {
+	conditions := nameConditions(source)
 	var oldStyle []string
 	for _, group := range syntax.Comments {
 		if group.Pos() > syntax.Package {
@@ -73,6 +78,45 @@ func conjuncts(expression constraint.Expr) []string {
 		return append(conjuncts(both.X), conjuncts(both.Y)...)
 	}
 	return []string{expression.String()}
+}
+
+// inSameBuilds takes two texts of a file, of which the first is built on this machine.
+func inSameBuilds(before, after Source) bool {
+	conditions := func(source Source) []string {
+		all := nameConditions(source)
+		for _, line := range heededLines(source) {
+			if expression, err := constraint.Parse(line); err == nil { // Go skips the others.
+				all = append(all, conjuncts(expression)...)
+			}
+		}
+		slices.Sort(all)
+		return slices.Compact(all)
+	}
+	return slices.Equal(conditions(before), conditions(after))
+}
+
+// heededLines returns the constraints that Go heeds, which depends on what's around them. So it asks
+// go/build whether the file would be left out if the line were false. Of a file that's left out
+// already, it returns them all.
+func heededLines(source Source) (heeded []string) {
+	lines := strings.Split(strings.TrimPrefix(source.Text, "\uFEFF"), "\n")
+	for i, written := range lines {
+		line := strings.TrimSpace(written)
+		switch {
+		case constraint.IsGoBuild(line):
+			lines[i] = "//go:build never"
+		case constraint.IsPlusBuild(line):
+			lines[i] = "// +build never"
+		default:
+			continue
+		}
+		trial := Source{source.Name, strings.Join(lines, "\n")}
+		if isBuilt, _ := isBuiltOn(build.Default.GOOS, build.Default.GOARCH, trial); !isBuilt {
+			heeded = append(heeded, line)
+		}
+		lines[i] = written
+	}
+	return heeded
 }
 
 // isBuiltWith reports whether f is sure to be in every build that other is in.

@@ -10,8 +10,13 @@ import (
 	"strings"
 )
 
+// ChangedBuilds says that go/format would move a constraint that Go ignores to where it's heeded.
+type ChangedBuilds struct{ File string }
+
+func (e ChangedBuilds) Error() string { return e.File + " would be in other builds" }
+
 // Tidy formats the revised files and drops the imports that they no longer use. It fails unless
-// the package type-checks with them in place of their originals.
+// the package type-checks with them in place of their originals, and each is in the same builds.
 func Tidy(revised, originals []Source, libraries ExportData) ([]Source, error) {
 	isRevised := map[string]bool{}
 	for _, source := range revised {
@@ -19,7 +24,7 @@ func Tidy(revised, originals []Source, libraries ExportData) ([]Source, error) {
 	}
 	unchanged := slices.DeleteFunc(slices.Clone(originals), func(source Source) bool { return isRevised[source.Name] })
 
-	revised, err := formatted(revised)
+	revised, err := formatted(revised, originals)
 	if err != nil {
 		return nil, err
 	}
@@ -33,7 +38,7 @@ func Tidy(revised, originals []Source, libraries ExportData) ([]Source, error) {
 			revised[i].Text = p.withoutImports(file, unused)
 		}
 	}
-	if revised, err = formatted(revised); err != nil {
+	if revised, err = formatted(revised, originals); err != nil {
 		return nil, err
 	}
 	if p, err = Load(slices.Concat(revised, unchanged), libraries); err != nil {
@@ -50,13 +55,18 @@ func compilesWithoutTests(sources []Source, libraries ExportData) bool {
 	return err == nil
 }
 
-func formatted(sources []Source) (results []Source, _ error) {
+func formatted(sources, originals []Source) (results []Source, _ error) {
 	for _, source := range sources {
 		text, err := format.Source([]byte(source.Text))
 		if err != nil {
 			return nil, fmt.Errorf("%s:%w", source.Name, err)
 		}
-		results = append(results, Source{source.Name, string(text)})
+		result := Source{source.Name, string(text)}
+		original := originals[slices.IndexFunc(originals, func(it Source) bool { return it.Name == source.Name })]
+		if !inSameBuilds(original, result) {
+			return nil, ChangedBuilds{source.Name}
+		}
+		results = append(results, result)
 	}
 	return results, nil
 }
