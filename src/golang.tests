@@ -485,3 +485,7 @@ test classified {
   "2nd"    => (false, false, false)
   "a-b"    => (false, false, false)
 }
+
+test "formatting doesn't give a file another version of Go" {
+  expect tidied("// +build go1.18\n\npackage p", "b.go") == "// +build go1.18\n\npackage p\n"
+}
