@@ -55,3 +55,17 @@ done
 list_builds revised | diff before -
 [ "$(wc -l < endangered)" -ge 40 ]
 [ "$(grep -c ' removes ' reports)" -ge 40 ]
+
+# A //go:build line also sets its file's version of Go, which decides what this loop prints.
+mkdir versioned
+cp original/go.mod versioned
+for constraint in go1.9 go1.21 go1.22 '!pro,go1.18' 'go1.18 go1.20' '!pro go1.18'; do
+  for has_new_line in false true; do
+    printf "// +build %s\n\npackage main\n$code println(a) }\n" "$constraint" > versioned/a.go
+    echo 'func main() { for i := 0; i < 2; i++ { defer func() { set(i, 0) }() } }' >> versioned/a.go
+    if $has_new_line; then gofmt -w versioned; fi
+    go run -C versioned . > before 2>&1
+    "$PROGRAM" versioned | grep -q ' removes '
+    go run -C versioned . 2>&1 | diff before -
+  done
+done
