@@ -47,7 +47,7 @@
 - Variables that never change, and that several calls pass, are put in one struct just after the last is declared. Otherwise each call builds its own.
 - Unless I name them, a field has its value's commonest name, and a struct is named after its first two fields. It's then exported only if an exported function of a library takes it.
 - A struct is declared above the first function that takes it, in a file that's in every build that needs it. A group with no such file is skipped, and a choice with none is refused. Constraints are compared by the parts that `&&` joins, so `linux` is known to cover `linux && amd64` and a_linux_test.go, but `unix` isn't known to cover `linux`.
-- Only the files that change are formatted and saved. An import that's no longer used is dropped, or made blank if nothing else imports that package or a directive in the file needs it.
+- Only the files that change are formatted and saved. Unlike gofmt, a run adds no `//go:build` line above a `// +build` that asks for a version of Go, since the file would then be compiled as that version. An import that's no longer used is dropped, or made blank if nothing else imports that package or a directive in the file needs it.
 - A misplaced `//go:build` line is refused as a misplaced `// +build` is, unless formatting would only repeat what the file's name or its heeded lines ask. They're compared by the parts that `&&` joins, so a misplaced `linux darwin` in a_linux.go is refused too.
 - Nothing is saved if a source file is edited during the run. After an interrupted save, the next run finishes it from .bundler-committed, unless one of the remaining files has been edited. It does so before it checks my choices, so wrong ones don't stop it.
 - The package and its imports are read as this machine builds them with no tags. Other flags in GOFLAGS, such as `-mod=vendor`, still count, from the environment or from `go env -w`. A package that imports a vendored package under another path, as some of Go's own commands do, may be refused.

@@ -9,7 +9,7 @@ system=$(go env GOHOSTOS)
 code='var _ int\nfunc set(a, b int) { store(a, b) }\nfunc store(a, b int) {'
 count=0
 for line in '// +build pro' '//+build !pro' '// +build !windows' "// +build $system" \
-    '// +build !pro,!lean windows' '//go:build pro' '//go:build !pro || lean'; do
+    '// +build !pro,!lean windows' '//go:build pro && go1.21' '//go:build !pro || lean'; do
   for layout in "%s\n\npackage p\n$code}" "%s\npackage p\n$code}" "package p\n\n%s\n\n$code}" \
       "/* A licence. */\n\n%s\n\npackage p\n$code}" "/* A note. */ %s\n\npackage p\n$code}" \
       "package p\n$code %s\n}" "package p\nconst _ = \`\n%s\n\n\`\n$code}" \

@@ -95,6 +95,19 @@ func inSameBuilds(before, after Source) bool {
 	return slices.Equal(conditions(before), conditions(after))
 }
 
+// withSameVersion drops the //go:build line that go/format adds above // +build lines, if it names
+// a version of Go. The file would be compiled as that version, whose loops may share their variables.
+func withSameVersion(original, formatted Source) Source {
+	for _, line := range heededLines(formatted) {
+		expression, err := constraint.Parse(line)
+		if err == nil && constraint.IsGoBuild(line) && constraint.GoVersion(expression) != "" &&
+			!slices.ContainsFunc(heededLines(original), constraint.IsGoBuild) {
+			formatted.Text = strings.Replace(formatted.Text, line+"\n", "", 1)
+		}
+	}
+	return formatted
+}
+
 // heededLines returns the constraints that Go heeds, which depends on what's around them. So it asks
 // go/build whether the file would be left out if the line were false. Of a file that's left out
 // already, it returns them all.

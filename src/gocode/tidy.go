@@ -61,12 +61,12 @@ func formatted(sources, originals []Source) (results []Source, _ error) {
 		if err != nil {
 			return nil, fmt.Errorf("%s:%w", source.Name, err)
 		}
-		result := Source{source.Name, string(text)}
 		original := originals[slices.IndexFunc(originals, func(it Source) bool { return it.Name == source.Name })]
+		result := Source{source.Name, string(text)}
 		if !inSameBuilds(original, result) {
 			return nil, ChangedBuilds{source.Name}
 		}
-		results = append(results, result)
+		results = append(results, withSameVersion(original, result))
 	}
 	return results, nil
 }
