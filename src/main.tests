@@ -2,7 +2,8 @@
 import exec { Exec, Script }
 import random
 import server/scenarios {
-  CommandResult, check_all_or_nothing, check_concurrent, read_file, run_command, write_file,
+  CommandResult, check_all_or_nothing, check_concurrent, read_file, remove_file, run_command,
+  write_file,
 }
 import ./drawn_packages
 import ./golang { Golang, Source }
@@ -1069,5 +1070,48 @@ test "a well-placed +build line is no trouble, nor is one in a file that isn't r
   with_files(files, () => {
     expect run_command("p")
       == CommandResult { stdout: "aBParams\{a, b} removes 2 arguments\n  taken by set, store\n" }
+  })
+}
+
+// As a run leaves the package if it's killed just after it replaces f.go.
+fn with_half_saved(scene: fn()) {
+  with_three_files(() => {
+    expect run_command("p").exit_code == 0
+    write_file("p/.bundler-committed/new/g.go", read_file("p/g.go") else panic("g.go is saved"))
+    write_file("p/.bundler-committed/old/f.go", caller)
+    write_file("p/.bundler-committed/old/g.go", callee)
+    write_file("p/g.go", callee)
+    scene()
+  })
+}
+
+const finishing = "bundler: finishing an earlier save, which was interrupted\n"
+
+test "a run that finishes an earlier save says so" with scenarios {
+  with_half_saved(() => {
+    expect run_command("p")
+      == CommandResult { stdout: "There's nothing to bundle.\n", stderr: finishing }
+    expect read_file("p/g.go") == "package p\n\nfunc g(params aBParams) \{}\n"
+    expect run_command("p").stderr == ""
+  })
+}
+
+test "a save that was undone isn't finished, and its advice works" with scenarios {
+  with_half_saved(() => {
+    write_file("p/f.go", caller)
+    expect run_command("p") == CommandResult {
+      exit_code: 2,
+      stderr: "bundler: f.go was put back after a run was interrupted, so nothing was changed. Put back any other file that the run replaced, from .bundler-committed/old, then remove .bundler-committed and run again\n",
+    }
+
+    expect read_file("p/f.go") == caller and read_file("p/g.go") == callee
+
+    for name in ["new/g.go", "old/f.go", "old/g.go", "new", "old"] {
+      remove_file("p/.bundler-committed/{name}")
+    }
+
+    remove_file("p/.bundler-committed")
+    expect run_command("p")
+      == CommandResult { stdout: "aBParams\{a, b} removes 1 argument\n  taken by f, g\n" }
   })
 }
