@@ -1115,3 +1115,73 @@ test "a save that was undone isn't finished, and its advice works" with scenario
       == CommandResult { stdout: "aBParams\{a, b} removes 1 argument\n  taken by f, g\n" }
   })
 }
+
+// f.go declares the struct, and the others only use it. Nothing revises x.go or x_plan9.go.
+const unsaved: List<(Text, Text)> = [
+  ("f.go", `package p; func f(a, b int) { g(a, b) }`),
+  ("g.go", `package p; type desk int; func g(a, b int) { desk(0).put(a, b) }`),
+  ("h.go", `package p; func (desk) put(a, b int) {}`),
+  ("x.go", `package p`),
+  ("x_plan9.go", `package p`),
+]
+
+fn saved_sources() -> List<Source> {
+  (unsaved.map(it => copy it.0) + ["y.go"]).filter_map(name => Source {
+    name,
+    text: try read_file("p/{name}"),
+  })
+}
+
+// Whether the package compiles here and for Plan 9, and whether an interface has its method put.
+fn what_works(sources: [Source]) -> List<Bool> {
+  for_plan9 = sources.map(source => Source { ..source, name: source.name.replace("_plan9", "2") })
+  _ = Golang.inspect(for_plan9, []) catch _ { return [compiles(sources), false, false] }
+  [
+    compiles(sources),
+    true,
+    Golang.inspect(sources, []).functions.any(function => function.pin == :satisfies_interface),
+  ]
+}
+
+fn compiles(sources: [Source]) -> Bool {
+  _ = Golang.inspect(sources, []) catch _ { return false }
+  true
+}
+
+test "whatever I do after a kill, the next run breaks nothing, and says what it did"
+    with scenarios {
+  set_time_limit(120s)
+  edits: List<(Text, Text)> = each(
+    List<(Text, Text)>(),
+    copy unsaved,
+    [unsaved[0]],
+    [unsaved[1]],
+    [("f.go", unsaved[0].1 + " // put back, and edited")],
+    [("x.go", `package p // only a comment`)],
+    [("x.go", `package p; func init() { f(1, 2) }`)],
+    [("x.go", `package p; var aBParams int`)],
+    [("x_plan9.go", `package p; func init() { f(1, 2) }`)],
+    [("y.go", `package p; func init() { g(1, 2) }`)],
+    [("y.go", `package p; var _, ok = any(desk(0)).(interface{ put(a, b int) })`)],
+  )
+
+  paths = unsaved.map(it => "p/{it.0}")
+  with_files(List.filled_by(paths.size, i => (paths[i][..], unsaved[i].1[..])), () => {
+    simulate(except: [:power_loss, :disk_full], () => { _ = run_command("p") })
+    was_interrupted = run_command("-n p").stderr.contains("interrupted")
+    for (name, text) in edits { write_file("p/{name}", text) }
+
+    before = saved_sources()
+    run = run_command("p")
+    after = saved_sources()
+    for index, worked in what_works(before) { expect not worked or what_works(after)[index] }
+    if run.exit_code == 0 {
+      expect compiles(after) and run_command("p").stdout.starts_with("There's nothing to bundle.")
+      expect run.stderr == if was_interrupted { finishing } else { "" }
+    } else {
+      expect after == before and not edits.is_empty()
+      expect run.exit_code == 2 and run.stderr.contains("remove .bundler-committed")
+        or run.exit_code == 1 and not compiles(before)
+    }
+  })
+}
