@@ -22,6 +22,7 @@
 15. Stars are opt-in: a plain run and `--propose` add none, and choices without one pass every struct by value.
 16. My test files never make a run break or change my real program.
 17. No run changes which builds a file is in.
+18. Finishing an earlier save never breaks a package that compiled.
 
 ## Other rules
 - Values are "always passed along together" if some call hands two or more on together, and at least two functions could take them. Other calls may pass unrelated values to those functions, and they build the struct on the spot.
@@ -49,7 +50,8 @@
 - A struct is declared above the first function that takes it, in a file that's in every build that needs it. A group with no such file is skipped, and a choice with none is refused. Constraints are compared by the parts that `&&` joins, so `linux` is known to cover `linux && amd64` and a_linux_test.go, but `unix` isn't known to cover `linux`.
 - Only the files that change are formatted and saved. Unlike gofmt, a run adds no `//go:build` line above a `// +build` that asks for a version of Go, since the file would then be compiled as that version. An import that's no longer used is dropped, or made blank if nothing else imports that package or a directive in the file needs it.
 - A misplaced `//go:build` line is refused as a misplaced `// +build` is, unless formatting would only repeat what the file's name or its heeded lines ask. They're compared by the parts that `&&` joins, so a misplaced `linux darwin` in a_linux.go is refused too.
-- Nothing is saved if a source file is edited during the run. After an interrupted save, the next run finishes it from .bundler-committed, unless one of the remaining files has been edited. It does so before it checks my choices, so wrong ones don't stop it.
+- Nothing is saved if a source file is edited during the run. After an interrupted save, the next run finishes it from .bundler-committed, and says so. It does that before it checks my choices, so wrong ones don't stop it.
+- That run changes nothing and exits with 2 if a remaining file has been edited, a replaced one has been put back, or the finished package wouldn't compile. It also does if any other source file has been edited or added, unless that file is a checked one and the package doesn't compile as it is, with or without its tests. A save that an earlier release left has no record of those other files, so that last check is skipped.
 - The package and its imports are read as this machine builds them with no tags. Other flags in GOFLAGS, such as `-mod=vendor`, still count, from the environment or from `go env -w`. A package that imports a vendored package under another path, as some of Go's own commands do, may be refused.
 - go.work.sum is treated as go.sum is, wherever the workspace is: no run writes it, and a package that needs it updated is refused with exit 2.
 - Go's caches, and whatever my own flags tell a tool to write, aren't my module's files. So even a dry run writes wherever GOCACHE, GOMODCACHE and GOTMPDIR say.

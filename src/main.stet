@@ -14,6 +14,7 @@ import ./naming { StructNames }
 import ./package_folder
 import ./plan { Plan }
 import ./proposal
+import ./recovery
 import ./report
 import ./rewrite
 
@@ -80,7 +81,7 @@ fn run(options: Options) {
   is_dry = options.dry_run or options.propose
   folder = if is_dry { io.Folder.open_to_read(path) } else { io.Folder.open_to_edit(path) }
   _lock = folder.lock(shared: is_dry)
-  if not is_dry { package_folder.finish_saving(folder) }
+  if not is_dry { recovery.finish_earlier_save(folder, path) }
 
   sources = package_folder.read_sources(folder)
   imported = libraries.load(path, Golang.import_paths(sources))

@@ -2,8 +2,8 @@
 import exec { Exec, Script }
 import random
 import server/scenarios {
-  CommandResult, check_all_or_nothing, check_concurrent, read_file, remove_file, run_command,
-  write_file,
+  CommandResult, check_all_or_nothing, check_concurrent, main_host, read_file, remove_file,
+  run_command, write_file,
 }
 import ./drawn_packages
 import ./golang { Golang, Source }
@@ -745,7 +745,8 @@ test "wrong choices still let an interrupted save be finished, unless they can't
 
   with_files(files, () => {
     expect run_command("--choices lost.txt p").exit_code == 2 and read_file("p/g.go") == callee
-    expect run_command("--choices choices.txt p").stderr.starts_with("bundler: choices.txt:1: ")
+    expect run_command("--choices choices.txt p").stderr
+      .starts_with("{finishing}bundler: choices.txt:1: ")
     expect read_file("p/g.go") == bystander
   })
 }
@@ -1101,16 +1102,12 @@ test "a save that was undone isn't finished, and its advice works" with scenario
     write_file("p/f.go", caller)
     expect run_command("p") == CommandResult {
       exit_code: 2,
-      stderr: "bundler: f.go was put back after a run was interrupted, so nothing was changed. Put back any other file that the run replaced, from .bundler-committed/old, then remove .bundler-committed and run again\n",
+      stderr: "bundler: f.go was put back after a run was interrupted, so nothing was changed. Put back each file that the run replaced, from .bundler-committed/old, then remove .bundler-committed and run again\n",
     }
 
     expect read_file("p/f.go") == caller and read_file("p/g.go") == callee
 
-    for name in ["new/g.go", "old/f.go", "old/g.go", "new", "old"] {
-      remove_file("p/.bundler-committed/{name}")
-    }
-
-    remove_file("p/.bundler-committed")
+    main_host().run_function(() => io.remove_tree("p/.bundler-committed"))
     expect run_command("p")
       == CommandResult { stdout: "aBParams\{a, b} removes 1 argument\n  taken by f, g\n" }
   })
@@ -1183,5 +1180,27 @@ test "whatever I do after a kill, the next run breaks nothing, and says what it 
       expect run.exit_code == 2 and run.stderr.contains("remove .bundler-committed")
         or run.exit_code == 1 and not compiles(before)
     }
+  })
+}
+
+test "a save that has no digests isn't finished if that would break the package" with scenarios {
+  with_half_saved(() => {
+    write_file("p/y.go", `package p; func init() { g(1, 2) }`)
+    run = run_command("p")
+    expect run.exit_code == 2 and run.stderr.contains("y.go:1:")
+    expect read_file("p/g.go") == callee
+  })
+}
+
+test "a half-saved package is still finished after a harmless edit" with scenarios {
+  with_three_files(() => {
+    simulate(except: [:power_loss, :disk_full], () => { _ = run_command("p") })
+    if read_file("p/f.go") == caller { return }
+
+    edited = each("p/f.go", "p/x.go")
+    text = (read_file(edited) else panic("no file is removed")) + "\nvar y = 2\n"
+    write_file(edited, text)
+    expect run_command("p").exit_code == 0 and read_file(edited) == text
+    expect read_file("p/g.go") == "package p\n\nfunc g(params aBParams) \{}\n"
   })
 }
