@@ -56,6 +56,22 @@ test "a package that doesn't compile is refused" with scenarios {
   })
 }
 
+test "Go's longer errors keep their line breaks, but no other control character" with scenarios {
+  files: List<(Str, Str)> = [
+    ("p/a.go", "package main\n\nfunc show(a, b int) \{}\n\nfunc main() \{ show(1, 2, 3) }\n"),
+    ("red/a.go", "package p; var _ int = `\u{1b}[31m\u{7}`"),
+  ]
+
+  with_files(files, () => {
+    expect run_command("p") == CommandResult {
+      exit_code: 1,
+      stderr: "bundler: a.go:5:26: too many arguments in call to show\n\thave (number, number, number)\n\twant (int, int)\n",
+    }
+
+    expect run_command("red").stderr.contains("cannot use `\\x1b[31m\\x07`")
+  })
+}
+
 test "an import that go can't find is reported" with scenarios {
   with_files([("p/a.go", "package p\nimport _ \"lost\"")], () => {
     settings = `{"GOHOSTOS": "linux", "GOHOSTARCH": "amd64", "GOFLAGS": "", "GOWORK": ""}`
@@ -64,7 +80,7 @@ test "an import that go can't find is reported" with scenarios {
     Exec.register("go", lost, ["list"])
     expect run_command("p") == CommandResult {
       exit_code: 2,
-      stderr: "bundler: go list failed: package lost is not in std\n",
+      stderr: "bundler: go list failed: package lost is\n\tnot in std\n",
     }
   })
 }
@@ -133,10 +149,10 @@ test "only the files that change are saved, and none in a dry run" with scenario
 
 test "nothing is saved if the revision doesn't compile" with scenarios {
   with_three_files(() => {
-    Golang.tidy.answer_next(InvalidPackage { message: "g.go:1:1: oops" })
+    Golang.tidy.answer_next(InvalidPackage { message: "g.go:1:1: oops\n\thave ()" })
     expect run_command("p") == CommandResult {
       exit_code: 3,
-      stderr: "bundler: nothing was saved, as the revision wouldn't compile: g.go:1:1: oops\n",
+      stderr: "bundler: nothing was saved, as the revision wouldn't compile: g.go:1:1: oops\n\thave ()\n",
     }
 
     expect read_file("p/g.go") == callee
