@@ -102,9 +102,8 @@ fn offline() -> List<EnvVar> {
 
 fn output_of(name: Str, run_go: fn() -> exec.RunResult fails exec.RunError) -> Text {
   run = run_go() catch e { fail Unavailable { message: "can't run go: {e}" } }
-  output = run.output_if_ok() else fail Unavailable {
-    message: "{name} failed: {run.error.utf8_lossy().words().list().join(" ")}",
-  }
+  output = run.output_if_ok()
+    else fail Unavailable { message: "{name} failed: {run.error.utf8_lossy().trim()}" }
 
   output.utf8() else fail Unavailable { message: "{name} printed a path that isn't UTF-8" }
 }

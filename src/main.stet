@@ -139,8 +139,10 @@ fn tidy(revised: [Source], originals: [Source], imported: [Library]) -> List<Sou
   }
 }
 
+// Go's errors may have several lines. They may also quote any character, which each line escapes.
 fn report_error(exit_code: u8, message: Str) -> u8 {
-  io.report(exit_code, "bundler: {system.unquoted_line(message)}")
+  for line in "bundler: {message}".split('\n') { Log.line(system.unquoted_line(line)) }
+  exit_code
 }
 
 fn main() -> u8 {
