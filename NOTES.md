@@ -40,7 +40,7 @@
 - A `func main` with only comments or lone semicolons, or with no body, has no statements. Only the one in this machine's build counts, and not one in a test.
 - An exported method keeps its signature, even with `--exported`, unless it's in a program, its type can't get into an interface, and the folder has no unchecked or constrained files.
 - These parameters never become fields: unnamed, blank and variadic ones, a `context.Context`, one whose type has a type parameter, one that `:=` assigns to, one that's passed a generic function, and a struct from an earlier run or a pointer to one, even if I added the `*` by hand. The struct is recognized by its comment, and the parameter by a type that's written as `shoot` or `*shoot`.
-- Nor does a parameter whose function takes its address, or that of a part that isn't behind a pointer, as a pointer method or a slice of an array does, or one that a closure assigns to, or to such a part. If a platform or a tag may declare the part's type or method differently, any method, slice, address or closure's assignment there counts. The body of a `range` over a function isn't a closure.
+- Nor does a parameter whose function takes its address, or that of a part that isn't behind a pointer, as a pointer method or a slice of an array does, or one that a closure assigns to, or to such a part. If another build declares the part's type too, any method, slice, address or closure's assignment there counts. So does a method that another build may replace with a pointer method. The body of a `range` over a function isn't a closure.
 - A value is followed only where it's passed as a plain variable to a parameter of the identical type, and only to the first such parameter that's free. Any two or more of a group's values are a group too.
 - A wide function may miss its best group, but only with the warning in README.md. The search skips a combination of variables that are each in 200 others already, which takes a function that passes on more than eight. The warning names the functions where any round skipped one, and not others that the same values would have reached. It's written even if the run then fails.
 - Of two groups that remove as many arguments, the one with more fields wins, and then the one that's declared first. What's left of the loser may still be bundled.

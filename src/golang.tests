@@ -189,6 +189,13 @@ test "a parameter can be a field if it's only read or assigned, or the address i
   expect_obstacle(statement, none)
 }
 
+fn two_builds(here: Str, elsewhere: Str) -> List<Source> {
+  [
+    Source { name: "here.go", text: "//go:build !other\n\npackage p; {here}" },
+    Source { name: "other.go", text: "//go:build other\n\npackage p; {elsewhere}" },
+  ]
+}
+
 // The obstacles of a T and of a pointer to one, in a function that runs the statement on each.
 fn obstacles_beside(common: Str, statement: Str, others: [Source]) -> List<Obstacle?> {
   body = "{statement.replace("X", "v")}; {statement.replace("X", "(*p)")}"
@@ -209,20 +216,24 @@ test "a parameter can't be a field if another platform takes an address in it" {
     (`type T struct{ U }; type E struct{ n int }`, `type U struct{ *E }`, "type U = E", "_ = &X.n"),
   )
 
-  builds = [
-    Source { name: "here.go", text: "//go:build !other\n\npackage p; {here}" },
-    Source { name: "other.go", text: "//go:build other\n\npackage p; {elsewhere}" },
-  ]
+  expect obstacles_beside(common, statement, two_builds(here, elsewhere)) == [:addressed, none]
+}
 
-  expect obstacles_beside(common, statement, builds) == [:addressed, none]
+test "a parameter can be a field if no platform takes an address in it" {
+  (common, here, elsewhere, statement) = each(
+    ("type T int", `func (T) m() {}`, `func (T) m() {}`, "X.m()"),
+    ("", "type T []int", "var _ T", "_ = X[:]"),
+    ("", `type T interface{ m() }`, `type U int; func (*U) m() {}; var _ T`, "X.m()"),
+    (`type T struct{ U; text string }`, "type U int", "type U int8", "_ = X.text[1:]"),
+    (`type T struct{ E }; type E int; func (E) m() {}`, "", `func init() { T{}.m() }`, "X.m()"),
+    ("", "type T []int", "func (", "_ = X[:]"),
+  )
+
+  expect obstacles_beside(common, statement, two_builds(here, elsewhere)) == [none, none]
 }
 
 test "a parameter can't be a field if a closure assigns to a part of it on another platform" {
-  builds = [
-    Source { name: "here.go", text: "//go:build !other\n\npackage p; type T []int" },
-    Source { name: "other.go", text: "//go:build other\n\npackage p; type T [2]int" },
-  ]
-
+  builds = two_builds("type T []int", "type T [2]int")
   expect obstacles_beside("", `func() { X[0]++ }()`, builds) == [:captured, none]
 }
 

@@ -45,7 +45,7 @@ func (u *Usage) FindPins() *Pins {
 		byUse:            u.pinsByUse(),
 		byOtherBuilds:    u.pinsOfOtherBuilds(),
 		interfaceMethods: p.interfaceMethods(),
-		outsideNames:     u.outsideNames,
+		outsideNames:     p.outsideNames(),
 		linkedNames:      p.linkedNames(),
 		methodCounts:     u.methodCounts(),
 		isClosed:         p.isProgram && len(p.Outside) == 0 && !p.hasOtherBuilds,

@@ -4,6 +4,7 @@ import (
 	"go/ast"
 	"go/token"
 	"go/types"
+	"sync"
 )
 
 // Function is a declared function or method.
@@ -56,7 +57,7 @@ type Usage struct {
 	// needsVariable holds the variables that a field couldn't stand in for.
 	needsVariable map[*types.Var]Obstacle
 	readableAt    map[*types.Var]token.Pos
-	outsideNames  map[string]bool
+	outside       func() declaredNames // parses the Outside files, once, if that's needed
 	writtenTypes  map[types.Object]types.Type
 	withoutTests  *Usage // if the package has such a build
 }
@@ -68,7 +69,7 @@ func (p *Package) FindUsage() *Usage {
 		IsChanged:     map[*types.Var]bool{},
 		readableAt:    map[*types.Var]token.Pos{},
 		needsVariable: map[*types.Var]Obstacle{},
-		outsideNames:  p.outsideNames(),
+		outside:       sync.OnceValue(p.declaredOutside),
 		writtenTypes:  p.writtenTypes(),
 	}
 	for index, file := range p.Files {
