@@ -34,7 +34,7 @@
 - A function also keeps its signature if it's called as `f(g())` with several results, is declared or called in a generated file, has no body, or has a directive such as `//go:linkname`.
 - Files for other platforms or build tags, cgo files, assembly, headers and external tests are never changed, and the functions that they name keep their signatures. So do those that a `//go:linkname` in the folder names, but one in another folder isn't seen. A package that needs its cgo files to compile is refused.
 - If a platform or a tag decides which Go files the package has, its types may differ in another build. Then methods that share a name keep their signatures, an alias isn't identical to the type that it names, a type such as `[size]byte` isn't put in a field, and a variable counts as changing if it's sliced, has a method called on it or has a part assigned to.
-- A function keeps its signature if one of its calls means something else without the tests, or on another platform. That's a function with a built-in name that's called from a file which may be built without it, and both a test's stub and the method that it hides, if a real file uses that name for them. If a platform or a tag decides which files the package has, it's also a method whose name is used after a dot and is shared with an interface's method or a field of a function's type.
+- A function keeps its signature if one of its calls means something else without the tests, or on another platform. That's a function with a built-in name that's called from a file which may be built without it, and both a test's stub and the method that it hides, if a real file uses that name for them. It's also a method that shares its name with an interface's method or a field that can be called, if a platform may decide which one a use means: the member is promoted or may be left out, or the type before the dot comes from a declaration that another build has its own of.
 - If a test declares a built-in name, or a method of a real type, the package is also read without its tests, and whatever either reading forbids isn't done. A package that only compiles with its tests is still revised.
 - A method counts as satisfying an interface if it matches any one method of an interface that the package writes or imports.
 - A `func main` with only comments or lone semicolons, or with no body, has no statements. Only the one in this machine's build counts, and not one in a test.

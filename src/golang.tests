@@ -366,6 +366,28 @@ test pin_of_min {
   "b_test.go", "", ""                              => none
 }
 
+// The pin of a method `book`, beside a field of that name, if a platform's file has this code.
+fn pin_beside_field(here: Str, statement: Str) -> Pin? {
+  common = `type S struct{}; func (S) book(a, b int) {}; type F struct{ book func(a, b int) }`
+  pin_of_book([
+    ("a.go", "package p; {common}; func f() \{ {statement} }"),
+    ("here.go", "//go:build !other\n\npackage p; {here}"),
+    ("other.go", "//go:build other\n\npackage p; type T int; var s int; func open() \{}"),
+  ])
+}
+
+test pin_beside_field {
+  "", `S{}.book(1, 2); F{}.book(1, 2)`                         => none
+  `func use(S, F) {}`, `S{}.book(1, 2); F{}.book(1, 2)`        => none
+  "var only S", "only.book(1, 2)"                              => none
+  "type T = S", `T{}.book(1, 2)`                               => :hidden
+  "type T = F", `T{}.book(1, 2)`                               => :hidden
+  `type T struct{ S }`, `T{}.book(1, 2)`                       => :hidden
+  `type T struct{ s *S }`, `T{}.s.book(1, 2)`                  => :hidden
+  "var s S", "s.book(1, 2)"                                    => :hidden
+  `func open() (s *S) { return }`, "s := open(); s.book(1, 2)" => :hidden
+}
+
 test "a test's methods and helpers pin nothing unless they hide a name that's used" {
   real = `
     package p

@@ -121,11 +121,10 @@ func embeds(t types.Type) bool {
 // mayDiffer reports whether another build of the code at use may declare t differently. It says
 // nothing of t's elements and fields.
 func (u *Usage) mayDiffer(t types.Type, use token.Pos) bool {
-	declared, isDeclared := t.(interface{ Obj() *types.TypeName })
-	if !isDeclared {
+	name := nameOf(t)
+	if name == nil {
 		return false
 	}
-	name := declared.Obj()
 	return u.mayBeLeftOut(name, use) && u.outside().types[name.Name()] || u.mayDiffer(u.writtenTypes[name], use)
 }
 

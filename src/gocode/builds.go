@@ -139,12 +139,13 @@ func (f File) isBuiltWith(other File) bool {
 	})
 }
 
+// isConstrained reports whether the platform or a tag decides if the file is built.
+func (f File) isConstrained() bool {
+	return slices.ContainsFunc(f.BuildConditions, func(condition string) bool { return condition != inTests })
+}
+
 // dependsOnBuild reports whether the platform or a tag decides which Go files the package has.
 func (p *Package) dependsOnBuild() bool {
-	for _, file := range p.Files {
-		if slices.ContainsFunc(file.BuildConditions, func(condition string) bool { return condition != inTests }) {
-			return true
-		}
-	}
-	return slices.ContainsFunc(p.Outside, func(source Source) bool { return isGo(source) && p.sharesScopeWith(source) })
+	return slices.ContainsFunc(p.Files, File.isConstrained) ||
+		slices.ContainsFunc(p.Outside, func(source Source) bool { return isGo(source) && p.sharesScopeWith(source) })
 }

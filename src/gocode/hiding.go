@@ -60,7 +60,7 @@ func (u *Usage) addUsageWithoutTests() {
 
 // pinsOfOtherBuilds finds the functions, by their positions, that have to keep their signatures for
 // the sake of the build without the tests, or of another platform's.
-func (u *Usage) pinsOfOtherBuilds() map[token.Pos]Pin {
+func (u *Usage) pinsOfOtherBuilds(outsideNames map[string]bool) map[token.Pos]Pin {
 	p := u.code
 	pins := map[token.Pos]Pin{}
 	for _, call := range u.Calls {
@@ -70,9 +70,9 @@ func (u *Usage) pinsOfOtherBuilds() map[token.Pos]Pin {
 		}
 	}
 	if p.hasOtherBuilds {
-		rivals := p.rivalsOfMethods()
+		contested := u.contestedNames(outsideNames)
 		for _, function := range u.Functions {
-			if function.Syntax.Recv != nil && rivals[function.Object.Name()] {
+			if function.Syntax.Recv != nil && contested[function.Object.Name()] {
 				pins[function.Object.Pos()] = Hidden
 			}
 		}
@@ -103,19 +103,53 @@ func (p *Package) functionNamedBy(name *ast.Ident) token.Pos {
 	return token.NoPos
 }
 
-// rivalsOfMethods finds each name that's used after a dot, and that belongs to an interface's method
-// or to a field that can be called.
-func (p *Package) rivalsOfMethods() map[string]bool {
-	isSelected, rivals := map[string]bool{}, map[string]bool{}
-	for selector := range p.Info.Selections {
-		isSelected[selector.Sel.Name] = true
-	}
+// contestedNames finds each name after a dot that may mean a method on one platform, and on another
+// an interface's method or a field that can be called.
+func (u *Usage) contestedNames(outsideNames map[string]bool) map[string]bool {
+	p := u.code
+	hasRival, contested := map[string]bool{}, map[string]bool{}
 	for name, object := range p.Info.Defs {
-		if isSelected[name.Name] && isRivalOfMethod(object) {
-			rivals[name.Name] = true
+		if isRivalOfMethod(object) {
+			hasRival[name.Name] = true
 		}
 	}
-	return rivals
+	isChosenByBuild := u.typesChosenByBuild(outsideNames)
+	for selector, selection := range p.Info.Selections {
+		member := selection.Obj()
+		if !hasRival[member.Name()] || selection.Kind() == types.FieldVal && !isRivalOfMethod(member) {
+			continue
+		}
+		if len(selection.Index()) > 1 || u.mayBeLeftOut(member, selector.Pos()) ||
+			isChosenByBuild[nameOf(pointee(selection.Recv()))] {
+			contested[member.Name()] = true
+		}
+	}
+	return contested
+}
+
+// typesChosenByBuild finds the types that a platform's own declarations stand for, hold or return,
+// where another platform may have its own of the same names.
+func (u *Usage) typesChosenByBuild(outsideNames map[string]bool) map[*types.TypeName]bool {
+	p := u.code
+	found := map[*types.TypeName]bool{}
+	add := func(declared types.Object, t types.Type) {
+		if p.fileAt(declared.Pos()).isConstrained() && outsideNames[declared.Name()] {
+			walkType(t, func(part types.Type) { found[nameOf(part)] = nameOf(part) != nil })
+		}
+	}
+	for _, function := range u.Functions {
+		add(function.Object, function.Object.Signature().Results())
+	}
+	for _, name := range p.Types.Scope().Names() {
+		switch object := p.Types.Scope().Lookup(name).(type) {
+		case *types.Var, *types.Const:
+			add(object, object.Type())
+		case *types.TypeName:
+			add(object, object.Type())
+			add(object, u.writtenTypes[object])
+		}
+	}
+	return found
 }
 
 func isRivalOfMethod(object types.Object) bool {

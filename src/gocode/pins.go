@@ -40,12 +40,13 @@ type Pins struct {
 
 func (u *Usage) FindPins() *Pins {
 	p := u.code
+	outsideNames := p.outsideNames()
 	return &Pins{
 		code:             p,
 		byUse:            u.pinsByUse(),
-		byOtherBuilds:    u.pinsOfOtherBuilds(),
+		byOtherBuilds:    u.pinsOfOtherBuilds(outsideNames),
 		interfaceMethods: p.interfaceMethods(),
-		outsideNames:     p.outsideNames(),
+		outsideNames:     outsideNames,
 		linkedNames:      p.linkedNames(),
 		methodCounts:     u.methodCounts(),
 		isClosed:         p.isProgram && len(p.Outside) == 0 && !p.hasOtherBuilds,

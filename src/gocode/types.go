@@ -94,6 +94,22 @@ func walkType(t types.Type, visit func(types.Type)) {
 	}
 }
 
+// pointee returns what t points to, or else t, and never an alias.
+func pointee(t types.Type) types.Type {
+	if pointer, isPointer := types.Unalias(t).(*types.Pointer); isPointer {
+		t = pointer.Elem()
+	}
+	return types.Unalias(t)
+}
+
+// nameOf returns nil for a type that has no declaration.
+func nameOf(t types.Type) *types.TypeName {
+	if declared, isDeclared := t.(interface{ Obj() *types.TypeName }); isDeclared {
+		return declared.Obj()
+	}
+	return nil
+}
+
 func hasTypeParameter(t types.Type) (isFound bool) {
 	walkType(t, func(part types.Type) {
 		_, isParameter := part.(*types.TypeParam)

@@ -229,11 +229,7 @@ func (f *Function) Start() token.Pos {
 }
 
 func (f *Function) receiverType() *types.Named {
-	receiver := types.Unalias(f.Object.Signature().Recv().Type())
-	if pointer, isPointer := receiver.(*types.Pointer); isPointer {
-		receiver = types.Unalias(pointer.Elem())
-	}
-	return receiver.(*types.Named).Origin()
+	return pointee(f.Object.Signature().Recv().Type()).(*types.Named).Origin()
 }
 
 func (f *Function) Parameters() (parameters []Parameter) {
