@@ -1,8 +1,7 @@
 # Notes
 
 ## Open questions about the spec
-- **What should a star do to a function that changes one of the struct's values?** Through a shared pointer, the change would reach other functions, which rule 1 forbids. Here the function still takes a pointer, but begins by copying the struct, and its calls build a new one where they'd have handed it on. So the star saves no copying there. Refusing the line would be the other way.
-- **Does "a line with a second star" cover a function's line?** Here it's only a struct's line, outside its comment. Any word still does for a dropped column, so `f(a, *, *, b)` is accepted as before.
+- **Should a parameter become a field if only another platform may take its address?** That build can't be type-checked here. If it declares the parameter's type too, or a pointer method that may replace the one that's called, the parameter stays out, even where a closer look would show no address. Trusting this machine's build would bundle a little more, and could crash the other.
 
 ## Rules that must always hold
 1. Every function receives the same values as before.
@@ -28,11 +27,11 @@
 - Values are "always passed along together" if some call hands two or more on together, and at least two functions could take them. Other calls may pass unrelated values to those functions, and they build the struct on the spot.
 - Each call to a function that takes a struct of n fields counts as n - 1 removed arguments, even if it has to build the struct.
 - Groups are chosen in rounds. A round takes each group that shares no taking function with a better one, as they stand when it begins, and the next round weighs the rest again. So a group that only another choice makes possible can lose to one that was chosen in the same round.
-- go/types, on this machine's build, is the only check of a revision. So one that breaks a rule of the compiler's own, as in Go's runtime package, is still saved.
+- go/types, on this machine's build, is the only check that a revision compiles. So one that breaks a rule of the compiler's own, as in Go's runtime package, is still saved.
 - Two arguments that can only panic may change places. If both would, as in `f(1, *p, s[0])`, the program may stop with the other one's message.
 - A library's exported functions change only with `--exported`, since their callers are out of sight.
 - A function also keeps its signature if it's called as `f(g())` with several results, is declared or called in a generated file, has no body, or has a directive such as `//go:linkname`.
-- Files for other platforms or build tags, cgo files, assembly, headers and external tests are never changed, and the functions that they name keep their signatures. So do those that a `//go:linkname` in the folder names, but one in another folder isn't seen. A package that needs its cgo files to compile is refused.
+- Files for other platforms or build tags, cgo files, assembly, the folder's .h files and external tests are never changed, and the functions that they name keep their signatures. So do those that a `//go:linkname` in the folder names, but one in another folder isn't seen. A package that needs its cgo files to compile is refused.
 - If a platform or a tag decides which Go files the package has, its types may differ in another build. Then methods that share a name keep their signatures, an alias isn't identical to the type that it names, a type such as `[size]byte` isn't put in a field, and a variable counts as changing if it's sliced, has a method called on it or has a part assigned to.
 - A function keeps its signature if one of its calls means something else without the tests, or on another platform. That's a function with a built-in name that's called from a file which may be built without it, and both a test's stub and the method that it hides, if a real file uses that name for them. It's also a method that shares its name with an interface's method or a field that can be called, if a platform may decide which one a use means: the member is promoted or may be left out, or the type before the dot comes from a declaration that another build has its own of.
 - If a test declares a built-in name, or a method of a real type, the package is also read without its tests, and whatever either reading forbids isn't done. A package that only compiles with its tests is still revised.
@@ -49,9 +48,9 @@
 - Unless I name them, a field has its value's commonest name, and a struct is named after its first two fields. It's then exported only if an exported function of a library takes it.
 - A struct is declared above the first function that takes it, in a file that's in every build that needs it. A group with no such file is skipped, and a choice with none is refused. Constraints are compared by the parts that `&&` joins, so `linux` is known to cover `linux && amd64` and a_linux_test.go, but `unix` isn't known to cover `linux`.
 - Only the files that change are formatted and saved. Unlike gofmt, a run adds no `//go:build` line above a `// +build` that asks for a version of Go, since the file would then be compiled as that version. An import that's no longer used is dropped, or made blank if nothing else imports that package or a directive in the file needs it.
-- A misplaced `//go:build` line is refused as a misplaced `// +build` is, unless formatting would only repeat what the file's name or its heeded lines ask. They're compared by the parts that `&&` joins, so a misplaced `linux darwin` in a_linux.go is refused too.
+- A revised file with a misplaced `// +build` or `//go:build` line is refused, unless that line only repeats what the file's name or its heeded lines ask. They're compared by the parts that `&&` joins, so a misplaced `linux darwin` in a_linux.go is refused too.
 - Nothing is saved if a source file is edited during the run. After an interrupted save, the next run finishes it from .bundler-committed, and says so. It does that before it checks my choices, so wrong ones don't stop it.
-- That run changes nothing and exits with 2 if a remaining file has been edited, a replaced one has been put back, or the finished package wouldn't compile. It also does if any other source file has been edited or added, unless that file is a checked one and the package doesn't compile as it is, with or without its tests. A save that an earlier release left has no record of those other files, so that last check is skipped.
+- That run changes nothing and exits with 2 if a remaining file has been edited, a replaced one has been put back, or the finished package wouldn't compile. It also does if any other source file has been edited or added, unless that file is built here, and the package as it stands compiles neither with its tests nor without. A save that an earlier release left has no record of those other files, so that last check is skipped.
 - The package and its imports are read as this machine builds them with no tags. Other flags in GOFLAGS, such as `-mod=vendor`, still count, from the environment or from `go env -w`. A package that imports a vendored package under another path, as some of Go's own commands do, may be refused.
 - go.work.sum is treated as go.sum is, wherever the workspace is: no run writes it, and a package that needs it updated is refused with exit 2.
 - Go's caches, and whatever my own flags tell a tool to write, aren't my module's files. So even a dry run writes wherever GOCACHE, GOMODCACHE and GOTMPDIR say.
@@ -66,5 +65,6 @@
 - A name is legal if Go accepts it there. So a struct can't be `_` or `init`, and its variable can't be `_`. A field or a variable may have a built-in name.
 - A struct's name is also taken if an import gives it to a file that's built here. Another build's dot imports aren't loaded, so a clash with one of their names isn't refused.
 - A variable's name is taken in a function if its declaration has that word anywhere, or one of the new structs has that name. Of two structs that want one name there, the one that's first in the report gets it. Without `as`, it's `params`, or else it's named after the first two kept fields.
+- A second star is at fault only on a struct's line, outside its comment. So `f(a, *, *, b)` is accepted, as any word does for a dropped column.
 - A star changes nothing about which choices are refused, where a struct goes or what its variables are named. One that's built once for several calls is `booked := &shoot{…}`.
 - A function counts as changing a value of a starred struct if it assigns to the parameter or to a part of it that isn't behind a pointer, anywhere in its body. Its copy is named after the variable, as in `bookedCopy`, with a number if that's taken.

@@ -37,9 +37,31 @@ The search has a limit, which a function that passes on more than eight values c
 
 A package main counts as a library if it has no `func main`, or one with no statements, since it may be a plugin whose host looks its functions up by name. A plugin whose `main` has a statement isn't protected.
 
-It exits with 1 if the package doesn't compile, with 2 for a wrong option, wrong choices or trouble with files or with the go command, such as a go.mod or go.sum that needs updating, and with 3 if the revision wouldn't compile, in which case nothing is saved.
+It exits with 1 if the package doesn't compile, with 2 for a wrong option, wrong choices or trouble with files or with the go command, such as a go.mod or go.sum that needs updating, and with 3 if the revision wouldn't compile or would change which builds have a file, in which case nothing is saved. The latter happens when a revised file has a misplaced `// +build` line, which Go ignores but formatting would turn into a real constraint.
+
+If a run is interrupted while it saves, the next one finishes that save, and says so on standard error. If you've put a file back since, or made an edit that finishing might break, it changes nothing, exits with 2 and says how to go on.
+
+## Limits
+A program can tell some parameters from fields, so these never become fields, and choices that list one are refused. The function's other parameters may still be bundled.
+- **One whose function takes its address,** or that of a part that isn't behind a pointer. Using a pointer method or slicing an array counts.
+- **One that a closure assigns to,** or to such a part. One that closures only read, or that's assigned outside them, may be bundled.
+
+A function keeps its signature if one of its calls means something else without the tests, or on another platform, as with a test's stub or its own `min`.
 
 Go decides whether a whole struct escapes to the heap, and not each field, so bundling can add allocations. A closure that uses one field also keeps the others in memory. Measure hot code afterward.
+
+### What can still break a program
+In each of these, the run exits with 0 and gives no warning. REVIEWS.md has examples.
+- **An imported type whose methods differ in another build.** If a method has a pointer receiver only there, that build may pass stale values, or take a field's address.
+- **A constant that's a variable in another build.** An argument that reads it may change places with a call that changes it.
+- **A method that satisfies an interface only in another build,** as through an alias. It may lose its signature, and so the interface.
+- **A dot import in a file for another platform or tag.** It isn't loaded, so if it brings in an exported struct's name, whether you or a plain run chose that, that build breaks.
+- **A file with `//go:build cgo`, or one that imports C.** It isn't checked, even on a machine that builds it.
+- **A function that assembly names only in a header that's in a subfolder, or isn't named .h.** It may get its arguments in another order.
+- **A function that a `//go:linkname` in another folder names.** Likewise.
+- **A plugin whose `main` has a statement.** It's taken for a program, so its exported functions may change, and its host then can't use them.
+- **The compiler's own rules,** such as those for Go's runtime package. A revision that breaks one is saved.
+- **Two arguments that both panic.** The program may stop with the other one's message.
 
 ## Choosing and naming the structs
     $ cp -r examples/booking tmp/mine
@@ -72,8 +94,6 @@ Wrong choices are refused whole, with exit 2 and the first line at fault:
 - **A struct** needs two fields, two different functions, and one of those in a file that's in every build that needs it. Its names have to be legal and its fields' distinct. Its own can't be built in, another struct's, or any name in the package's source files. If a library's exported function takes it, it and its fields have to be exported.
 - **A function** has to be free to change its signature, and to have a place for the struct that keeps side effects in order. Its line needs a parameter for each column, which can become a field, isn't chosen already, and has the type of the column's first.
 
-A dot import in a file for another platform or tag isn't loaded. So if it brings in an exported struct's name, whether you or a plain run chose that, the clash isn't seen and that build breaks.
-
 ### Passing a struct by pointer
     *shoot{date, venue, start, end} as booked
       confirm(day, place, from, until)
@@ -92,11 +112,11 @@ func confirm(booked *shoot, couple string) {
 }
 ```
 
-The star saves no copying there. Taking a value's address or using its pointer methods counts as changing it, and so does calling any of its methods if a platform or a tag decides which files the package has. When you write a call yourself, don't pass nil, or change the struct while the function or a closure of its may still read it.
+The star saves no copying there. If a platform or a tag decides which files the package has, slicing a value, calling any of its methods or reaching a part of it by `&` also counts as changing it. When you write a call yourself, don't pass nil, or change the struct while the function or a closure of its may still read it.
 
 ## What's proved
 The proofs are about the *plan*: which functions take which structs, and in what order each call's arguments go. Two jobs on either side of it are only tested, so it isn't proved that your program behaves as before:
-- **Reading your package.** Go code (src/golang.go and src/gocode) finds the calls, the functions that have to keep their signatures, and the arguments that have side effects or can change. The proofs trust it. It looks at one build, which is this machine's with the tests included, and it can be wrong about the others, even the one without tests. REVIEWS.md has examples.
+- **Reading your package.** Go code (src/golang.go and src/gocode) finds the calls, the functions that have to keep their signatures, the parameters that can't be fields, and the arguments that have side effects or can change. The proofs trust it. It looks at this machine's build with the tests, and again without them if they may hide a name. It can be wrong about other builds, as the limits above say.
 - **Writing the new text,** including the pointers and copies for a starred struct.
 
 Given what was read, these are proved:
@@ -110,7 +130,9 @@ Given what was read, these are proved:
 - **Dry runs.** With `-n` or `--propose`, the program itself changes no file. That the go commands which it runs leave your module alone is only tested.
 
 ## What's checked on every run
-Files are saved only after go/format and go/types have accepted the revised package, together with its own tests, as this machine builds it without cgo. Go's compiler isn't run. Nothing checks the package without its tests, its external tests, its cgo files, or another platform or tag. So run `go build` afterward, as well as your tests.
+Files are saved only after go/format and go/types have accepted the revised package, together with its own tests, as this machine builds it without cgo. If a test declares a built-in name or a method of a real type, the package also has to compile without its tests, unless it didn't before. Each revised file has to have the same build constraints as before. An interrupted save that has files left to move is finished only after the same checks.
+
+Go's compiler isn't run. Nothing checks the package's external tests, its cgo files, or another platform or tag. So build those afterward.
 
 ## What's only tested
 - **That every function receives the same values.** Random programs and libraries print each function's arguments and each side effect, and have to print the same after bundling. They have several files, generics, loops, named results, directives, and callers in assembly or by `//go:linkname`. Between two calls they change variables by assignment, pointers, pointer methods and slices of arrays, so a struct that's built once and goes stale would show. They have no goroutines. Some are given random choices, whose values needn't travel together.
@@ -120,7 +142,11 @@ Files are saved only after go/format and go/types have accepted the revised pack
 - **That the search misses no group unless it warns, counts rightly and breaks ties as NOTES.md says.** On 3,000 small drawn packages, half of which may have side effects in their calls, the chosen structs have to be those of a plain search that tries every set of variables (src/plain_search.tests). Their functions have at most six parameters. On 200 more, whose functions pass on up to eleven values, a run has to warn, or else report the plain search's counts and functions.
 - Finding the functions that satisfy an interface or are used as values, finding the calls, and telling which arguments have side effects.
 - Naming, turning the plan into text, and leaving the structs of an earlier run, and pointers to them, out of new ones.
-- That another build, in which files are left out or types and methods differ, still compiles and prints the same.
+- That another build, in which files are left out or the package's own types and methods differ, still compiles and prints the same, within the limits above.
+- That your tests don't change what a run does to your real program. Half of the random packages have stubs that hide promoted members and built-in names.
+- Finding the parameters whose address is taken or that a closure assigns to. Each way is tried through each pair of nine kinds of type.
+- That no run changes which builds have a file, as the go command sees it, or a file's version of Go.
 - That a dry run changes no file of your module, and that no run changes go.mod, go.sum or go.work.sum, even with `-mod=mod` in GOFLAGS. `go list` does write to Go's caches, even if you keep them in the module.
 - That no module is downloaded, and that GOOS, GOARCH and `-tags` make no difference.
 - That a kill, a power cut or a failing disk leaves the old package, or a new one that the next run finishes saving.
+- That whatever compiled after a kill and an edit still compiles after the next run.

@@ -1,4 +1,5 @@
 # Reviews
+Each review describes the program as it was then. Bugs 1 and 2 of the first have since been fixed, and so have bugs 1 to 3 of the second. README.md lists the others as limits.
 
 ## 2027-01-09, at adef415, with Go 1.26
 Four bugs were found, and none is fixed. In each, the run exits with 0, warns of nothing and saves the package. Each input is `package main`, in a module with `go 1.24`, and the command is a plain `tmp/main .`.
