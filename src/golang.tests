@@ -82,6 +82,24 @@ test "some parameters can't become fields" {
     == [:nameless, :redeclared, :generic, :given_generic, :variadic]
 }
 
+// The obstacle of f's parameter, if this is f's body.
+fn obstacle_after(body: Str) -> Obstacle? {
+  package = inspect("func f(h func(int) int) \{ {body} }; func same[T any](x T) T \{ return x }")
+  package.functions[0].parameters[0].obstacle
+}
+
+// Where a parameter has two obstacles, only one is reported.
+test obstacle_after {
+  `func() { h = nil }(); _ = &h` => :addressed
+  `_ = &h; func() { h = nil }()` => :addressed
+  "_ = &h; h, n := h, 1; _ = n"  => :redeclared
+  "h, n := h, 1; _, _ = n, &h"   => :redeclared
+  "_ = &h; f(same)"              => :given_generic
+  "f(same); _ = &h"              => :given_generic
+  "f(same); h, n := h, 1; _ = n" => :redeclared
+  "h, n := h, 1; _ = n; f(same)" => :given_generic
+}
+
 // Each has a type that holds an IN, the way from an X of that type to it, and whether that's
 // through a pointer.
 const layers: List<(Text, Text, Bool)> = [
@@ -243,6 +261,24 @@ test "a test's stub doesn't hide that a parameter's address is taken" {
     == [:addressed, none]
 }
 
+test "an obstacle that shows with the tests is reported ahead of one that only shows without" {
+  stub = Source { name: "a_test.go", text: `package p; func (T) m() {}` }
+  common = `type T struct{ E }; type E int; func (*E) m() {}`
+  expect obstacles_beside(common, `X.m(); func() { X.E++ }()`, [stub]) == [:captured, none]
+}
+
+test "a test's variable doesn't join two types that differ without the tests" {
+  package = Golang.inspect(
+    [
+      Source { name: "a_test.go", text: `package p; type uintptr = int; func check(n int) {}` },
+      Source { name: "b.go", text: `package p; func f(wide uintptr, narrow int) {}` },
+    ],
+    [],
+  )
+
+  expect package.variables.map(variable => variable.type_id) == [0, 0, 1]
+}
+
 // The effect of passing `argument`, in a function that also has `statement`.
 fn effect_of(statement: Str, argument: Str) -> Effect {
   declarations = `
@@ -251,7 +287,7 @@ fn effect_of(statement: Str, argument: Str) -> Effect {
     func (t T) peek() int { return t.n }
     var global int
     func sink(any) {}
-    func f(n int, t T, p *T, xs []int, c chan int) (result int) {
+    func f(n int, t T, p *T, xs []int, c chan int, e struct{ *T }) (result int) {
     `
 
   inspect("{declarations} sink({argument})\n{statement}\nreturn }").calls[0].arguments[0].effect
@@ -282,6 +318,7 @@ test effect_of {
   "t.bump()", "t"               => :reads
   "t.peek()", "t"               => :inert
   "p.n = p.bump()", "p"         => :inert
+  "e.n = 1", "e"                => :reads
   "xs[0] = 1", "xs"             => :inert
 }
 

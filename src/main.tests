@@ -119,6 +119,33 @@ test "the report ranks the structs, and says why a function is left alone" with 
   })
 }
 
+test "side effects keep one function from a struct, and a use as a value keeps another"
+    with scenarios {
+  source = `
+    package main
+    var n int
+    func next() int { n++; return n }
+    func book(start, id, end int) { quote(start, end); println(id) }
+    func hold(start, end int)     { quote(start, end) }
+    func quote(start, end int)    { hours(start, end) }
+    func hours(start, end int)    { println(end - start) }
+    var later = hold
+    func main() { book(next(), next(), next()); later(1, 2) }
+    `
+
+  with_files([("p/a.go", source)], () => {
+    expect run_command("p") == CommandResult {
+      stdout: `
+        startEndParams{start, end} removes 3 arguments
+          taken by quote, hours
+          not by book: it would reorder side effects
+        hold keeps its signature: it's used as a value
+
+        `,
+    }
+  })
+}
+
 test "--min-size leaves out smaller groups" with scenarios {
   with_files([("p/a.go", studio)], () => {
     expect run_command("--min-size 1 p").exit_code == 2
@@ -537,6 +564,29 @@ test "a proposal lists the structs round by round, and a line for each time one 
         g(a, b)
 
       `
+  })
+}
+
+test "a proposal counts a function's calls once for each time that it takes the struct"
+    with scenarios {
+  source = `
+    package main
+    func line(x1, y1, x2, y2 int) { dot(x1, y1); dot(x2, y2) }
+    func dot(x, y int)            { println(x, y) }
+    func main() { line(0, 0, 3, 4) }
+    `
+
+  with_files([("p/a.go", source)], () => {
+    expect run_command("--propose p") == CommandResult {
+      stdout: `
+        # calls: 4, literals: 2
+        x1Y1Params{x1, y1}
+          line(x1, y1)
+          line(x2, y2)
+          dot(x, y)
+
+        `,
+    }
   })
 }
 
@@ -975,6 +1025,68 @@ test "a test's main doesn't make a plugin a program" with scenarios {
   })
 }
 
+test "beside another platform's file, a method may change a variable but takes no address"
+    with scenarios {
+  source = `
+    package main
+    type rate int
+    func (r rate) cents() int { return int(r) * 100 }
+    func quote(r rate, hours int) { println(r.cents()); show(r, hours) }
+    func show(r rate, hours int)  { println(r, hours) }
+    func main() {
+      r, hours := rate(150), 9
+      quote(r, hours)
+      println(r.cents())
+      show(r, hours)
+    }
+    `
+
+  (has_other_platform, literals) = each((false, 1), (true, 2))
+  with_files([("p/a.go", source)], () => {
+    if has_other_platform {
+      write_file("p/b_plan9.go", "package main; const abroad = true")
+    }
+
+    expect run_command("--propose p") == CommandResult {
+      stdout: """
+        # calls: 3, literals: {literals}
+        rHoursParams\{r, hours}
+          quote(r, hours)
+          show(r, hours)
+
+        """,
+    }
+  })
+}
+
+test "a parameter stays one if only another platform takes its address" with scenarios {
+  source = `
+    package main
+    type meter int
+    func bill(m meter, couple string, hours int) { m.tick(); show(m, couple, hours) }
+    func show(m meter, couple string, hours int) { println(m, couple, hours) }
+    func main() { bill(0, "ann", 9) }
+    `
+
+  files: List<(Str, Str)> = [
+    ("p/a.go", source),
+    ("p/off.go", "//go:build !debug\n\npackage main; func (meter) tick() \{}"),
+    ("p/on.go", "//go:build debug\n\npackage main; func (m *meter) tick() \{ *m++ }"),
+  ]
+
+  with_files(files, () => {
+    expect run_command("--propose p") == CommandResult {
+      stdout: `
+        # calls: 2, literals: 1
+        coupleHoursParams{couple, hours}
+          bill(couple, hours)
+          show(couple, hours)
+
+        `,
+    }
+  })
+}
+
 const bill = `
   package main
 
@@ -1023,6 +1135,27 @@ test "a parameter whose address is taken can't be chosen, starred or not" with s
     expect run_command("--choices choices.txt p") == CommandResult {
       exit_code: 2,
       stderr: "bundler: choices.txt:3: bill's {name} can't become a field: its address, or a part's, may be taken\n",
+    }
+  })
+}
+
+test "a parameter whose address is taken before a := is refused for the :=" with scenarios {
+  source = `
+    package main
+    func raise(n *int) { *n++ }
+    func bill(price, hours int) {
+      raise(&price)
+      price, tax := price+1, 2
+      show(price+tax, hours)
+    }
+    func show(price, hours int) { println(price, hours) }
+    func main() { bill(150, 9) }
+    `
+
+  with_choices(source, "order\{price, hours}\n  show(price, hours)\n  bill(price, hours)\n", () => {
+    expect run_command("--choices choices.txt p") == CommandResult {
+      exit_code: 2,
+      stderr: "bundler: choices.txt:3: bill's price can't become a field: a := assigns to it\n",
     }
   })
 }
