@@ -26,11 +26,11 @@ func ImportPaths(sources []Source) ([]string, error) {
 }
 
 func Inspect(sources []Source, libraries []Library) (Package, error) {
-	code, err := gocode.Load(toGoSources(sources), exportData(libraries))
+	readings, err := gocode.Read(toGoSources(sources), exportData(libraries))
 	if err != nil {
 		return Package{}, InvalidPackage{err.Error()}
 	}
-	return describe(code), nil
+	return describe(readings), nil
 }
 
 func Tidy(revised, originals []Source, libraries []Library) (tidied []Source, _ error) {
@@ -73,19 +73,17 @@ type describer struct {
 	Package
 	code        *gocode.Package
 	usage       *gocode.Usage
-	pins        *gocode.Pins
-	typeIDs     *gocode.TypeIDs
+	readings    *gocode.Readings
 	functionIDs map[*types.Func]int
 	variableIDs map[*types.Var]int
 }
 
-func describe(code *gocode.Package) Package {
-	usage := code.FindUsage()
+func describe(readings *gocode.Readings) Package {
+	code := readings.WithTests.Code
 	d := describer{
 		code:        code,
-		usage:       usage,
-		pins:        usage.FindPins(),
-		typeIDs:     code.NewTypeIDs(),
+		usage:       readings.WithTests.Usage,
+		readings:    readings,
 		functionIDs: map[*types.Func]int{},
 		variableIDs: map[*types.Var]int{},
 	}
@@ -118,7 +116,7 @@ func (d *describer) addFunction(function *gocode.Function) {
 		offset := d.code.Offset(body.Lbrace + 1)
 		described.BodyStart = &offset
 	}
-	if pin := Pin(d.pins.Of(function)); pin != Pin(gocode.Unpinned) {
+	if pin := Pin(d.readings.PinOf(function)); pin != Pin(gocode.Unpinned) {
 		described.Pin = &pin
 	}
 	for position, parameter := range function.Parameters() {
@@ -129,7 +127,7 @@ func (d *describer) addFunction(function *gocode.Function) {
 			NameSpan: d.span(parameter.Name.Pos(), parameter.Name.End()),
 			TypeSpan: d.span(parameter.Type.Pos(), parameter.Type.End()),
 		})
-		if obstacle := Obstacle(d.usage.ObstacleOf(parameter)); obstacle != Obstacle(gocode.NoObstacle) {
+		if obstacle := Obstacle(d.readings.ObstacleOf(parameter)); obstacle != Obstacle(gocode.NoObstacle) {
 			described.Parameters[position].Obstacle = &obstacle
 		}
 	}
@@ -146,7 +144,7 @@ func (d *describer) addCall(call gocode.Call) {
 	for i, expression := range syntax.Args {
 		argument := Argument{
 			Span:   d.span(expression.Pos(), expression.End()),
-			Effect: effects[d.usage.Effect(expression)],
+			Effect: effects[d.readings.Effect(expression)],
 		}
 		if i == len(syntax.Args)-1 && syntax.Ellipsis.IsValid() {
 			argument.Span = d.span(expression.Pos(), syntax.Ellipsis+token.Pos(len("...")))
@@ -166,9 +164,9 @@ func (d *describer) variableID(object *types.Var, function int) int {
 	described := Variable{
 		Name:     object.Name(),
 		Function: function,
-		TypeID:   d.typeIDs.Of(object),
+		TypeID:   d.readings.TypeID(object),
 	}
-	if place, exists := d.usage.SettledAt(object); exists {
+	if place, exists := d.readings.SettledAt(object); exists {
 		offset := d.code.Offset(place)
 		described.SettledAt = &offset
 	}

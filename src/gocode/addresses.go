@@ -3,7 +3,7 @@ package gocode
 // A program can tell a variable from a field by its address, or by when it's read if a call can
 // change it, as in text[pos:skip()]. Such a variable has to stay one.
 //
-// Unlike IsChanged, these rules decide what's bundled at all. So they doubt only the types and the
+// Unlike mayChange, these rules decide what's bundled at all. So they doubt only the types and the
 // members that another build could really declare differently.
 
 import (

@@ -15,11 +15,8 @@ const (
 	Acts                // it calls a function or receives from a channel
 )
 
-func (u *Usage) Effect(expression ast.Expr) Effect {
+func (u *Usage) effect(expression ast.Expr) Effect {
 	effect := Inert
-	if u.withoutTests != nil && !isTest(u.code.fileAt(expression.Pos()).Source) {
-		effect = u.withoutTests.Effect(expression)
-	}
 	ast.Inspect(expression, func(node ast.Node) bool {
 		part, isExpression := node.(ast.Expr)
 		if !isExpression {
@@ -41,7 +38,7 @@ func (u *Usage) ownEffect(expression ast.Expr) Effect {
 	switch expression := expression.(type) {
 	case *ast.Ident:
 		variable, isVariable := info.Uses[expression].(*types.Var)
-		if !isVariable || variable.IsField() || u.code.Local(expression) != nil && !u.IsChanged[variable] {
+		if !isVariable || variable.IsField() || u.code.Local(expression) != nil && !u.mayChange[variable] {
 			return Inert
 		}
 	case *ast.SelectorExpr:
@@ -135,7 +132,7 @@ func (u *Usage) markChanged(place ast.Expr) {
 	switch place := ast.Unparen(place).(type) {
 	case *ast.Ident:
 		if local := u.code.Local(place); local != nil {
-			u.IsChanged[local] = true
+			u.mayChange[local] = true
 		}
 	case *ast.SelectorExpr:
 		if selection := u.code.Info.Selections[place]; selection != nil && !u.isAlwaysPointer(selection.Recv()) {
@@ -150,7 +147,7 @@ func (u *Usage) markChanged(place ast.Expr) {
 
 func (u *Usage) markDeclaredChanged(name *ast.Ident) {
 	if variable, isVariable := u.code.Info.Defs[name].(*types.Var); isVariable {
-		u.IsChanged[variable] = true
+		u.mayChange[variable] = true
 	}
 }
 

@@ -20,7 +20,7 @@ func (libraries ExportData) open(path string) (io.ReadCloser, error) {
 	return io.NopCloser(bytes.NewReader(data)), nil
 }
 
-// ImportPaths lists the packages whose export data Load needs.
+// ImportPaths lists the packages whose export data Read needs.
 func (p *Package) ImportPaths() (paths []string) {
 	for _, file := range p.Files {
 		for _, spec := range file.Syntax.Imports {

@@ -43,11 +43,6 @@ type Package struct {
 	isProgram      bool     // and not a library or a plugin
 	sources        []Source // all of the folder's
 	fileSet        *token.FileSet
-	// If the tests may hide a name, the same syntax is also checked without them. That gives either
-	// a package, in which each variable outside the tests has a twin, or an error.
-	withoutTests      *Package
-	twins             map[*types.Var]*types.Var
-	errorWithoutTests error
 }
 
 // Parse parses the files that belong to the package, and sets the others aside.
@@ -83,8 +78,8 @@ func Parse(sources []Source) (*Package, error) {
 	return p, nil
 }
 
-// Load parses and type-checks the package, and fails with its first error.
-func Load(sources []Source, libraries ExportData) (*Package, error) {
+// load parses and type-checks the package, and fails with its first error.
+func load(sources []Source, libraries ExportData) (*Package, error) {
 	p, err := Parse(sources)
 	if err != nil {
 		return nil, err
@@ -94,9 +89,6 @@ func Load(sources []Source, libraries ExportData) (*Package, error) {
 	}
 	p.hasOtherBuilds = p.dependsOnBuild()
 	p.isProgram = p.Types.Name() == "main" && p.hasWorkingMain()
-	if p.testsMayHide() {
-		p.checkWithoutTests(libraries)
-	}
 	return p, nil
 }
 

@@ -24,11 +24,12 @@ const (
 	Exported           Pin = "exported"
 )
 
-// Pins knows which functions have to keep their signatures.
-type Pins struct {
+// pinFinder knows which functions have to keep their signatures, in one reading.
+type pinFinder struct {
 	code             *Package
 	byUse            map[*types.Func]Pin
-	byOtherBuilds    map[token.Pos]Pin
+	hidesBuiltIn     map[*types.Func]bool
+	contestedNames   map[string]bool
 	interfaceMethods map[string][]*types.Func
 	outsideNames     map[string]bool
 	linkedNames      map[string]bool
@@ -38,13 +39,14 @@ type Pins struct {
 	boxedTypes map[*types.Named]bool
 }
 
-func (u *Usage) FindPins() *Pins {
+func (u *Usage) findPins() map[*types.Func]Pin {
 	p := u.code
 	outsideNames := p.outsideNames()
-	return &Pins{
+	finder := pinFinder{
 		code:             p,
 		byUse:            u.pinsByUse(),
-		byOtherBuilds:    u.pinsOfOtherBuilds(outsideNames),
+		hidesBuiltIn:     u.hidersOfBuiltIns(),
+		contestedNames:   u.contestedNames(outsideNames),
 		interfaceMethods: p.interfaceMethods(),
 		outsideNames:     outsideNames,
 		linkedNames:      p.linkedNames(),
@@ -52,29 +54,34 @@ func (u *Usage) FindPins() *Pins {
 		isClosed:         p.isProgram && len(p.Outside) == 0 && !p.hasOtherBuilds,
 		boxedTypes:       p.boxedTypes(),
 	}
+	pins := map[*types.Func]Pin{}
+	for _, function := range u.Functions {
+		pins[function.Object] = finder.pinOf(function)
+	}
+	return pins
 }
 
-func (pins *Pins) Of(function *Function) Pin {
+func (finder *pinFinder) pinOf(function *Function) Pin {
 	object, name := function.Object, function.Object.Name()
 	isMethod := function.Syntax.Recv != nil
 	switch {
-	case isMethod && pins.matchesInterface(object):
+	case isMethod && finder.matchesInterface(object):
 		return SatisfiesInterface
-	case pins.byUse[object] != Unpinned:
-		return pins.byUse[object]
-	case pins.code.Files[function.File].isGenerated:
+	case finder.byUse[object] != Unpinned:
+		return finder.byUse[object]
+	case finder.code.Files[function.File].isGenerated:
 		return Generated
-	case pins.outsideNames[name]:
+	case finder.outsideNames[name]:
 		return NamedOutside
-	case function.Syntax.Body == nil || pins.linkedNames[name] || function.hasDirective():
+	case function.Syntax.Body == nil || finder.linkedNames[name] || function.hasDirective():
 		return Linked
-	case isMethod && pins.code.hasOtherBuilds && pins.methodCounts[name] > 1:
+	case isMethod && finder.code.hasOtherBuilds && finder.methodCounts[name] > 1:
 		return Ambiguous
-	case object.Exported() && isMethod && (!pins.isClosed || pins.boxedTypes[function.receiverType()]):
+	case object.Exported() && isMethod && (!finder.isClosed || finder.boxedTypes[function.receiverType()]):
 		return Reflected
-	case pins.byOtherBuilds[object.Pos()] != Unpinned:
-		return pins.byOtherBuilds[object.Pos()]
-	case pins.code.Exports(function):
+	case finder.hidesBuiltIn[object] || isMethod && finder.contestedNames[name]:
+		return Hidden
+	case finder.code.Exports(function):
 		return Exported
 	}
 	return Unpinned
@@ -140,9 +147,9 @@ func (u *Usage) methodCounts() map[string]int {
 
 // matchesInterface asks only for one matching method, and not whether the receiver has the
 // interface's others, since a type that embeds the receiver may supply those.
-func (pins *Pins) matchesInterface(method *types.Func) bool {
+func (finder *pinFinder) matchesInterface(method *types.Func) bool {
 	own := method.Signature()
-	for _, candidate := range pins.interfaceMethods[method.Id()] {
+	for _, candidate := range finder.interfaceMethods[method.Id()] {
 		wanted := candidate.Signature()
 		isGeneric := hasTypeParameter(own) || hasTypeParameter(wanted)
 		if types.Identical(own, wanted) || isGeneric && own.Params().Len() == wanted.Params().Len() {

@@ -6,13 +6,6 @@ import (
 	"go/types"
 )
 
-// SettledAt returns the first place where a new statement could read a variable. There's none if
-// the variable may change later, or is declared in the head of an if, a for or a switch.
-func (u *Usage) SettledAt(variable *types.Var) (place token.Pos, exists bool) {
-	place, exists = u.readableAt[variable]
-	return place, exists && !u.IsChanged[variable]
-}
-
 // noteDeclarations records where the variables that a function or a block declares can be read.
 func (u *Usage) noteDeclarations(node ast.Node) {
 	switch node := node.(type) {

@@ -41,18 +41,10 @@ func Tidy(revised, originals []Source, libraries ExportData) ([]Source, error) {
 	if revised, err = formatted(revised, originals); err != nil {
 		return nil, err
 	}
-	if p, err = Load(slices.Concat(revised, unchanged), libraries); err != nil {
+	if err := checkRevision(slices.Concat(revised, unchanged), originals, libraries); err != nil {
 		return nil, err
 	}
-	if p.errorWithoutTests != nil && compilesWithoutTests(originals, libraries) {
-		return nil, p.errorWithoutTests
-	}
 	return revised, nil
-}
-
-func compilesWithoutTests(sources []Source, libraries ExportData) bool {
-	_, err := Load(slices.DeleteFunc(slices.Clone(sources), isTest), libraries)
-	return err == nil
 }
 
 func formatted(sources, originals []Source) (results []Source, _ error) {

@@ -5,43 +5,21 @@ import (
 	"slices"
 )
 
-// TypeIDs numbers types, so that those that are identical in every build have the same number.
-type TypeIDs struct {
-	code *Package
-	seen []spelledType
-}
-
-// An alias may stand for another type in another build.
+// spelledType is a type with its aliases, which may stand for other types on another platform.
 type spelledType struct {
 	types.Type
 	aliases []*types.TypeName // in the order of walkType, with nil for each part that isn't one
-	// withoutTests is the type once the tests are left out, or nil if that can't matter.
-	withoutTests types.Type
 }
 
-func (p *Package) NewTypeIDs() *TypeIDs { return &TypeIDs{code: p} }
+func (p *Package) spell(t types.Type) spelledType {
+	if !p.hasOtherBuilds {
+		return spelledType{t, nil}
+	}
+	return spelledType{t, aliasesIn(t)}
+}
 
-func (ids *TypeIDs) Of(variable *types.Var) int {
-	t := variable.Type()
-	spelled := spelledType{Type: t}
-	if twin := ids.code.twins[variable]; twin != nil {
-		spelled.withoutTests = twin.Type()
-	}
-	if ids.code.hasOtherBuilds {
-		spelled.aliases = aliasesIn(t)
-	}
-	id := slices.IndexFunc(ids.seen, func(other spelledType) bool {
-		return types.Identical(t, other.Type) && slices.Equal(spelled.aliases, other.aliases) &&
-			(spelled.withoutTests == nil || other.withoutTests == nil ||
-				types.Identical(spelled.withoutTests, other.withoutTests))
-	})
-	if id < 0 {
-		id = len(ids.seen)
-		ids.seen = append(ids.seen, spelled)
-	} else if ids.seen[id].withoutTests == nil {
-		ids.seen[id].withoutTests = spelled.withoutTests
-	}
-	return id
+func (s spelledType) isIdenticalTo(other spelledType) bool {
+	return types.Identical(s.Type, other.Type) && slices.Equal(s.aliases, other.aliases)
 }
 
 func aliasesIn(t types.Type) (aliases []*types.TypeName) {

@@ -51,22 +51,21 @@ type Usage struct {
 	Functions []*Function
 	Calls     []Call
 	Uses      map[*types.Var][]*ast.Ident
-	// IsChanged holds the local variables that may get another value after their first.
-	IsChanged map[*types.Var]bool
 	code      *Package
+	// mayChange holds the local variables that may get another value after their first.
+	mayChange map[*types.Var]bool
 	// needsVariable holds the variables that a field couldn't stand in for.
 	needsVariable map[*types.Var]Obstacle
 	readableAt    map[*types.Var]token.Pos
 	outside       func() declaredNames // parses the Outside files, once, if that's needed
 	writtenTypes  map[types.Object]types.Type
-	withoutTests  *Usage // if the package has such a build
 }
 
-func (p *Package) FindUsage() *Usage {
+func (p *Package) findUsage() *Usage {
 	u := &Usage{
 		code:          p,
 		Uses:          map[*types.Var][]*ast.Ident{},
-		IsChanged:     map[*types.Var]bool{},
+		mayChange:     map[*types.Var]bool{},
 		readableAt:    map[*types.Var]token.Pos{},
 		needsVariable: map[*types.Var]Obstacle{},
 		outside:       sync.OnceValue(p.declaredOutside),
@@ -88,9 +87,6 @@ func (p *Package) FindUsage() *Usage {
 			})
 			u.noteClosures(declaration)
 		}
-	}
-	if p.withoutTests != nil {
-		u.addUsageWithoutTests()
 	}
 	return u
 }
@@ -134,8 +130,8 @@ func (u *Usage) needVariable(variable *types.Var, obstacle Obstacle) {
 	}
 }
 
-// ObstacleOf says what keeps a field of a package-level struct from replacing the parameter.
-func (u *Usage) ObstacleOf(parameter Parameter) Obstacle {
+// obstacleOf says what keeps a field of a package-level struct from replacing the parameter.
+func (u *Usage) obstacleOf(parameter Parameter) Obstacle {
 	_, isVariadic := parameter.Type.(*ast.Ellipsis)
 	switch name := parameter.Name.Name; {
 	case name == "" || name == "_":
