@@ -8,7 +8,6 @@ package gocode
 
 import (
 	"go/ast"
-	"go/parser"
 	"go/token"
 	"go/types"
 )
@@ -67,7 +66,7 @@ func (u *Usage) holderOf(place ast.Expr) (holder *types.Var, isUnsure bool) {
 	if holder == nil {
 		return nil, false
 	}
-	return holder, isUnsure || u.mayDiffer(u.code.Info.TypeOf(place), place.Pos())
+	return holder, isUnsure || u.platforms.mayRedeclare(u.code.Info.TypeOf(place), place.Pos())
 }
 
 func (u *Usage) holderOfElements(container ast.Expr) (holder *types.Var, isUnsure bool) {
@@ -90,14 +89,12 @@ func (u *Usage) holderOfMember(selector *ast.SelectorExpr) (holder *types.Var, i
 	if isPointer(owner) || types.IsInterface(owner) {
 		return nil, false
 	}
-	// Another build may hide the member, replace it, or leave it out and so reach a promoted one.
-	isLeftOut := selection.Kind() == types.MethodVal && u.mayBeLeftOut(selection.Obj(), selector.Pos())
-	if (len(path) > 1 || isLeftOut) && u.outside().pointerMethods[selector.Sel.Name] || isLeftOut && embeds(owner) {
+	if u.platforms.mayReplaceMember(selector) {
 		return holder, true
 	}
 	for _, index := range path[:len(path)-1] {
 		owner = owner.Underlying().(*types.Struct).Field(index).Type()
-		if u.mayDiffer(owner, selector.Pos()) {
+		if u.platforms.mayRedeclare(owner, selector.Pos()) {
 			return holder, true
 		}
 		if isPointer(owner) {
@@ -105,81 +102,4 @@ func (u *Usage) holderOfMember(selector *ast.SelectorExpr) (holder *types.Var, i
 		}
 	}
 	return holder, false
-}
-
-func embeds(t types.Type) bool {
-	if record, isStruct := t.Underlying().(*types.Struct); isStruct {
-		for i := range record.NumFields() {
-			if record.Field(i).Embedded() {
-				return true
-			}
-		}
-	}
-	return false
-}
-
-// mayDiffer reports whether another build of the code at use may declare t differently. It says
-// nothing of t's elements and fields.
-func (u *Usage) mayDiffer(t types.Type, use token.Pos) bool {
-	name := nameOf(t)
-	if name == nil {
-		return false
-	}
-	return u.mayBeLeftOut(name, use) && u.outside().types[name.Name()] || u.mayDiffer(u.writtenTypes[name], use)
-}
-
-// mayBeLeftOut reports whether some platform or tag builds the code at use without the declaration.
-func (u *Usage) mayBeLeftOut(declared types.Object, use token.Pos) bool {
-	p := u.code
-	return p.hasOtherBuilds && declared.Pkg() == p.Types && !p.fileAt(declared.Pos()).isBuiltWith(p.fileAt(use))
-}
-
-// writtenTypes finds the B of each `type A B` or `type A = B` outside a function.
-func (p *Package) writtenTypes() map[types.Object]types.Type {
-	written := map[types.Object]types.Type{}
-	for _, file := range p.Files {
-		for _, spec := range typeSpecs(file.Syntax) {
-			written[p.Info.Defs[spec.Name]] = p.Info.TypeOf(spec.Type)
-		}
-	}
-	return written
-}
-
-// declaredNames holds what the package's files for other builds declare.
-type declaredNames struct{ types, pointerMethods map[string]bool }
-
-func (p *Package) declaredOutside() declaredNames {
-	found := declaredNames{map[string]bool{}, map[string]bool{}}
-	for _, source := range p.Outside {
-		if !isGo(source) {
-			continue
-		}
-		// A file that doesn't parse is in no build that works, so any part of it will do.
-		syntax, _ := parser.ParseFile(token.NewFileSet(), "", source.Text, parser.SkipObjectResolution)
-		if syntax.Name.Name != p.Types.Name() {
-			continue
-		}
-		for _, spec := range typeSpecs(syntax) {
-			found.types[spec.Name.Name] = true
-		}
-		for _, declaration := range syntax.Decls {
-			if method, isFunction := declaration.(*ast.FuncDecl); isFunction && method.Recv.NumFields() == 1 {
-				if _, isStar := ast.Unparen(method.Recv.List[0].Type).(*ast.StarExpr); isStar {
-					found.pointerMethods[method.Name.Name] = true
-				}
-			}
-		}
-	}
-	return found
-}
-
-func typeSpecs(file *ast.File) (specs []*ast.TypeSpec) {
-	for _, declaration := range file.Decls {
-		if general, isGeneral := declaration.(*ast.GenDecl); isGeneral && general.Tok == token.TYPE {
-			for _, spec := range general.Specs {
-				specs = append(specs, spec.(*ast.TypeSpec))
-			}
-		}
-	}
-	return specs
 }

@@ -1,5 +1,7 @@
 package gocode
 
+// A file's name and its constraints say which builds have it.
+
 import (
 	"fmt"
 	"go/ast"
@@ -142,10 +144,4 @@ func (f File) isBuiltWith(other File) bool {
 // isConstrained reports whether the platform or a tag decides if the file is built.
 func (f File) isConstrained() bool {
 	return slices.ContainsFunc(f.BuildConditions, func(condition string) bool { return condition != inTests })
-}
-
-// dependsOnBuild reports whether the platform or a tag decides which Go files the package has.
-func (p *Package) dependsOnBuild() bool {
-	return slices.ContainsFunc(p.Files, File.isConstrained) ||
-		slices.ContainsFunc(p.Outside, func(source Source) bool { return isGo(source) && p.sharesScopeWith(source) })
 }

@@ -158,12 +158,12 @@ func isPointer(t types.Type) bool {
 
 // In a package with other builds, these three don't trust the type that this build has.
 
-func (u *Usage) isAlwaysPointer(t types.Type) bool { return isPointer(t) && !u.code.hasOtherBuilds }
+func (u *Usage) isAlwaysPointer(t types.Type) bool { return isPointer(t) && !u.platforms.exist }
 
-func (u *Usage) mayBePointer(t types.Type) bool { return isPointer(t) || u.code.hasOtherBuilds }
+func (u *Usage) mayBePointer(t types.Type) bool { return isPointer(t) || u.platforms.exist }
 
 // A type parameter's underlying type is an interface.
 func (u *Usage) mayBeArray(t types.Type) bool {
 	_, isArray := t.Underlying().(*types.Array)
-	return isArray || types.IsInterface(t) || u.code.hasOtherBuilds
+	return isArray || types.IsInterface(t) || u.platforms.exist
 }

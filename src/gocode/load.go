@@ -35,14 +35,12 @@ type Package struct {
 	Files []File
 	// Outside holds the files that can't be checked with the rest: those for other platforms, of
 	// other packages, in assembly or using cgo, and the headers that assembly may include.
-	Outside []Source
-	Types   *types.Package
-	Info    *types.Info
-	// hasOtherBuilds says that a name in the checked files may mean something else in another build.
-	hasOtherBuilds bool
-	isProgram      bool     // and not a library or a plugin
-	sources        []Source // all of the folder's
-	fileSet        *token.FileSet
+	Outside   []Source
+	Types     *types.Package
+	Info      *types.Info
+	isProgram bool     // and not a library or a plugin
+	sources   []Source // all of the folder's
+	fileSet   *token.FileSet
 }
 
 // Parse parses the files that belong to the package, and sets the others aside.
@@ -87,7 +85,6 @@ func load(sources []Source, libraries ExportData) (*Package, error) {
 	if problems := p.check(libraries); len(problems) > 0 {
 		return nil, problems[0]
 	}
-	p.hasOtherBuilds = p.dependsOnBuild()
 	p.isProgram = p.Types.Name() == "main" && p.hasWorkingMain()
 	return p, nil
 }

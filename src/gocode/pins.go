@@ -2,7 +2,6 @@ package gocode
 
 import (
 	"go/ast"
-	"go/token"
 	"go/types"
 	"slices"
 )
@@ -33,7 +32,7 @@ type pinFinder struct {
 	interfaceMethods map[string][]*types.Func
 	outsideNames     map[string]bool
 	linkedNames      map[string]bool
-	methodCounts     map[string]int // by name
+	ambiguousNames   map[string]bool
 	// isClosed says that only the checked files can put the package's values in an interface.
 	isClosed   bool
 	boxedTypes map[*types.Named]bool
@@ -41,17 +40,16 @@ type pinFinder struct {
 
 func (u *Usage) findPins() map[*types.Func]Pin {
 	p := u.code
-	outsideNames := p.outsideNames()
 	finder := pinFinder{
 		code:             p,
 		byUse:            u.pinsByUse(),
 		hidesBuiltIn:     u.hidersOfBuiltIns(),
-		contestedNames:   u.contestedNames(outsideNames),
+		contestedNames:   u.platforms.contestedNames(u.Functions),
 		interfaceMethods: p.interfaceMethods(),
-		outsideNames:     outsideNames,
+		outsideNames:     u.platforms.outsideNames,
 		linkedNames:      p.linkedNames(),
-		methodCounts:     u.methodCounts(),
-		isClosed:         p.isProgram && len(p.Outside) == 0 && !p.hasOtherBuilds,
+		ambiguousNames:   u.platforms.ambiguousNames(u.Functions),
+		isClosed:         p.isProgram && len(p.Outside) == 0 && !u.platforms.exist,
 		boxedTypes:       p.boxedTypes(),
 	}
 	pins := map[*types.Func]Pin{}
@@ -75,7 +73,7 @@ func (finder *pinFinder) pinOf(function *Function) Pin {
 		return NamedOutside
 	case function.Syntax.Body == nil || finder.linkedNames[name] || function.hasDirective():
 		return Linked
-	case isMethod && finder.code.hasOtherBuilds && finder.methodCounts[name] > 1:
+	case isMethod && finder.ambiguousNames[name]:
 		return Ambiguous
 	case object.Exported() && isMethod && (!finder.isClosed || finder.boxedTypes[function.receiverType()]):
 		return Reflected
@@ -135,14 +133,19 @@ func (u *Usage) pinsByUse() map[*types.Func]Pin {
 	return pins
 }
 
-func (u *Usage) methodCounts() map[string]int {
-	counts := map[string]int{}
-	for _, function := range u.Functions {
-		if function.Syntax.Recv != nil {
-			counts[function.Object.Name()]++
+// hidersOfBuiltIns finds the functions with a built-in name that a file may call without having them.
+// That call then means Go's own function, whether it's a platform or the lack of tests that leaves
+// theirs out.
+func (u *Usage) hidersOfBuiltIns() map[*types.Func]bool {
+	p := u.code
+	found := map[*types.Func]bool{}
+	for _, call := range u.Calls {
+		hasBuiltInName := call.Callee.Signature().Recv() == nil && types.Universe.Lookup(call.Callee.Name()) != nil
+		if hasBuiltInName && !p.fileAt(call.Callee.Pos()).isBuiltWith(p.Files[call.File]) {
+			found[call.Callee] = true
 		}
 	}
-	return counts
+	return found
 }
 
 // matchesInterface asks only for one matching method, and not whether the receiver has the
@@ -183,24 +186,4 @@ func (p *Package) interfaceMethods() map[string][]*types.Func {
 		}
 	}
 	return methods
-}
-
-// outsideNames finds the names by which the Outside files could refer to the package's functions.
-func (p *Package) outsideNames() map[string]bool {
-	found := map[string]bool{}
-	for _, source := range p.Outside {
-		seesAll := p.sharesScopeWith(source)
-		for _, name := range identifiers(source) {
-			if seesAll || token.IsExported(name) {
-				found[name] = true
-			}
-		}
-	}
-	return found
-}
-
-// sharesScopeWith reports whether an Outside file is part of this package in some other build.
-func (p *Package) sharesScopeWith(source Source) bool {
-	names := identifiers(source) // A Go file's first is the name of its package.
-	return !isGo(source) || len(names) > 0 && names[0] == p.Types.Name()
 }

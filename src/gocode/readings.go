@@ -40,12 +40,13 @@ func Read(sources []Source, libraries ExportData) (*Readings, error) {
 	if err != nil {
 		return nil, err
 	}
-	r := &Readings{WithTests: newReading(code)}
+	platforms := findOtherPlatforms(code)
+	r := &Readings{WithTests: newReading(code, platforms)}
 	if !code.testsMayHide() {
 		return r, nil
 	}
 	if real, err := code.withoutTests(libraries); err == nil {
-		second := newReading(real)
+		second := newReading(real, platforms.comparedWith(real))
 		r.withoutTests = &second
 		r.matchTwins()
 		r.findSwapped()
@@ -53,8 +54,8 @@ func Read(sources []Source, libraries ExportData) (*Readings, error) {
 	return r, nil
 }
 
-func newReading(code *Package) Reading {
-	usage := code.findUsage()
+func newReading(code *Package, platforms *otherPlatforms) Reading {
+	usage := code.findUsage(platforms)
 	return Reading{code, usage, usage.findPins()}
 }
 
@@ -169,7 +170,7 @@ type typeClass struct {
 // TypeID gives variables the same number if their types are identical in both readings, and on
 // every platform.
 func (r *Readings) TypeID(variable *types.Var) int {
-	spelled, twin := r.WithTests.Code.spell(variable.Type()), twinOf(r, variable)
+	spelled, twin := r.WithTests.Usage.platforms.spell(variable.Type()), twinOf(r, variable)
 	for id := range r.typeClasses {
 		if class := &r.typeClasses[id]; class.withTests.isIdenticalTo(spelled) && class.admit(twin) {
 			return id

@@ -1,37 +1,6 @@
 package gocode
 
-import (
-	"go/types"
-	"slices"
-)
-
-// spelledType is a type with its aliases, which may stand for other types on another platform.
-type spelledType struct {
-	types.Type
-	aliases []*types.TypeName // in the order of walkType, with nil for each part that isn't one
-}
-
-func (p *Package) spell(t types.Type) spelledType {
-	if !p.hasOtherBuilds {
-		return spelledType{t, nil}
-	}
-	return spelledType{t, aliasesIn(t)}
-}
-
-func (s spelledType) isIdenticalTo(other spelledType) bool {
-	return types.Identical(s.Type, other.Type) && slices.Equal(s.aliases, other.aliases)
-}
-
-func aliasesIn(t types.Type) (aliases []*types.TypeName) {
-	walkType(t, func(part types.Type) {
-		if alias, isAlias := part.(*types.Alias); !isAlias {
-			aliases = append(aliases, nil)
-		} else if alias.Obj().Pkg() != nil { // `any` is the same everywhere.
-			aliases = append(aliases, alias.Obj())
-		}
-	})
-	return aliases
-}
+import "go/types"
 
 // walkType visits t and the types that it's written with. It doesn't look inside a named type.
 func walkType(t types.Type, visit func(types.Type)) {
@@ -78,6 +47,17 @@ func pointee(t types.Type) types.Type {
 		t = pointer.Elem()
 	}
 	return types.Unalias(t)
+}
+
+func embeds(t types.Type) bool {
+	if record, isStruct := t.Underlying().(*types.Struct); isStruct {
+		for i := range record.NumFields() {
+			if record.Field(i).Embedded() {
+				return true
+			}
+		}
+	}
+	return false
 }
 
 // nameOf returns nil for a type that has no declaration.

@@ -4,7 +4,6 @@ import (
 	"go/ast"
 	"go/token"
 	"go/types"
-	"sync"
 )
 
 // Function is a declared function or method.
@@ -52,24 +51,22 @@ type Usage struct {
 	Calls     []Call
 	Uses      map[*types.Var][]*ast.Ident
 	code      *Package
+	platforms *otherPlatforms
 	// mayChange holds the local variables that may get another value after their first.
 	mayChange map[*types.Var]bool
 	// needsVariable holds the variables that a field couldn't stand in for.
 	needsVariable map[*types.Var]Obstacle
 	readableAt    map[*types.Var]token.Pos
-	outside       func() declaredNames // parses the Outside files, once, if that's needed
-	writtenTypes  map[types.Object]types.Type
 }
 
-func (p *Package) findUsage() *Usage {
+func (p *Package) findUsage(platforms *otherPlatforms) *Usage {
 	u := &Usage{
 		code:          p,
+		platforms:     platforms,
 		Uses:          map[*types.Var][]*ast.Ident{},
 		mayChange:     map[*types.Var]bool{},
 		readableAt:    map[*types.Var]token.Pos{},
 		needsVariable: map[*types.Var]Obstacle{},
-		outside:       sync.OnceValue(p.declaredOutside),
-		writtenTypes:  p.writtenTypes(),
 	}
 	for index, file := range p.Files {
 		for i, declaration := range file.Syntax.Decls {
@@ -140,24 +137,12 @@ func (u *Usage) obstacleOf(parameter Parameter) Obstacle {
 		return Variadic
 	case hasTypeParameter(parameter.Object.Type()):
 		return Generic
-	case u.code.hasOtherBuilds && hasComputedLength(parameter.Type):
+	case u.platforms.mayChangeLength(parameter.Type):
 		return ComputedLength
 	case types.Unalias(parameter.Object.Type()).String() == "context.Context":
 		return Context // The context package asks that a Context never be put in a struct.
 	}
 	return u.needsVariable[parameter.Object]
-}
-
-// hasComputedLength looks for an array whose length another build's constants might change.
-func hasComputedLength(written ast.Expr) bool {
-	for node := range ast.Preorder(written) {
-		if array, isArray := node.(*ast.ArrayType); isArray && array.Len != nil {
-			if _, isNumber := array.Len.(*ast.BasicLit); !isNumber {
-				return true
-			}
-		}
-	}
-	return false
 }
 
 // Local returns the local variable that an expression names, or nil.
