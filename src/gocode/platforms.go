@@ -116,6 +116,9 @@ func (o *otherPlatforms) mayRedeclare(t types.Type, use token.Pos) bool {
 // mayReplaceMember reports whether a field or a method may be a pointer method on some platform,
 // which could hide it, replace it, or leave it out and so reach a promoted one.
 func (o *otherPlatforms) mayReplaceMember(selector *ast.SelectorExpr) bool {
+	if !o.exist {
+		return false
+	}
 	selection := o.code.Info.Selections[selector]
 	isPromoted := len(selection.Index()) > 1
 	isLeftOut := selection.Kind() == types.MethodVal && o.mayLack(selection.Obj(), selector.Pos())

@@ -136,7 +136,7 @@ func (r *Readings) PinOf(function *Function) Pin {
 func (r *Readings) ObstacleOf(parameter Parameter) Obstacle {
 	obstacle := r.WithTests.Usage.obstacleOf(parameter)
 	if twin := twinOf(r, parameter.Object); twin != nil && obstacle == NoObstacle {
-		return r.withoutTests.Usage.needsVariable[twin]
+		return r.withoutTests.Usage.obstacleByUse[twin]
 	}
 	return obstacle
 }

@@ -41,6 +41,11 @@ func walkType(t types.Type, visit func(types.Type)) {
 	}
 }
 
+func isPointer(t types.Type) bool {
+	_, is := t.Underlying().(*types.Pointer)
+	return is
+}
+
 // pointee returns what t points to, or else t, and never an alias.
 func pointee(t types.Type) types.Type {
 	if pointer, isPointer := types.Unalias(t).(*types.Pointer); isPointer {

@@ -21,22 +21,6 @@ type Parameter struct {
 	Type   ast.Expr
 }
 
-// Obstacle is a reason why a parameter can't become a field. The names are those in golang.stet.
-type Obstacle string
-
-const (
-	NoObstacle     Obstacle = ""
-	Nameless       Obstacle = "nameless"
-	Variadic       Obstacle = "variadic"
-	Redeclared     Obstacle = "redeclared"
-	GivenGeneric   Obstacle = "given_generic"
-	Generic        Obstacle = "generic"
-	ComputedLength Obstacle = "computed_length"
-	Context        Obstacle = "context"
-	Addressed      Obstacle = "addressed"
-	Captured       Obstacle = "captured"
-)
-
 // Call is a direct call of a Function.
 type Call struct {
 	File   int
@@ -54,8 +38,8 @@ type Usage struct {
 	platforms *otherPlatforms
 	// mayChange holds the local variables that may get another value after their first.
 	mayChange map[*types.Var]bool
-	// needsVariable holds the variables that a field couldn't stand in for.
-	needsVariable map[*types.Var]Obstacle
+	// obstacleByUse holds the variables that are used in a way that a field couldn't be.
+	obstacleByUse map[*types.Var]Obstacle
 	readableAt    map[*types.Var]token.Pos
 }
 
@@ -66,8 +50,9 @@ func (p *Package) findUsage(platforms *otherPlatforms) *Usage {
 		Uses:          map[*types.Var][]*ast.Ident{},
 		mayChange:     map[*types.Var]bool{},
 		readableAt:    map[*types.Var]token.Pos{},
-		needsVariable: map[*types.Var]Obstacle{},
+		obstacleByUse: map[*types.Var]Obstacle{},
 	}
+	loose, tight := looseHolders(p, platforms), tightHolders(p, platforms)
 	for index, file := range p.Files {
 		for i, declaration := range file.Syntax.Decls {
 			var caller *types.Func
@@ -76,19 +61,19 @@ func (p *Package) findUsage(platforms *otherPlatforms) *Usage {
 				u.Functions = append(u.Functions, &Function{index, syntax, caller, file.preamble(i)})
 			}
 			ast.Inspect(declaration, func(node ast.Node) bool {
-				u.visit(node, index, caller)
-				u.noteChanges(node)
-				u.noteAddress(node)
+				u.noteUses(node, index, caller)
+				u.noteChanges(node, loose)
 				u.noteDeclarations(node)
+				u.noteObstacles(node, tight)
 				return true
 			})
-			u.noteClosures(declaration)
+			u.noteClosures(declaration, tight)
 		}
 	}
 	return u
 }
 
-func (u *Usage) visit(node ast.Node, file int, caller *types.Func) {
+func (u *Usage) noteUses(node ast.Node, file int, caller *types.Func) {
 	switch node := node.(type) {
 	case *ast.Ident:
 		if local := u.code.Local(node); local != nil {
@@ -96,53 +81,9 @@ func (u *Usage) visit(node ast.Node, file int, caller *types.Func) {
 		}
 	case *ast.CallExpr:
 		if callee := u.code.declaredFunction(u.code.calledName(node)); callee != nil {
-			u.addCall(Call{file, node, caller, callee})
-		}
-	case *ast.AssignStmt:
-		// `date, err := parse()` may reuse date, but a field can't be on the left of :=.
-		for _, target := range node.Lhs {
-			if local := u.code.Local(target); local != nil && node.Tok == token.DEFINE {
-				u.needsVariable[local] = Redeclared
-			}
+			u.Calls = append(u.Calls, Call{file, node, caller, callee})
 		}
 	}
-}
-
-func (u *Usage) addCall(call Call) {
-	u.Calls = append(u.Calls, call)
-
-	// Go infers a generic function's type arguments from a parameter, but not from a field.
-	parameters := call.Callee.Signature().Params()
-	for i, argument := range call.Syntax.Args {
-		if _, isGeneric := u.code.Info.Instances[finalName(argument)]; isGeneric && i < parameters.Len() {
-			u.needsVariable[parameters.At(i)] = GivenGeneric
-		}
-	}
-}
-
-// needVariable keeps any obstacle that the variable has already.
-func (u *Usage) needVariable(variable *types.Var, obstacle Obstacle) {
-	if u.needsVariable[variable] == NoObstacle {
-		u.needsVariable[variable] = obstacle
-	}
-}
-
-// obstacleOf says what keeps a field of a package-level struct from replacing the parameter.
-func (u *Usage) obstacleOf(parameter Parameter) Obstacle {
-	_, isVariadic := parameter.Type.(*ast.Ellipsis)
-	switch name := parameter.Name.Name; {
-	case name == "" || name == "_":
-		return Nameless
-	case isVariadic:
-		return Variadic
-	case hasTypeParameter(parameter.Object.Type()):
-		return Generic
-	case u.platforms.mayChangeLength(parameter.Type):
-		return ComputedLength
-	case types.Unalias(parameter.Object.Type()).String() == "context.Context":
-		return Context // The context package asks that a Context never be put in a struct.
-	}
-	return u.needsVariable[parameter.Object]
 }
 
 // Local returns the local variable that an expression names, or nil.
