@@ -33,6 +33,10 @@ func Inspect(sources []Source, libraries []Library) (Package, error) {
 	return describe(readings), nil
 }
 
+func CompilesWithoutTests(sources []Source, libraries []Library) bool {
+	return gocode.CompilesWithoutTests(toGoSources(sources), exportData(libraries))
+}
+
 func Tidy(revised, originals []Source, libraries []Library) (tidied []Source, _ error) {
 	sources, err := gocode.Tidy(toGoSources(revised), toGoSources(originals), exportData(libraries))
 	if changed, isChanged := err.(gocode.ChangedBuilds); isChanged {

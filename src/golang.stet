@@ -129,6 +129,7 @@ pub port Golang {
   classify(word: Str) readonly -> Word
   import_paths(sources: [Source]) readonly -> List<Text> fails InvalidPackage
   inspect(sources: [Source], libraries: [Library]) readonly -> Package fails InvalidPackage
+  compiles_without_tests(sources: [Source], libraries: [Library]) readonly -> Bool
 
   // Returns the revised files, formatted and without unused imports. Fails unless the whole package
   // then type-checks, with its tests and, if they may hide a name and it did before, without them.

@@ -495,6 +495,15 @@ test "a revision that needs a test's file is refused, unless the original did to
   expect Golang.tidy([revised], [revised, stub], []).size == 1
 }
 
+test "a package may compile only with its tests, or only without them" {
+  real = Source { name: "a.go", text: "package p; var x = 1" }
+  expect Golang.compiles_without_tests([real, Source { name: "a_test.go", text: "wrong" }], [])
+
+  needy = Source { name: "a.go", text: "package p; var x = y" }
+  helper = Source { name: "a_test.go", text: "package p; var y = 1" }
+  expect not Golang.compiles_without_tests([needy, helper], [])
+}
+
 // The pin of an exported method in a program that runs this statement.
 fn exported_method_pin(statement: Str) -> Pin? {
   declarations = `

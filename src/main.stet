@@ -14,9 +14,9 @@ import ./naming { StructNames }
 import ./package_folder
 import ./plan { Plan }
 import ./proposal
-import ./recovery
 import ./report
 import ./rewrite
+import ./saving
 
 // Bundles the parameters that travel together in a Go package, and revises its files in place.
 data Options {
@@ -50,18 +50,18 @@ spec fn keeps_facts(package: Package, reported: Package, options: Options) -> Bo
 
 fn run(options: Options) {
   claim if options.dry_run or options.propose {
-    package_folder.save never called and package_folder.finish_saving never called
+    saving.save never called and saving.finish_saving never called
   }
 
   claim never uses files except [
     files.read,
-    package_folder.save,
-    package_folder.finish_saving,
+    saving.save,
+    saving.finish_saving,
     io.Folder.open_to_edit,
     io.Folder.lock,
     exec.run,
   ]
-  claim before package_folder.save(_, _, saved) { Golang.tidy returned saved }
+  claim before saving.save(_, _, saved) { Golang.tidy returned saved }
   claim before rewrite.revise(revised, _, _) {
     last Golang.inspect returned reported and keeps_facts(revised, reported, options)
   }
@@ -81,7 +81,8 @@ fn run(options: Options) {
   is_dry = options.dry_run or options.propose
   folder = if is_dry { io.Folder.open_to_read(path) } else { io.Folder.open_to_edit(path) }
   _lock = folder.lock(shared: is_dry)
-  if not is_dry { recovery.finish_earlier_save(folder, path) }
+  if not is_dry { saving.recover(folder, path) }
+  saving.refuse_if_interrupted(folder)
 
   sources = package_folder.read_sources(folder)
   imported = libraries.load(path, Golang.import_paths(sources))
@@ -98,7 +99,7 @@ fn run(options: Options) {
   revision = rewrite.revise(package, chosen, names)
   if not chosen.bundles.is_empty() {
     revised = tidy(revision.sources, sources, imported)
-    if not is_dry { package_folder.save(folder, sources, revised) }
+    if not is_dry { saving.save(folder, sources, revised) }
   }
 
   io.write_stdout(
@@ -151,7 +152,7 @@ fn main() -> u8 {
     return match failure {
       InvalidPackage(invalid) => report_error(1, invalid.message)
       libraries.Unavailable(unavailable) => report_error(2, unavailable.message)
-      package_folder.Conflict(conflict) => report_error(2, "{conflict}")
+      saving.Refusal(refusal) => report_error(2, "{refusal}")
       WrongChoices(wrong) => report_error(2, wrong.message)
       io.Error(reason) => report_error(2, "{reason}")
       BadRevision(bad) =>

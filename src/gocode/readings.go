@@ -201,13 +201,13 @@ func checkRevision(revised, originals []Source, libraries ExportData) error {
 	if err != nil || !code.testsMayHide() {
 		return err
 	}
-	if _, err := code.withoutTests(libraries); err != nil && compilesWithoutTests(originals, libraries) {
+	if _, err := code.withoutTests(libraries); err != nil && CompilesWithoutTests(originals, libraries) {
 		return err
 	}
 	return nil
 }
 
-func compilesWithoutTests(sources []Source, libraries ExportData) bool {
+func CompilesWithoutTests(sources []Source, libraries ExportData) bool {
 	_, err := load(slices.DeleteFunc(slices.Clone(sources), isTest), libraries)
 	return err == nil
 }
