@@ -16,18 +16,6 @@ test "only the files that Go would read are read" with scenarios {
   })
 }
 
-test "a function that assembly names in a header keeps its signature" with scenarios {
-  files: List<(Str, Str)> = [
-    ("p/a.go", "package p; func f(a, x, b int) \{ g(a, b) }; func g(a, b int) \{}"),
-    ("p/jump.h", "#define GO JMP ·f(SB)"),
-    ("p/jump.s", "#include \"jump.h\"\nTEXT ·jump(SB),4,$0\nGO"),
-  ]
-
-  with_files(files, () => {
-    expect run_command("p").stdout.contains("f keeps its signature")
-  })
-}
-
 test "a package that doesn't compile is refused" with scenarios {
   files: List<(Str, Str)> = [
     ("syntax/a.go", "package p\nfunc"),
@@ -553,7 +541,7 @@ test "a proposal comes with the search's warning" with scenarios {
   })
 }
 
-fn with_choices(source: Str, chosen: Str, scene: fn()) {
+pub fn with_choices(source: Str, chosen: Str, scene: fn()) {
   with_files([("p/main.go", source), ("choices.txt", chosen)], scene)
 }
 
@@ -864,279 +852,9 @@ test "a second star is at fault, and so is a starred struct's name on a plain on
   })
 }
 
-test "a test's stub doesn't hide that the real method changes a variable" with scenarios {
-  source = `
-    package main
-    type count struct{ n int }
-    func (c *count) add() { c.n++ }
-    type tally struct{ count }
-    func show(name string, t tally)   { println(name, t.n) }
-    func report(name string, t tally) { show(name, t) }
-    func main() { name, t := "a", tally{}; report(name, t); t.add(); report(name, t) }
-    `
-
-  with_files([("p/a.go", source), ("p/a_test.go", `package main; func (tally) add() {}`)], () => {
-    expect run_command("--propose p") == CommandResult {
-      stdout: "# calls: 3, literals: 2\nnameTParams\{name, t}\n  show(name, t)\n  report(name, t)\n",
-    }
-  })
-}
-
-test "a min that only some builds have keeps its signature" with scenarios {
-  source = `
-    package main
-    func span(start, end int) int  { return width(start, end) }
-    func width(start, end int) int { return end - min(start, end) }
-    func main() { println(span(1, 3)) }
-    `
-
-  own_min = `
-    package main
-    func min(a, b int) int { if a < b { return a }; return b }
-    func check(start, end int) bool { return span(start, end) >= 0 }
-    `
-
-  (name, constraint) = each(("p/a_test.go", ""), ("p/b.go", "//go:build !plan9\n\n"))
-  with_files([("p/a.go", source), (name, constraint + own_min)], () => {
-    expect run_command("--propose p") == CommandResult {
-      stdout: `
-        # calls: 3, literals: 1
-        startEndParams{start, end}
-          span(start, end)
-          width(start, end)
-          check(start, end)
-
-        `,
-    }
-  })
-}
-
-test "neither a test's stub nor the method that it hides can be chosen" with scenarios {
-  source = `
-    package main
-    type mailer struct{}
-    func (mailer) send(to, subject, body string) { println(to, subject, body) }
-    type studio struct{ mailer }
-    func notify(to, body string) { studio{}.send(to, "Booked", body) }
-    func main() { notify("ann", "hi") }
-    `
-
-  method = each("studio.send", "mailer.send")
-  files: List<(Str, Str)> = [
-    ("p/a.go", source),
-    ("p/a_test.go", `package main; func (studio) send(to, subject, body string) {}`),
-    ("choices.txt", "letter\{to, body}\n  notify(to, body)\n  {method}(to, body)\n"),
-  ]
-
-  with_files(files, () => {
-    expect run_command("--choices choices.txt p") == CommandResult {
-      exit_code: 2,
-      stderr: "bundler: choices.txt:3: {method} keeps its signature: one of its calls may mean something else without the tests, or on another platform\n",
-    }
-  })
-}
-
 test "a test's main doesn't make a plugin a program" with scenarios {
   main_test = `package main; func main() { println() }`
   with_files([("p/a.go", quotes), ("p/a_test.go", main_test)], () => {
     expect run_command("p").stdout.contains("Quote keeps its signature: it's exported")
-  })
-}
-
-test "beside another platform's file, a method may change a variable but takes no address"
-    with scenarios {
-  source = `
-    package main
-    type rate int
-    func (r rate) cents() int { return int(r) * 100 }
-    func quote(r rate, hours int) { println(r.cents()); show(r, hours) }
-    func show(r rate, hours int)  { println(r, hours) }
-    func main() {
-      r, hours := rate(150), 9
-      quote(r, hours)
-      println(r.cents())
-      show(r, hours)
-    }
-    `
-
-  (has_other_platform, literals) = each((false, 1), (true, 2))
-  with_files([("p/a.go", source)], () => {
-    if has_other_platform {
-      write_file("p/b_plan9.go", "package main; const abroad = true")
-    }
-
-    expect run_command("--propose p") == CommandResult {
-      stdout: """
-        # calls: 3, literals: {literals}
-        rHoursParams\{r, hours}
-          quote(r, hours)
-          show(r, hours)
-
-        """,
-    }
-  })
-}
-
-test "a parameter stays one if only another platform takes its address" with scenarios {
-  source = `
-    package main
-    type meter int
-    func bill(m meter, couple string, hours int) { m.tick(); show(m, couple, hours) }
-    func show(m meter, couple string, hours int) { println(m, couple, hours) }
-    func main() { bill(0, "ann", 9) }
-    `
-
-  files: List<(Str, Str)> = [
-    ("p/a.go", source),
-    ("p/off.go", "//go:build !debug\n\npackage main; func (meter) tick() \{}"),
-    ("p/on.go", "//go:build debug\n\npackage main; func (m *meter) tick() \{ *m++ }"),
-  ]
-
-  with_files(files, () => {
-    expect run_command("--propose p") == CommandResult {
-      stdout: `
-        # calls: 2, literals: 1
-        coupleHoursParams{couple, hours}
-          bill(couple, hours)
-          show(couple, hours)
-
-        `,
-    }
-  })
-}
-
-const bill = `
-  package main
-
-  type studio struct{ name string }
-  type tally struct{ n int }
-
-  func (t *tally) add() { t.n++ }
-  func raise(n *int64)  { *n++ }
-
-  func bill(s *studio, price int64, visits, extras tally, code [4]byte, couple string, hours int) {
-    raise(&price)
-    visits.add()
-    count := &extras.n
-    *count++
-    copy(code[:], "paid")
-    name := &s.name
-    hours += len(*name)
-    show(s, price, visits, extras, code, couple, hours)
-  }
-
-  func show(s *studio, price int64, visits, extras tally, code [4]byte, couple string, hours int) {
-    println(s.name, price, visits.n, extras.n, code[0], couple, hours)
-  }
-
-  func main() { bill(&studio{"a"}, 4, tally{}, tally{}, [4]byte{}, "ann", 2) }
-  `
-
-test "a parameter whose address is taken stays one, and the others are bundled" with scenarios {
-  with_files([("p/a.go", bill)], () => {
-    expect run_command("--propose p") == CommandResult {
-      stdout: `
-        # calls: 2, literals: 1
-        sCoupleParams{s, couple, hours}
-          bill(s, couple, hours)
-          show(s, couple, hours)
-
-        `,
-    }
-  })
-}
-
-test "a parameter whose address is taken can't be chosen, starred or not" with scenarios {
-  name = each("price", "visits", "extras", "code")
-  chosen = "{each("", "*")}order\{a, b}\nshow(couple, {name})\nbill(couple, {name})"
-  with_choices(bill, chosen, () => {
-    expect run_command("--choices choices.txt p") == CommandResult {
-      exit_code: 2,
-      stderr: "bundler: choices.txt:3: bill's {name} can't become a field: its address, or a part's, may be taken\n",
-    }
-  })
-}
-
-test "a parameter whose address is taken before a := is refused for the :=" with scenarios {
-  source = `
-    package main
-    func raise(n *int) { *n++ }
-    func bill(price, hours int) {
-      raise(&price)
-      price, tax := price+1, 2
-      show(price+tax, hours)
-    }
-    func show(price, hours int) { println(price, hours) }
-    func main() { bill(150, 9) }
-    `
-
-  with_choices(source, "order\{price, hours}\n  show(price, hours)\n  bill(price, hours)\n", () => {
-    expect run_command("--choices choices.txt p") == CommandResult {
-      exit_code: 2,
-      stderr: "bundler: choices.txt:3: bill's price can't become a field: a := assigns to it\n",
-    }
-  })
-}
-
-const word = `
-  package main
-
-  func word(text string, pos, n int) {
-    skip := func() int { pos++; return pos + len(text) }
-    println(text[pos:skip()])
-    n++
-    rest(text, pos, n)
-  }
-
-  func rest(text string, pos, n int) { println(text[pos:], n) }
-
-  func main() { word("abcdef", 0, 1) }
-  `
-
-test "a parameter that a closure assigns to stays one, and the others are bundled" with scenarios {
-  chosen = "{each("", "*")}cursor\{text, pos}\n  rest(text, pos)\n  word(text, pos)\n"
-  with_choices(word, chosen, () => {
-    expect run_command("--choices choices.txt p") == CommandResult {
-      exit_code: 2,
-      stderr: "bundler: choices.txt:3: word's pos can't become a field: a closure may assign to it, or to a part\n",
-    }
-
-    expect run_command("p") == CommandResult {
-      stdout: "textNParams\{text, n} removes 2 arguments\n  taken by word, rest\n",
-    }
-  })
-}
-
-const rates = `
-  func init()          { set(2, 3) }
-  func set(a, b int)   { store(a, b) }
-  func store(a, b int) { rate = a * b }
-  `
-
-const rate = `package main; var rate = 1; func main() { println(rate) }`
-
-test "nothing is saved if formatting would take a file out of a build" with scenarios {
-  source = each("// +build pro\npackage main\n\n", "package main\n\n// +build pro\n\n") + rates
-  with_files([("p/a.go", rate), ("p/b.go", source)], () => {
-    expect run_command(each("p", "-n p", "--propose p")) == CommandResult {
-      exit_code: 3,
-      stderr: "bundler: nothing was saved, as formatting b.go would change which builds have it. Move or remove its misplaced // +build or //go:build line\n",
-    }
-
-    expect read_file("p/b.go") == source
-  })
-}
-
-test "a well-placed +build line is no trouble, nor is one in a file that isn't revised"
-    with scenarios {
-  files: List<(Str, Str)> = [
-    ("p/a.go", rate),
-    ("p/b.go", "// +build !plan9\n\npackage main\n\n{rates}"),
-    ("p/c.go", "// +build pro\npackage main\n\nconst edition = \"pro\"\n"),
-  ]
-
-  with_files(files, () => {
-    expect run_command("p")
-      == CommandResult { stdout: "aBParams\{a, b} removes 2 arguments\n  taken by set, store\n" }
   })
 }
