@@ -1,6 +1,7 @@
 // Making just the structs that --choices lists, or refusing them.
 import server/scenarios { CommandResult, read_file, run_command, write_file }
-import ../main { booking, counter, split_by_effects, with_choices, with_files }
+import ../main { counter, split_by_effects, with_choices, with_files }
+import ./proposing { booking }
 
 const shoot = `
   # calls: 5, literals: 2

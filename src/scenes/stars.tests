@@ -1,6 +1,7 @@
 // Choices that pass a struct by pointer.
 import server/scenarios { CommandResult, read_file, run_command, write_file }
-import ../main { booking, with_choices }
+import ../main { with_choices }
+import ./proposing { booking }
 
 const starred_shoot = `
   *shoot{date, venue, start, end} as booked
