@@ -1,7 +1,8 @@
 // Making just the structs that --choices lists, or refusing them.
 import server/scenarios { CommandResult, read_file, run_command, write_file }
-import ../main { counter, split_by_effects, with_choices, with_files }
+import ../main { with_choices, with_files }
 import ./proposing { booking }
+import ./search { counter, split_by_effects }
 
 const shoot = `
   # calls: 5, literals: 2

@@ -1,6 +1,8 @@
 // What --propose prints, and that giving it back does what a plain run would.
 import server/scenarios { CommandResult, read_file, run_command, write_file }
-import ../main { plugin, studio, with_files }
+import ../main { with_files }
+import ./exported { plugin }
+import ./search { studio }
 
 pub const booking = `
   package main
