@@ -4,6 +4,7 @@ import ./golang { Golang, Source }
 import ./plain_search { Line, Struct, Taken, Verdict }
 import ./report
 import ./rewrite
+import ./samples { after_revision }
 
 const library = `
   package p
@@ -262,10 +263,7 @@ fn draw_choices(edit rng: Rng, package: Package) -> (Text, List<Struct>) {
 }
 
 fn taken_in(chosen: Plan) -> Set<Taken> {
-  Set.of(chosen.bundles.flat_map(bundle => bundle.receivers.map(receiver => Taken {
-    parameters: receiver.parameters.sorted(),
-    anchor: chosen.signatures[receiver.function].packs[receiver.pack].anchor,
-  })))
+  Set.of(plan.as_choices(chosen).flat_map(it => copy it.receivers))
 }
 
 // For each function, the names of its plain parameters and the types of its structs, sorted. A
@@ -321,9 +319,7 @@ test "drawn choices are refused where a plain check refuses them, or else carrie
 
     expect (sources, text, Verdict.made(taken_in(chosen))) == expected
 
-    revised = rewrite.revise(package, chosen, names).sources
-    unchanged = sources.filter(source => revised.all(other => other.name != source.name))
-    after = (Golang.tidy(revised, sources, []) + unchanged).sorted_by(source => source.name)
+    after = after_revision(sources, rewrite.revise(package, chosen, names).sources)
     expect (sources, text, parameters_in(Golang.inspect(after, [])))
       == (sources, text, parameters_after(package, structs, text))
     made += structs.size

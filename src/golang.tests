@@ -1,5 +1,5 @@
 // These tests call the real Go code, in its sandbox.
-import ./samples { inspect }
+import ./samples { inspect, two_builds }
 
 test "files are sorted by the builds that they're in" {
   package = Golang.inspect(
@@ -207,13 +207,6 @@ test "a parameter can be a field if it's only read or assigned, or the address i
   expect_obstacle(statement, none)
 }
 
-fn two_builds(here: Str, elsewhere: Str) -> List<Source> {
-  [
-    Source { name: "here.go", text: "//go:build !other\n\npackage p; {here}" },
-    Source { name: "other.go", text: "//go:build other\n\npackage p; {elsewhere}" },
-  ]
-}
-
 // The obstacles of a T and of a pointer to one, in a function that runs the statement on each.
 fn obstacles_beside(common: Str, statement: Str, others: [Source]) -> List<Obstacle?> {
   body = "{statement.replace("X", "v")}; {statement.replace("X", "(*p)")}"
@@ -234,7 +227,7 @@ test "a parameter can't be a field if another platform takes an address in it" {
     (`type T struct{ U }; type E struct{ n int }`, `type U struct{ *E }`, "type U = E", "_ = &X.n"),
   )
 
-  expect obstacles_beside(common, statement, two_builds(here, elsewhere)) == [:addressed, none]
+  expect obstacles_beside(common, statement, two_builds("p", here, elsewhere)) == [:addressed, none]
 }
 
 test "a parameter can be a field if no platform takes an address in it" {
@@ -247,11 +240,11 @@ test "a parameter can be a field if no platform takes an address in it" {
     ("", "type T []int", "func (", "_ = X[:]"),
   )
 
-  expect obstacles_beside(common, statement, two_builds(here, elsewhere)) == [none, none]
+  expect obstacles_beside(common, statement, two_builds("p", here, elsewhere)) == [none, none]
 }
 
 test "a parameter can't be a field if a closure assigns to a part of it on another platform" {
-  builds = two_builds("type T []int", "type T [2]int")
+  builds = two_builds("p", "type T []int", "type T [2]int")
   expect obstacles_beside("", `func() { X[0]++ }()`, builds) == [:captured, none]
 }
 
@@ -322,8 +315,8 @@ test effect_of {
   "xs[0] = 1", "xs"             => :inert
 }
 
-fn pin_of_book(files: [(Str, Str)]) -> Pin? {
-  package = Golang.inspect(files.map(((name, text)) => Source { name, text }), [])
+fn pin_of_book(sources: [Source]) -> Pin? {
+  package = Golang.inspect(sources, [])
   function = package.functions.first_where(it => it.name.lower_ascii().ends_with("book"))
     else panic("each sample declares book")
 
@@ -333,7 +326,7 @@ fn pin_of_book(files: [(Str, Str)]) -> Pin? {
 // The pin of a method `book`, in a package that also has these declarations.
 fn method_pin(declarations: Str) -> Pin? {
   studio = `package p; type S struct{}; func (S) book(a, b int) {}`
-  pin_of_book([("a.go", "{studio}; {declarations}")])
+  pin_of_book([Source { name: "a.go", text: "{studio}; {declarations}" }])
 }
 
 test method_pin {
@@ -352,7 +345,8 @@ test method_pin {
 
 // The pin of a function `book`, in a folder that also has this file.
 fn function_pin(name: Str, text: Str) -> Pin? {
-  pin_of_book([("a.go", `package p; func book(a, b int) {}`), (name, text)])
+  own = Source { name: "a.go", text: `package p; func book(a, b int) {}` }
+  pin_of_book([own, Source { name, text }])
 }
 
 test function_pin {
@@ -370,7 +364,7 @@ test function_pin {
 }
 
 // The pin of the only function in a file.
-fn own_pin(text: Str) -> Pin? { pin_of_book([("a.go", text)]) }
+fn own_pin(text: Str) -> Pin? { pin_of_book([Source { name: "a.go", text }]) }
 
 test own_pin {
   `package p; func Book(a, b int) {}`                            => :exported
@@ -406,11 +400,8 @@ test pin_of_min {
 // The pin of a method `book`, beside a field of that name, if a platform's file has this code.
 fn pin_beside_field(here: Str, statement: Str) -> Pin? {
   common = `type S struct{}; func (S) book(a, b int) {}; type F struct{ book func(a, b int) }`
-  pin_of_book([
-    ("a.go", "package p; {common}; func f() \{ {statement} }"),
-    ("here.go", "//go:build !other\n\npackage p; {here}"),
-    ("other.go", "//go:build other\n\npackage p; type T int; var s int; func open() \{}"),
-  ])
+  own = Source { name: "a.go", text: "package p; {common}; func f() \{ {statement} }" }
+  pin_of_book([own] + two_builds("p", here, `type T int; var s int; func open() {}`))
 }
 
 test pin_beside_field {
@@ -543,10 +534,8 @@ test exported_method_pin {
 
 test "a file that isn't checked might put any type in an interface" {
   (name, text) = each(("a_plan9.go", "package main"), ("a_test.go", "package main_test"))
-  expect pin_of_book([
-    ("a.go", `package main; type S int; func (S) Book() {}; func main() { return }`),
-    (name, text),
-  ]) == :reflected
+  program = `package main; type S int; func (S) Book() {}; func main() { return }`
+  expect pin_of_book([Source { name: "a.go", text: program }, Source { name, text }]) == :reflected
 }
 
 fn classified(text: Str) -> (Bool, Bool, Bool) {

@@ -215,7 +215,8 @@ test "a part of a group may have a file to be declared in, though the whole has 
   expect describe(package) == ["1: f(a c) g(a c)"]
 }
 
-fn as_choices(chosen: Plan) -> List<Choice> {
+// A plan's bundles, as the plain search would give them.
+pub fn as_choices(chosen: Plan) -> List<Choice> {
   chosen.bundles.map(bundle => Choice {
     receivers: bundle.receivers.map(receiver => Taken {
       parameters: receiver.parameters.sorted(),

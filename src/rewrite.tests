@@ -3,18 +3,17 @@ import ./drawn_packages
 import ./golang { Golang }
 import ./naming
 import ./plan
-import ./samples { main_file }
+import ./samples { after_revision, main_file, two_builds }
 
 fn count_arguments(package: Package) -> Int { package.calls.sum(call => call.arguments.size) }
 
-// All of the package's files, with the revised ones formatted and type-checked.
+// All of the package's files, once the search's structs are made.
 fn revised_files(originals: [Source], is_pointer: Bool = false) -> List<Source> {
   package = Golang.inspect(originals, [])
   chosen = plan.make(package, 2)
   names = naming.name_structs(package, chosen.bundles).map(it => StructNames { ..it, is_pointer })
   Revision { sources, literals } = revise(package, chosen, names)
-  unchanged = originals.filter(original => sources.all(source => source.name != original.name))
-  tidied = Golang.tidy(sources, originals, []) + unchanged
+  tidied = after_revision(originals, sources)
 
   // The numbers that the groups were ranked by have to come true.
   expect count_arguments(package) - count_arguments(Golang.inspect(tidied, []))
@@ -348,15 +347,9 @@ test "however a type is spelled, it becomes a field just if it has no type param
 // Revises a package whose builds differ in one file, and returns the file that they share. It has
 // to type-check in the other build too.
 fn revised_in_two_builds(common: Str, here: Str, elsewhere: Str) -> Text {
-  other = Source { name: "other.go", text: "//go:build other\n\npackage main; {elsewhere}" }
-  files = revised_files([
-    main_file(common),
-    Source { name: "here.go", text: "//go:build !other\n\npackage main; {here}" },
-    other,
-  ])
-
+  files = revised_files([main_file(common)] + two_builds("main", here, elsewhere))
   main = files.first_where(file => file.name == "main.go") else panic("no file is dropped")
-  _ = Golang.inspect([main, Source { ..other, text: "package main; {elsewhere}" }], [])
+  _ = Golang.inspect([main, Source { name: "other.go", text: "package main; {elsewhere}" }], [])
   main.text
 }
 

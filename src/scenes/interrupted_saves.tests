@@ -7,13 +7,21 @@ import ./saves { bystander, callee, caller, with_three_files }
 
 const finishing = "bundler: finishing an earlier save, which was interrupted\n"
 
+// Adds a file to a committed save, with its new text if that's still to be moved into place. The
+// save has no digests, as if an earlier release had left it.
+fn add_to_save(name: Str, old_text: Str, new_text: Str?) {
+  write_file("p/.bundler-committed/old/{name}", old_text)
+  if new_text is some(text) { write_file("p/.bundler-committed/new/{name}", text) }
+}
+
+const revised_callee = "package p\n\nfunc g(params aBParams) \{}\n"
+
 // As a run leaves the package if it's killed just after it replaces f.go.
 fn with_half_saved(scene: fn()) {
   with_three_files(() => {
-    expect run_command("p").exit_code == 0
-    write_file("p/.bundler-committed/new/g.go", read_file("p/g.go") else panic("g.go is saved"))
-    write_file("p/.bundler-committed/old/f.go", caller)
-    write_file("p/.bundler-committed/old/g.go", callee)
+    expect run_command("p").exit_code == 0 and read_file("p/g.go") == revised_callee
+    add_to_save("f.go", caller, none)
+    add_to_save("g.go", callee, revised_callee)
     write_file("p/g.go", callee)
     scene()
   })
@@ -23,7 +31,8 @@ test "a run that finishes an earlier save says so" with scenarios {
   with_half_saved(() => {
     expect run_command("p")
       == CommandResult { stdout: "There's nothing to bundle.\n", stderr: finishing }
-    expect read_file("p/g.go") == "package p\n\nfunc g(params aBParams) \{}\n"
+    expect read_file("p/g.go") == revised_callee
+    expect read_file("p/.bundler-committed/old/g.go") is none
     expect run_command("p").stderr == ""
   })
 }
@@ -37,6 +46,7 @@ test "a save that was undone isn't finished, and its advice works" with scenario
     }
 
     expect read_file("p/f.go") == caller and read_file("p/g.go") == callee
+    expect read_file("p/.bundler-committed/new/g.go") == revised_callee
 
     main_host().run_function(() => io.remove_tree("p/.bundler-committed"))
     expect run_command("p")
@@ -54,13 +64,8 @@ test "a save that has no digests isn't finished if that would break the package"
 }
 
 test "an edit that follows an interrupted run isn't overwritten" with scenarios {
-  files: List<(Str, Str)> = [
-    ("p/g.go", "edited"),
-    ("p/.bundler-committed/old/g.go", callee),
-    ("p/.bundler-committed/new/g.go", "revised"),
-  ]
-
-  with_files(files, () => {
+  with_files([("p/g.go", "edited")], () => {
+    add_to_save("g.go", callee, "revised")
     expect run_command("--dry-run p").stderr.contains("the last run was interrupted")
     expect run_command("--propose p").stderr.contains("the last run was interrupted")
     expect run_command("p").stderr.contains("g.go was edited after a run was interrupted")
@@ -70,14 +75,8 @@ test "an edit that follows an interrupted run isn't overwritten" with scenarios 
 
 test "wrong choices still let an interrupted save be finished, unless they can't be read"
     with scenarios {
-  files: List<(Str, Str)> = [
-    ("p/g.go", callee),
-    ("p/.bundler-committed/old/g.go", callee),
-    ("p/.bundler-committed/new/g.go", bystander),
-    ("choices.txt", "wrong"),
-  ]
-
-  with_files(files, () => {
+  with_files([("p/g.go", callee), ("choices.txt", "wrong")], () => {
+    add_to_save("g.go", callee, bystander)
     expect run_command("--choices lost.txt p").exit_code == 2 and read_file("p/g.go") == callee
     expect run_command("--choices choices.txt p").stderr
       .starts_with("{finishing}bundler: choices.txt:1: ")
@@ -94,7 +93,7 @@ test "a half-saved package is still finished after a harmless edit" with scenari
     text = (read_file(edited) else panic("no file is removed")) + "\nvar y = 2\n"
     write_file(edited, text)
     expect run_command("p").exit_code == 0 and read_file(edited) == text
-    expect read_file("p/g.go") == "package p\n\nfunc g(params aBParams) \{}\n"
+    expect read_file("p/g.go") == revised_callee
   })
 }
 
