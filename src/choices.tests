@@ -263,7 +263,7 @@ fn draw_choices(edit rng: Rng, package: Package) -> (Text, List<Struct>) {
 }
 
 fn taken_in(chosen: Plan) -> Set<Taken> {
-  Set.of(plan.as_choices(chosen).flat_map(it => copy it.receivers))
+  Set.of(plan.as_picks(chosen).flat_map(it => copy it.receivers))
 }
 
 // For each function, the names of its plain parameters and the types of its structs, sorted. A

@@ -9,41 +9,40 @@ pub type Values = List<VariableId>
 // Parameters that become one struct, and the position that it takes.
 pub data Taken { parameters: Values, anchor: Size }
 
-pub data Choice { receivers: List<Taken>, out_of_order: List<FunctionId>, removed_arguments: Int }
+// A group that the search picks, with what its struct would do.
+pub data Pick { receivers: List<Taken>, out_of_order: List<FunctionId>, removed_arguments: Int }
 
 type Model { package: read Package, taken: List<Taken> = [] }
 
-// Returns the choices, best first.
-pub fn choose(package: Package, min_size: Int) -> List<Choice> {
-  var model = Model { package }, choices = List<Choice>()
+// Returns the picks, best first.
+pub fn choose(package: Package, min_size: Int) -> List<Pick> {
+  var model = Model { package }, picks = List<Pick>()
   loop {
     possible = model.all_groups(min_size).filter_map(group => model.weigh(group))
     if possible.is_empty() { break }
 
-    for choice in possible {
-      if possible.any(other => rank(other) < rank(choice) and model.overlap(choice, other)) {
-        continue
-      }
+    for pick in possible {
+      if possible.any(other => rank(other) < rank(pick) and model.overlap(pick, other)) { continue }
 
-      model.taken.extend(choice.receivers)
-      choices.push(choice)
+      model.taken.extend(pick.receivers)
+      picks.push(pick)
     }
   }
 
-  choices.sorted_by(rank)
+  picks.sorted_by(rank)
 }
 
-fn Model.overlap(self, first: Choice, second: Choice) -> Bool {
+fn Model.overlap(self, first: Pick, second: Pick) -> Bool {
   @functions_of(first).has_any(@functions_of(second))
 }
 
-fn Model.functions_of(self, choice: Choice) -> Set<FunctionId> {
-  Set.of(choice.receivers.map(it => @function_of(it.parameters[0])))
+fn Model.functions_of(self, pick: Pick) -> Set<FunctionId> {
+  Set.of(pick.receivers.map(it => @function_of(it.parameters[0])))
 }
 
-fn rank(choice: Choice) -> (Int, Int, Values) {
-  first = choice.receivers[0].parameters
-  (-choice.removed_arguments, -first.size, first)
+fn rank(pick: Pick) -> (Int, Int, Values) {
+  first = pick.receivers[0].parameters
+  (-pick.removed_arguments, -first.size, first)
 }
 
 fn subsets(values: [VariableId]) -> List<Values> {
@@ -102,23 +101,23 @@ fn Model.is_free(self, id: VariableId) -> Bool {
 fn Model.function_of(self, id: VariableId) -> FunctionId { @package.variables[id].function }
 
 // What choosing the group would do, or none if fewer than two functions could take it.
-fn Model.weigh(self, group: [Values]) -> Choice? {
+fn Model.weigh(self, group: [Values]) -> Pick? {
   var trial = copy self
-  var choice = Choice { receivers: [], out_of_order: [], removed_arguments: 0 }
+  var pick = Pick { receivers: [], out_of_order: [], removed_arguments: 0 }
   for values in group.sorted_by(values => values.reversed()) {
     if not values.all(id => trial.is_free(id)) { continue }
     function = @function_of(values[0])
     if trial.first_place(values) is some(taken) {
       trial.taken.push(taken)
-      choice.receivers.push(taken)
+      pick.receivers.push(taken)
       calls = @package.calls.count(call => call.callee == function)
-      choice.removed_arguments += calls * (values.size - 1)
+      pick.removed_arguments += calls * (values.size - 1)
     } else {
-      choice.out_of_order.push_unique(function)
+      pick.out_of_order.push_unique(function)
     }
   }
 
-  if @can_share_struct(@functions_of(choice)) { choice } else { none }
+  if @can_share_struct(@functions_of(pick)) { pick } else { none }
 }
 
 fn Model.can_share_struct(self, functions: Set<FunctionId>) -> Bool {

@@ -79,7 +79,8 @@ spec fn has_pack(receivers: [Receiver], function: Int, pack: Int) -> Bool {
   any receiver in receivers { receiver.function == function and receiver.pack == pack }
 }
 
-data Proposal {
+// What would come of making a group into a struct.
+data Assessment {
   candidate: Candidate?,  // none unless at least two functions can take the group
   // A function has parameters for the group, but can't take it. It might take fewer of its values.
   is_hindered: Bool,
@@ -175,8 +176,8 @@ pub fn Draft.add(edit self, carriers: [Carrier]) -> Bool {
       and added.receivers.map(receiver => receiver.parameters) == carriers
   }
 
-  proposal = propose(@package, @signatures, @call_counts, carriers, round: @chosen.size)
-  candidate = proposal.candidate else return false
+  assessment = assess(@package, @signatures, @call_counts, carriers, round: @chosen.size)
+  candidate = assessment.candidate else return false
   if candidate.bundle.receivers.size < carriers.size { return false }
 
   spec before = @signatures
@@ -230,9 +231,9 @@ fn find_candidates(
 
   var search = Search(package, signatures, min_size), candidates = List<Candidate>()
   while search.next() is some(group) {
-    proposal = propose(package, signatures, call_counts, in_declared_order(group), round)
-    if proposal.is_hindered { search.narrow(group) }
-    if proposal.candidate is some(candidate) { candidates.push(candidate) }
+    assessment = assess(package, signatures, call_counts, in_declared_order(group), round)
+    if assessment.is_hindered { search.narrow(group) }
+    if assessment.candidate is some(candidate) { candidates.push(candidate) }
   }
 
   cut_short.add_all(search.cut_short)
@@ -343,13 +344,13 @@ spec fn is_unbeaten(ranked: [List<FunctionId>], index: Size) -> Bool {
   }
 }
 
-fn propose(
+fn assess(
   package: Package,
   signatures: [Signature],
   call_counts: [Int],
   carriers: [Carrier],
   round: Size,
-) -> Proposal {
+) -> Assessment {
   proved require signature.are_of(signatures, package)
   claim if result.candidate is some(candidate) { candidate.is_for(package, signatures) }
   claim if result.candidate is some(candidate) {
@@ -361,30 +362,28 @@ fn propose(
   var packed = Map<FunctionId, Signature>(), receivers = List<Receiver>()
   var out_of_order = List<FunctionId>(), is_hindered = false
   for index, carrier in carriers {
-    invariant every function, proposed in packed { proposed.is_of(package, function) }
+    invariant every function, trial in packed { trial.is_of(package, function) }
     invariant adds_to(signatures, packed, receivers, package)
     invariant adds_only(signatures, packed, receivers)
     invariant is_all_or_fewer(receivers, carriers[..index])
 
     positions = field_positions(package, carrier) else continue
     function = package.variables[carrier[0]].function
-    var proposed = copy (packed.get(function) else signatures[function])
-    if proposed.pack(positions) {
-      receivers.push(Receiver { function, pack: proposed.packs.size - 1, parameters: carrier })
-      packed[function] = proposed
+    var trial = copy (packed.get(function) else signatures[function])
+    if trial.pack(positions) {
+      receivers.push(Receiver { function, pack: trial.packs.size - 1, parameters: carrier })
+      packed[function] = trial
     } else {
       is_hindered = true
-      if positions.all(position => proposed.is_free(position)) {
-        out_of_order.push_unique(function)
-      }
+      if positions.all(position => trial.is_free(position)) { out_of_order.push_unique(function) }
     }
   }
 
-  if packed.size < 2 { return Proposal { candidate: none, is_hindered } }
+  if packed.size < 2 { return Assessment { candidate: none, is_hindered } }
 
   // A part of the group may have other receivers, and so a home.
   first = find_home(package, receivers.map(receiver => receiver.function))
-    else return Proposal { candidate: none, is_hindered: true }
+    else return Assessment { candidate: none, is_hindered: true }
   home = receivers[first]
   calls = receivers.sum(receiver => call_counts[receiver.function])
   removed_arguments = calls * (home.parameters.size - 1)
@@ -393,7 +392,7 @@ fn propose(
     signatures: packed,
   }
 
-  Proposal { candidate, is_hindered }
+  Assessment { candidate, is_hindered }
 }
 
 // Sorts the carriers, and puts each one's variables in the order that the first has them.

@@ -1,7 +1,7 @@
 import random
 import ./drawn_packages
 import ./golang { Golang, Source }
-import ./plain_search { Choice, Taken }
+import ./plain_search { Pick, Taken }
 import ./samples { inspect }
 
 // Writes each bundle as its score and its receivers, such as "2: f(a b) g(x y)".
@@ -216,8 +216,8 @@ test "a part of a group may have a file to be declared in, though the whole has 
 }
 
 // A plan's bundles, as the plain search would give them.
-pub fn as_choices(chosen: Plan) -> List<Choice> {
-  chosen.bundles.map(bundle => Choice {
+pub fn as_picks(chosen: Plan) -> List<Pick> {
+  chosen.bundles.map(bundle => Pick {
     receivers: bundle.receivers.map(receiver => Taken {
       parameters: receiver.parameters.sorted(),
       anchor: chosen.signatures[receiver.function].packs[receiver.pack].anchor,
@@ -230,7 +230,7 @@ pub fn as_choices(chosen: Plan) -> List<Choice> {
 test "the bundles are those that a plain search chooses" {
   set_time_limit(120s)
   has_side_effects = each(false, true)
-  var rng = random.new(5), choices = List<Choice>()
+  var rng = random.new(5), picks = List<Pick>()
   for _ in 0..1500 {
     sources = drawn_packages.draw(edit rng, has_side_effects)
     package = Golang.inspect(sources, [])
@@ -239,14 +239,14 @@ test "the bundles are those that a plain search chooses" {
 
     // The sources are here so that a failure prints them.
     chosen = make(package, min_size)
-    expect (sources, as_choices(chosen)) == (sources, expected)
+    expect (sources, as_picks(chosen)) == (sources, expected)
     expect chosen.cut_short.is_empty()
-    choices += expected
+    picks += expected
   }
 
   // The packages have to give the search something to do.
-  expect choices.size > 1000
-  expect (choices.count(choice => not choice.out_of_order.is_empty()) > 10) == has_side_effects
+  expect picks.size > 1000
+  expect (picks.count(pick => not pick.out_of_order.is_empty()) > 10) == has_side_effects
 }
 
 // These samples give each parameter a letter of its own.

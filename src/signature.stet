@@ -1,4 +1,4 @@
-// A function's new parameter list. Whatever the search proposes has to be accepted here, so this
+// A function's new parameter list. Whatever the search finds has to be accepted here, so this
 // module is where the rules about signatures are kept.
 import ./golang { Call, Effect, Package }
 

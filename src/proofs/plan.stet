@@ -1,39 +1,39 @@
 // Why the bundles of earlier rounds keep their packs, and later ones get packs of their own.
 part of plan
 
-// The candidate was proposed for these signatures, or for some that are the same in its functions.
+// The candidate was assessed with these signatures, or for some that are the same in its functions.
 spec fn Candidate.is_for(self, package: Package, signatures: [Signature]) -> Bool {
   (every function, packed in @signatures { packed.is_of(package, function) })
     and adds_to(signatures, @signatures, @bundle.receivers, package)
 }
 
-// The proposed signatures only add packs to the current ones, and the receivers have the new packs.
+// The trial signatures only add packs to the current ones, and the receivers have the new packs.
 spec fn adds_to(
   signatures: [Signature],
-  proposed: Map<FunctionId, Signature>,
+  trial: Map<FunctionId, Signature>,
   receivers: [Receiver],
   package: Package,
 ) -> Bool {
-  (every function, packed in proposed {
+  (every function, packed in trial {
     function < signatures.size
       and signatures[function].packs.is_prefix_of(packed.packs)
       and any receiver in receivers { receiver.function == function }
   })
     and every receiver in receivers {
-      proposed.get(receiver.function) is some(packed)
+      trial.get(receiver.function) is some(packed)
         and receiver.is_in(packed.packs, package)
         and receiver.function < signatures.size
         and receiver.pack >= signatures[receiver.function].packs.size
     }
 }
 
-// Each pack that the proposed signatures add is a receiver's.
+// Each pack that the trial signatures add is a receiver's.
 spec fn adds_only(
   signatures: [Signature],
-  proposed: Map<FunctionId, Signature>,
+  trial: Map<FunctionId, Signature>,
   receivers: [Receiver],
 ) -> Bool {
-  every function, packed in proposed {
+  every function, packed in trial {
     function < signatures.size
       and every pack in signatures[function].packs.size..packed.packs.size {
         has_pack(receivers, function, pack)

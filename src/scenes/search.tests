@@ -150,17 +150,17 @@ test "a search that skips nothing gives no warning" with scenarios {
 }
 
 // For each struct in a report, how many arguments it removes and the functions that take it.
-fn reported_choices(printed: Str) -> List<(Int, Text)> {
+fn reported_picks(printed: Str) -> List<(Int, Text)> {
   counts = printed.lines().filter_map(line => line.cut_text(" removes ").1?.cut(' ').0.to_int())
   takers = printed.lines().filter_map(line => line.strip_prefix("  taken by "))
   List.filled_by(counts.size, index => (counts[index], copy takers[index]))
 }
 
-fn plain_choices(source: Source) -> List<(Int, Text)> {
+fn plain_picks(source: Source) -> List<(Int, Text)> {
   package = Golang.inspect([source], [])
-  plain_search.choose(package, 2).map(choice => {
-    takers = Set.of(choice.receivers.map(it => package.variables[it.parameters[0]].function))
-    (choice.removed_arguments, takers.map(id => package.functions[id].name).join(", "))
+  plain_search.choose(package, 2).map(pick => {
+    takers = Set.of(pick.receivers.map(it => package.variables[it.parameters[0]].function))
+    (pick.removed_arguments, takers.map(id => package.functions[id].name).join(", "))
   })
 }
 
@@ -179,8 +179,8 @@ test "unless it warns, a run on wide functions chooses what a plain search does"
       }
 
       // The source is here so that a failure prints it.
-      expected = plain_choices(source)
-      expect (source, reported_choices(run.stdout)) == (source, expected)
+      expected = plain_picks(source)
+      expect (source, reported_picks(run.stdout)) == (source, expected)
       compared += expected.size
     }
   })
