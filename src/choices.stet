@@ -1,7 +1,7 @@
 // Checks the user's choices against the package, from the top down, and makes a plan of them.
 import ./golang { FunctionId, Golang, Package, VariableId }
 import ./groups { Carrier }
-import ./naming { StructNames }
+import ./naming { StructStyle }
 import ./plan { Draft, Plan }
 import ./proposal { Entry, Heading, Taker }
 
@@ -20,12 +20,12 @@ type Checker {
   package_names: Set<Text>,
   draft: Draft,
   struct_lines: Map<Text, Int> = Map(),     // by their names
-  names: List<StructNames> = [],            // from the top down
+  styles: List<StructStyle> = [],           // from the top down
   chosen_on: Map<VariableId, Int> = Map(),  // the line that has each parameter
 }
 
-// Returns the plan, and the names for each of its bundles.
-pub fn make_plan(package: Package, entries: [Entry]) -> (Plan, List<StructNames>) {
+// Returns the plan, and the style of each of its bundles.
+pub fn make_plan(package: Package, entries: [Entry]) -> (Plan, List<StructStyle>) {
   claim if succeeds { result.0.keeps_rules(package) }
 
   // The choices are carried out whole, and nothing else is bundled.
@@ -60,16 +60,16 @@ pub fn make_plan(package: Package, entries: [Entry]) -> (Plan, List<StructNames>
       bundle.round == done and bundle.receivers.size == entries[done].takers.size
     }
 
-    invariant checker.names.size == index and every done, named in checker.names {
-      named.is_pointer == entries[done].heading?.is_starred
+    invariant checker.styles.size == index and every done, style in checker.styles {
+      style.is_pointer == entries[done].heading?.is_starred
     }
 
     checker.add_struct(entry)
   }
 
   chosen = checker.draft.finish()
-  names = chosen.bundles.map(bundle => copy checker.names[bundle.round])
-  (chosen, names)
+  styles = chosen.bundles.map(bundle => copy checker.styles[bundle.round])
+  (chosen, styles)
 }
 
 fn refuse(line: Int, take reason: Text) -> Fault { Fault { line, reason } }
@@ -82,9 +82,9 @@ fn Checker.add_struct(edit self, entry: Entry) {
   }
 
   claim if succeeds {
-    @names.size == old @names.size + 1
-      and @names[..old @names.size] == old @names
-      and @names[old @names.size].is_pointer == entry.heading?.is_starred
+    @styles.size == old @styles.size + 1
+      and @styles[..old @styles.size] == old @styles
+      and @styles[old @styles.size].is_pointer == entry.heading?.is_starred
   }
 
   heading = entry.heading
@@ -110,7 +110,7 @@ fn Checker.add_struct(edit self, entry: Entry) {
     panic("the struct has a home, and a place in each function")
   }
 
-  @names.push(StructNames {
+  @styles.push(StructStyle {
     stem: naming.stem_of(fields),
     type_name: heading.name,
     fields,

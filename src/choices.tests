@@ -47,18 +47,18 @@ fn outcome(choices: Str) -> Text {
   )
 
   package.unpin_exported()
-  (chosen, names) = make_plan(package, proposal.read(choices.replace(";", "\n"))) catch fault {
+  (chosen, styles) = make_plan(package, proposal.read(choices.replace(";", "\n"))) catch fault {
     return "{fault.line}: {fault.reason}"
   }
 
   List
-    .filled_by(names.size, id => {
+    .filled_by(styles.size, id => {
       receivers = chosen.bundles[id].receivers.map(receiver => {
         parameters = receiver.parameters.map(variable => package.variables[variable].name)
         "{package.functions[receiver.function].name}({parameters.join(" ")})"
       })
 
-      "{names[id].type_name}({names[id].fields.join(" ")}): {receivers.join(" ")}"
+      "{styles[id].type_name}({styles[id].fields.join(" ")}): {receivers.join(" ")}"
     })
     .join("; ")
 }
@@ -207,16 +207,16 @@ test "a proposal gives the files that the search does, in any order of each stru
     sources = draw_package(edit rng)
     package = Golang.inspect(sources, [])
     found = plan.make(package, 2)
-    found_names = naming.name_structs(package, found.bundles)
-    expected = rewrite.revise(package, found, found_names)
-    proposed = proposal.write(package, found.bundles, found_names, expected.literals)
+    found_styles = naming.name_structs(package, found.bundles)
+    expected = rewrite.revise(package, found, found_styles)
+    proposed = proposal.write(package, found.bundles, found_styles, expected.literals)
     for text in [proposed, shuffle_functions(edit rng, proposed)] {
-      (chosen, names) = make_plan(package, proposal.read(text))
+      (chosen, styles) = make_plan(package, proposal.read(text))
 
       // The sources are here so that a failure prints them.
-      expect (sources, text, rewrite.revise(package, chosen, names)) == (sources, text, expected)
-      expect report.structs(package, chosen.bundles, names).lines()
-        == report.structs(package, found.bundles, found_names)
+      expect (sources, text, rewrite.revise(package, chosen, styles)) == (sources, text, expected)
+      expect report.structs(package, chosen.bundles, styles).lines()
+        == report.structs(package, found.bundles, found_styles)
           .lines()
           .filter(line => not line.starts_with("  not by"))
     }
@@ -311,7 +311,7 @@ test "drawn choices are refused where a plain check refuses them, or else carrie
 
     // The sources are here so that a failure prints them.
     expected = (sources, text, plain_search.judge(package, structs))
-    (chosen, names) = make_plan(package, proposal.read(text)) catch fault {
+    (chosen, styles) = make_plan(package, proposal.read(text)) catch fault {
       expect (sources, text, Verdict.refused(fault.line)) == expected
       if fault.reason.contains("has no place") { crowded += 1 }
       continue
@@ -319,7 +319,7 @@ test "drawn choices are refused where a plain check refuses them, or else carrie
 
     expect (sources, text, Verdict.made(taken_in(chosen))) == expected
 
-    after = after_revision(sources, rewrite.revise(package, chosen, names).sources)
+    after = after_revision(sources, rewrite.revise(package, chosen, styles).sources)
     expect (sources, text, parameters_in(Golang.inspect(after, [])))
       == (sources, text, parameters_after(package, structs, text))
     made += structs.size

@@ -10,7 +10,7 @@ import ./earlier_runs
 import ./golang { ChangedBuilds, Golang, InvalidPackage, Library, Package, Source }
 import ./groups { GroupSize }
 import ./libraries
-import ./naming { StructNames }
+import ./naming { StructStyle }
 import ./package_folder
 import ./plan { Plan }
 import ./proposal
@@ -67,8 +67,8 @@ fn run(options: Options) {
   }
 
   // Only the user's choices can ask for a pointer.
-  claim before rewrite.revise(_, _, given_names) {
-    options.choices is not none or every named in given_names { not named.is_pointer }
+  claim before rewrite.revise(_, _, styles) {
+    options.choices is not none or every style in styles { not style.is_pointer }
   }
 
   // This comes before the lock, since the file may be a pipe from another run.
@@ -90,13 +90,13 @@ fn run(options: Options) {
   earlier_runs.exclude_their_structs(edit package)
   if options.exported { package.unpin_exported() }
 
-  (chosen, names) = if given is some(file) {
+  (chosen, styles) = if given is some(file) {
     follow(package, file)
   } else {
     search(package, options.min_size)
   }
 
-  revision = rewrite.revise(package, chosen, names)
+  revision = rewrite.revise(package, chosen, styles)
   if not chosen.bundles.is_empty() {
     revised = tidy(revision.sources, sources, imported)
     if not is_dry { saving.save(folder, sources, revised) }
@@ -104,29 +104,29 @@ fn run(options: Options) {
 
   io.write_stdout(
     if options.propose {
-      proposal.write(package, chosen.bundles, names, revision.literals)
+      proposal.write(package, chosen.bundles, styles, revision.literals)
     } else if given is not none {
-      report.structs(package, chosen.bundles, names)
+      report.structs(package, chosen.bundles, styles)
     } else {
-      report.structs(package, chosen.bundles, names) + report.pins(package, options.min_size)
+      report.structs(package, chosen.bundles, styles) + report.pins(package, options.min_size)
     }
   )
 }
 
-fn search(package: Package, min_size: GroupSize) -> (Plan, List<StructNames>) {
+fn search(package: Package, min_size: GroupSize) -> (Plan, List<StructStyle>) {
   claim result.0.keeps_rules(package)
-  claim every names in result.1 { not names.is_pointer }
+  claim every style in result.1 { not style.is_pointer }
 
   chosen = plan.make(package, min_size)
   if not chosen.cut_short.is_empty() {
     io.print_error("bundler: {report.warning(package, chosen.cut_short)}")
   }
 
-  names = naming.name_structs(package, chosen.bundles)
-  (chosen, names)
+  styles = naming.name_structs(package, chosen.bundles)
+  (chosen, styles)
 }
 
-fn follow(package: Package, file: ChoicesFile) -> (Plan, List<StructNames>) {
+fn follow(package: Package, file: ChoicesFile) -> (Plan, List<StructStyle>) {
   claim if succeeds { result.0.keeps_rules(package) }
 
   choices.make_plan(package, proposal.read(file.text)) catch fault {

@@ -3,7 +3,8 @@ import unicode
 import ./golang { Package }
 import ./plan { Bundle }
 
-pub data StructNames {
+// How a bundle's struct is written: its names, and whether it's passed by pointer.
+pub data StructStyle {
   stem: Text,       // dateVenue
   type_name: Text,  // dateVenueParams
   fields: List<Text>,
@@ -12,19 +13,19 @@ pub data StructNames {
 }
 
 // The type of its parameters, such as shoot or *shoot.
-pub fn StructNames.parameter_type(self) -> Text {
+pub fn StructStyle.parameter_type(self) -> Text {
   if @is_pointer { "*{@type_name}" } else { copy @type_name }
 }
 
 // What comes before the braces where it's built, such as shoot or &shoot.
-pub fn StructNames.literal_head(self) -> Text {
+pub fn StructStyle.literal_head(self) -> Text {
   if @is_pointer { "&{@type_name}" } else { copy @type_name }
 }
 
-pub fn name_structs(package: Package, bundles: [Bundle]) -> List<StructNames> {
-  claim every names in result { not names.is_pointer }
+pub fn name_structs(package: Package, bundles: [Bundle]) -> List<StructStyle> {
+  claim every style in result { not style.is_pointer }
 
-  var taken = Set.of(package.names), named = List<StructNames>()
+  var taken = Set.of(package.names), styles = List<StructStyle>()
   for bundle in bundles {
     // Other packages have to be able to build the struct of a function that they can call.
     is_exported = bundle.receivers.any(receiver => package.functions[receiver.function].is_exported)
@@ -32,10 +33,10 @@ pub fn name_structs(package: Package, bundles: [Bundle]) -> List<StructNames> {
     stem = stem_of(fields)
     type_name = unused(spelled("{stem}Params", is_exported), name => taken.has(name))
     taken.add(type_name)
-    named.push(StructNames { stem, type_name, fields })
+    styles.push(StructStyle { stem, type_name, fields })
   }
 
-  named
+  styles
 }
 
 pub fn stem_of(fields: [Text]) -> Text {
@@ -45,9 +46,9 @@ pub fn stem_of(fields: [Text]) -> Text {
 
 // Unless the user has named it, a function's first struct is `params`, if that's free, and any
 // others are named for their fields.
-pub fn name_variable(names: StructNames, is_taken: fn(Str) -> Bool) -> Text {
-  if names.variable is some(chosen) { return unused(chosen, is_taken) }
-  if is_taken("params") { unused(names.stem, is_taken) } else { "params" }
+pub fn name_variable(style: StructStyle, is_taken: fn(Str) -> Bool) -> Text {
+  if style.variable is some(chosen) { return unused(chosen, is_taken) }
+  if is_taken("params") { unused(style.stem, is_taken) } else { "params" }
 }
 
 // Names a function's own copy of the struct that `pointer` points to.

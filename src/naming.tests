@@ -31,17 +31,17 @@ test "a struct's name is new to the package, and isn't exported" {
 }
 
 test "a variable is params unless that's taken" {
-  names = StructNames { stem: "aB", type_name: "aBParams", fields: ["a", "b"] }
-  expect name_variable(names, _ => false) == "params"
-  expect name_variable(names, name => name == "params") == "aB"
-  expect name_variable(names, name => name is "params" | "aB") == "aB2"
+  style = StructStyle { stem: "aB", type_name: "aBParams", fields: ["a", "b"] }
+  expect name_variable(style, _ => false) == "params"
+  expect name_variable(style, name => name == "params") == "aB"
+  expect name_variable(style, name => name is "params" | "aB") == "aB2"
 }
 
 test "a variable has the user's name for it, with the first number that makes that free" {
-  names = StructNames { stem: "aB", type_name: "shoot", fields: ["a", "b"], variable: "booked" }
-  expect name_variable(names, name => name == "params") == "booked"
-  expect name_variable(names, name => name is "booked" | "booked3") == "booked2"
-  expect name_variable(names, name => name is "booked" | "booked2") == "booked3"
+  style = StructStyle { stem: "aB", type_name: "shoot", fields: ["a", "b"], variable: "booked" }
+  expect name_variable(style, name => name == "params") == "booked"
+  expect name_variable(style, name => name is "booked" | "booked3") == "booked2"
+  expect name_variable(style, name => name is "booked" | "booked2") == "booked3"
 }
 
 expect stem_of(["İsim", "yaş"]) == "isimYaş"

@@ -7,19 +7,19 @@
 // The user may put a star before a struct's name, to have it passed by pointer.
 import unicode
 import ./golang { Package }
-import ./naming { StructNames }
+import ./naming { StructStyle }
 import ./plan { Bundle }
 
 // Lists the structs in the order that they were chosen. Where a struct goes in a signature depends
 // on those that were there before it, so no other order would be sure to give the same revision.
-pub fn write(package: Package, bundles: [Bundle], names: [StructNames], literals: [Int]) -> Text {
+pub fn write(package: Package, bundles: [Bundle], styles: [StructStyle], literals: [Int]) -> Text {
   if bundles.is_empty() { return "# There's nothing to bundle.\n" }
 
   labels = function_labels(package)
   in_order_chosen = List.filled_by(bundles.size, id => id).sorted_by(id => bundles[id].round)
   paragraphs = in_order_chosen.map(id => {
     var text = "# calls: {bundles[id].calls}, literals: {literals[id]}\n"
-    text.add("{names[id].type_name}\{{names[id].fields.join(", ")}}\n")
+    text.add("{styles[id].type_name}\{{styles[id].fields.join(", ")}}\n")
     for receiver in bundles[id].receivers {
       parameters = receiver.parameters.map(variable => package.variables[variable].name)
       text.add("  {labels[receiver.function]}({parameters.join(", ")})\n")

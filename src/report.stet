@@ -1,15 +1,15 @@
 // Tells the user which structs were chosen, and why some functions were left alone.
 import ./golang { FunctionId, Package }
 import ./groups { GroupSize }
-import ./naming { StructNames }
+import ./naming { StructStyle }
 import ./plan { Bundle }
 
-pub fn structs(package: Package, bundles: [Bundle], names: [StructNames]) -> Text {
+pub fn structs(package: Package, bundles: [Bundle], styles: [StructStyle]) -> Text {
   var text = if bundles.is_empty() { "There's nothing to bundle.\n" } else { "" }
   for index, bundle in bundles {
     removed = bundle.removed_arguments.with_noun("argument", "arguments")
     text.add(
-      "{names[index].parameter_type()}\{{names[index].fields.join(", ")}} removes {removed}\n"
+      "{styles[index].parameter_type()}\{{styles[index].fields.join(", ")}} removes {removed}\n"
     )
     text.add("  taken by {list(package, bundle.receivers.map(receiver => receiver.function))}\n")
     if not bundle.out_of_order.is_empty() {

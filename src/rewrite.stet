@@ -4,7 +4,7 @@ import ./edits { Edit, Piece }
 import ./golang { Call, Function, FunctionId, Package, Parameter, Source, Span, VariableId }
 import ./groups { Carrier }
 import ./lists { CommaList, Item }
-import ./naming { StructNames }
+import ./naming { StructStyle }
 import ./plan { Plan, Receiver }
 import ./signature { Slot }
 
@@ -18,7 +18,7 @@ pub data Revision {
 type Rewriter {
   package: read Package,
   plan: read Plan,
-  names: [StructNames],
+  styles: [StructStyle],
   type_names: Set<Text>,
   edits: List<List<Edit>>,  // for each file
   literals: List<Int>,      // for each bundle
@@ -32,14 +32,14 @@ type Rewriter {
 }
   claim signature.are_of(@plan.signatures, @package)
 
-pub fn revise(package: Package, plan: Plan, names: [StructNames]) -> Revision {
+pub fn revise(package: Package, plan: Plan, styles: [StructStyle]) -> Revision {
   proved require signature.are_of(plan.signatures, package)
 
   var rewriter = Rewriter {
     package,
     plan,
-    names,
-    type_names: Set.of(names.map(it => copy it.type_name)),
+    styles,
+    type_names: Set.of(styles.map(it => copy it.type_name)),
     edits: List.filled(package.files.size, List<Edit>()),
     literals: List.filled(plan.bundles.size, 0),
   }
@@ -83,15 +83,15 @@ fn Rewriter.declare_struct(edit self, id: BundleId) {
   function = @package.functions[home.function]
   text = @package.files[function.file].source.text
   items = split_parameters(text, function).items
-  names = @names[id]
+  style = @styles[id]
 
-  var declaration = "{earlier_runs.struct_comment(names.type_name)}\n"
-  declaration.add("type {names.type_name} struct \{\n")
+  var declaration = "{earlier_runs.struct_comment(style.type_name)}\n"
+  declaration.add("type {style.type_name} struct \{\n")
   for field, position in @plan.signatures[home.function].packs[home.pack].positions {
     span = function.parameters[position].type_span
     declaration.add(lists.on_own_lines(items[position].before))
     declaration.add(
-      "{names.fields[field]} {text[span.start..span.end]} {lists.at_line_end(items[position].after)}\n"
+      "{style.fields[field]} {text[span.start..span.end]} {lists.at_line_end(items[position].after)}\n"
     )
   }
 
@@ -104,7 +104,7 @@ fn Rewriter.use_fields(edit self, id: BundleId, receiver: Receiver) {
   holder = @add_holder(id, receiver.parameters)
   file = @package.functions[receiver.function].file
   for field, variable in receiver.parameters {
-    spelling = "{holder}.{@names[id].fields[field]}"
+    spelling = "{holder}.{@styles[id].fields[field]}"
     for span in @package.variables[variable].uses {
       @edits[file].push(Edit { span, pieces: [:text(spelling)] })
     }
@@ -116,7 +116,7 @@ fn Rewriter.use_fields(edit self, id: BundleId, receiver: Receiver) {
 // Returns the name of a new variable, which will hold the carrier's values.
 fn Rewriter.add_holder(edit self, id: BundleId, carrier: Carrier) -> Text {
   function = @package.variables[carrier[0]].function
-  name = naming.name_variable(@names[id], candidate => @is_taken(function, candidate))
+  name = naming.name_variable(@styles[id], candidate => @is_taken(function, candidate))
   @new_names.add((function, name))
   @holders[(id, carrier)] = name
   name
@@ -131,7 +131,7 @@ fn Rewriter.is_taken(self, function: FunctionId, name: Str) -> Bool {
 // Whether the struct that holds these variables can go from one function to another as it is.
 // Through a pointer, the other function would see them change, even after the call has returned.
 fn Rewriter.can_share(self, id: BundleId, carrier: Carrier) -> Bool {
-  not @names[id].is_pointer
+  not @styles[id].is_pointer
     or carrier.all(variable => @package.variables[variable].settled_at is not none)
 }
 
@@ -184,12 +184,12 @@ fn Rewriter.build_once(edit self, id: BundleId, carrier: Carrier, call_places: [
   var values = List<Text>()
   for field, variable in carrier {
     values.push(
-      "{@names[id].fields[field]}: {@spellings.get(variable) else @package.variables[variable].name}"
+      "{@styles[id].fields[field]}: {@spellings.get(variable) else @package.variables[variable].name}"
     )
   }
 
   holder = @add_holder(id, carrier)
-  statement = "{holder} := {@names[id].literal_head()}\{{values.join(", ")}}"
+  statement = "{holder} := {@styles[id].literal_head()}\{{values.join(", ")}}"
   file = @package.functions[@package.variables[carrier[0]].function].file
   @edits[file].push(new_line_after(@package.files[file].source.text, met_at, statement))
   @literals[id] += 1
@@ -233,7 +233,7 @@ fn Rewriter.rewrite_signature(edit self, id: FunctionId) {
 
         lists.merge(
           replaced,
-          "{@holders[(bundle, receiver.parameters)]} {@names[bundle].parameter_type()}",
+          "{@holders[(bundle, receiver.parameters)]} {@styles[bundle].parameter_type()}",
         )
       }
     })
@@ -312,11 +312,11 @@ fn Rewriter.struct_argument(
   values = positions.map(position => {
     field = by_field.find(position) else panic("a slot holds only its pack's positions")
     item = list.items[position]
-    Item { ..item, pieces: [Piece.text("{@names[bundle].fields[field]}: ")] + item.pieces }
+    Item { ..item, pieces: [Piece.text("{@styles[bundle].fields[field]}: ")] + item.pieces }
   })
 
   Item {
-    pieces: [Piece.text("{@names[bundle].literal_head()}\{")]
+    pieces: [Piece.text("{@styles[bundle].literal_head()}\{")]
       + lists.join(values, list.layout)
       + [Piece.text("}")],
   }

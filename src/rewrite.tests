@@ -11,8 +11,8 @@ fn count_arguments(package: Package) -> Int { package.calls.sum(call => call.arg
 fn revised_files(originals: [Source], is_pointer: Bool = false) -> List<Source> {
   package = Golang.inspect(originals, [])
   chosen = plan.make(package, 2)
-  names = naming.name_structs(package, chosen.bundles).map(it => StructNames { ..it, is_pointer })
-  Revision { sources, literals } = revise(package, chosen, names)
+  styles = naming.name_structs(package, chosen.bundles).map(it => StructStyle { ..it, is_pointer })
+  Revision { sources, literals } = revise(package, chosen, styles)
   tidied = after_revision(originals, sources)
 
   // The numbers that the groups were ranked by have to come true.
@@ -20,7 +20,7 @@ fn revised_files(originals: [Source], is_pointer: Bool = false) -> List<Source> 
     == chosen.bundles.sum(bundle => bundle.removed_arguments)
 
   text = tidied.map(source => source.text).join("")
-  expect literals == names.map(it => text.count("{it.type_name}\{"))
+  expect literals == styles.map(it => text.count("{it.type_name}\{"))
 
   tidied
 }

@@ -1,7 +1,8 @@
 // Why the bundles of earlier rounds keep their packs, and later ones get packs of their own.
 part of plan
 
-// The candidate was assessed with these signatures, or for some that are the same in its functions.
+// The candidate was assessed with these signatures, or with some that are the same in its
+// functions.
 spec fn Candidate.is_for(self, package: Package, signatures: [Signature]) -> Bool {
   (every function, packed in @signatures { packed.is_of(package, function) })
     and adds_to(signatures, @signatures, @bundle.receivers, package)
