@@ -33,14 +33,15 @@ pub fn make_plan(package: Package, entries: [Entry]) -> (Plan, List<StructStyle>
     result.0.bundles.size == entries.size
       and plan.have_all_packs(result.0.bundles, result.0.signatures)
       and every bundle in result.0.bundles {
-        bundle.round < entries.size and bundle.receivers.size == entries[bundle.round].takers.size
+        bundle.order_chosen < entries.size
+          and bundle.receivers.size == entries[bundle.order_chosen].takers.size
       }
   }
 
   // Just the starred structs are passed by pointer.
   claim if succeeds {
     result.1.size == result.0.bundles.size and every id, bundle in result.0.bundles {
-      result.1[id].is_pointer == entries[bundle.round].heading?.is_starred
+      result.1[id].is_pointer == entries[bundle.order_chosen].heading?.is_starred
     }
   }
 
@@ -57,7 +58,7 @@ pub fn make_plan(package: Package, entries: [Entry]) -> (Plan, List<StructStyle>
   for index, entry in entries {
     invariant checker.draft.is_of(package) and checker.draft.bundles().size == index
     invariant every done, bundle in checker.draft.bundles() {
-      bundle.round == done and bundle.receivers.size == entries[done].takers.size
+      bundle.order_chosen == done and bundle.receivers.size == entries[done].takers.size
     }
 
     invariant checker.styles.size == index and every done, style in checker.styles {
@@ -68,7 +69,9 @@ pub fn make_plan(package: Package, entries: [Entry]) -> (Plan, List<StructStyle>
   }
 
   chosen = checker.draft.finish()
-  styles = chosen.bundles.map(bundle => copy checker.styles[bundle.round])
+
+  // The user chose the structs from the top down, and the plan lists them best first.
+  styles = chosen.bundles.map(bundle => copy checker.styles[bundle.order_chosen])
   (chosen, styles)
 }
 

@@ -221,7 +221,7 @@ test "a proposal gives the files that the search does, in any order of each stru
           .filter(line => not line.starts_with("  not by"))
     }
 
-    if not found.bundles.map(bundle => bundle.round).is_sorted() { reordered += 1 }
+    if not found.bundles.map(bundle => bundle.order_chosen).is_sorted() { reordered += 1 }
     taken_twice += found.bundles.count(bundle => {
       Set.of(bundle.receivers.map(receiver => receiver.function)).size < bundle.receivers.size
     })

@@ -16,7 +16,7 @@ pub data Bundle {
   out_of_order: List<FunctionId>,  // These would take it too, but for their calls' side effects.
   calls: Int,                      // to each receiver, added up
   removed_arguments: Int,
-  round: Size,  // the one in which it's chosen
+  order_chosen: Size = 0,  // how many were chosen before it, by the search or by the user
 }
 
 pub data Plan {
@@ -109,18 +109,19 @@ pub fn make(package: Package, min_size: GroupSize) -> Plan {
 
   call_counts = count_calls(package)
   var chosen = List<Candidate>(), signatures = signature.all_of(package)
-  var cut_short = Set<FunctionId>(), round: Size = 0
+  var cut_short = Set<FunctionId>()
   loop {
     invariant signature.are_of(signatures, package) and are_chosen(chosen, signatures, package)
 
-    candidates = find_candidates(package, signatures, call_counts, min_size, round, edit cut_short)
+    candidates = find_candidates(package, signatures, call_counts, min_size, edit cut_short)
     if candidates.is_empty() { break }
 
     won = winners(candidates)
-    for index, winner in won {
+    for index, candidate in won {
       invariant signature.are_of(signatures, package) and are_chosen(chosen, signatures, package)
       invariant every waiting in index..won.size { won[waiting].is_for(package, signatures) }
 
+      winner = candidate.chosen_after(chosen.size)
       spec before = signatures
       winner.adopt(edit signatures)
       proof stays_chosen(chosen, winner, before, signatures, package)
@@ -130,15 +131,13 @@ pub fn make(package: Package, min_size: GroupSize) -> Plan {
 
       chosen.push(winner)
     }
-
-    round += 1
   }
 
   bundles = best_first(chosen).map(winner => copy winner.bundle)
   Plan { bundles, signatures, cut_short: cut_short.keys().sorted() }
 }
 
-// A plan whose bundles the user chooses, one in each round.
+// A plan whose bundles the user chooses, one at a time.
 pub type Draft {
   package: read Package,
   call_counts: List<Int>,
@@ -151,12 +150,12 @@ pub type Draft {
 pub spec fn Draft.bundles(self) -> [Bundle] { @chosen.map(candidate => candidate.bundle) }
 pub spec fn Draft.is_of(self, package: Package) -> Bool { identical(@package, package) }
 
-// It has the same bundles, and one more from the next round.
+// It has the same bundles, and one more that's chosen after them.
 pub spec fn Draft.extends(self, earlier: Draft) -> Bool {
   count = earlier.bundles().size
   @bundles().size == count + 1
     and @bundles()[..count] == earlier.bundles()
-    and @bundles()[count].round == count
+    and @bundles()[count].order_chosen == count
 }
 
 pub fn Draft.new(package: Package) -> Draft {
@@ -176,8 +175,8 @@ pub fn Draft.add(edit self, carriers: [Carrier]) -> Bool {
       and added.receivers.map(receiver => receiver.parameters) == carriers
   }
 
-  assessment = assess(@package, @signatures, @call_counts, carriers, round: @chosen.size)
-  candidate = assessment.candidate else return false
+  assessment = assess(@package, @signatures, @call_counts, carriers)
+  candidate = assessment.candidate?.chosen_after(@chosen.size) else return false
   if candidate.bundle.receivers.size < carriers.size { return false }
 
   spec before = @signatures
@@ -199,6 +198,10 @@ fn count_calls(package: Package) -> List<Int> {
   var counts = List.filled(package.functions.size, 0)
   for call in package.calls { counts[call.callee] += 1 }
   counts
+}
+
+fn Candidate.chosen_after(self, count: Size) -> Candidate {
+  Candidate { bundle: Bundle { ..@bundle, order_chosen: count }, signatures: @signatures }
 }
 
 fn Candidate.adopt(self, edit signatures: List<Signature>) {
@@ -223,7 +226,6 @@ fn find_candidates(
   signatures: [Signature],
   call_counts: [Int],
   min_size: GroupSize,
-  round: Size,
   edit cut_short: Set<FunctionId>,
 ) -> List<Candidate> {
   proved require signature.are_of(signatures, package)
@@ -231,7 +233,7 @@ fn find_candidates(
 
   var search = Search(package, signatures, min_size), candidates = List<Candidate>()
   while search.next() is some(group) {
-    assessment = assess(package, signatures, call_counts, in_declared_order(group), round)
+    assessment = assess(package, signatures, call_counts, in_declared_order(group))
     if assessment.is_hindered { search.narrow(group) }
     if assessment.candidate is some(candidate) { candidates.push(candidate) }
   }
@@ -349,13 +351,11 @@ fn assess(
   signatures: [Signature],
   call_counts: [Int],
   carriers: [Carrier],
-  round: Size,
 ) -> Assessment {
   proved require signature.are_of(signatures, package)
   claim if result.candidate is some(candidate) { candidate.is_for(package, signatures) }
   claim if result.candidate is some(candidate) {
-    candidate.bundle.round == round
-      and adds_only(signatures, candidate.signatures, candidate.bundle.receivers)
+    adds_only(signatures, candidate.signatures, candidate.bundle.receivers)
       and is_all_or_fewer(candidate.bundle.receivers, carriers)
   }
 
@@ -388,7 +388,7 @@ fn assess(
   calls = receivers.sum(receiver => call_counts[receiver.function])
   removed_arguments = calls * (home.parameters.size - 1)
   candidate = Candidate {
-    bundle: Bundle { carriers, receivers, home, out_of_order, calls, removed_arguments, round },
+    bundle: Bundle { carriers, receivers, home, out_of_order, calls, removed_arguments },
     signatures: packed,
   }
 

@@ -267,7 +267,7 @@ test "a draft keeps each struct's order of fields, and lists the structs best fi
   expect draft.add(carriers_of(package, "ba fe")) and draft.add(carriers_of(package, "dc gh"))
   expect describe_plan(package, draft.finish())
     == ["2: one(d c) three(g h)", "1: one(b a) two(f e)"]
-  expect draft.finish().bundles.map(bundle => bundle.round) == [1, 0]
+  expect draft.finish().bundles.map(bundle => bundle.order_chosen) == [1, 0]
 }
 
 test "a draft adds none of a struct unless it can add all of it" {

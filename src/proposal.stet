@@ -16,7 +16,7 @@ pub fn write(package: Package, bundles: [Bundle], styles: [StructStyle], literal
   if bundles.is_empty() { return "# There's nothing to bundle.\n" }
 
   labels = function_labels(package)
-  in_order_chosen = List.filled_by(bundles.size, id => id).sorted_by(id => bundles[id].round)
+  in_order_chosen = List.filled_by(bundles.size, id => id).sorted_by(id => bundles[id].order_chosen)
   paragraphs = in_order_chosen.map(id => {
     var text = "# calls: {bundles[id].calls}, literals: {literals[id]}\n"
     text.add("{styles[id].type_name}\{{styles[id].fields.join(", ")}}\n")
