@@ -166,13 +166,14 @@ func (d *describer) variableID(object *types.Var, function int) int {
 		return id
 	}
 	described := Variable{
-		Name:     object.Name(),
-		Function: function,
-		TypeID:   d.readings.TypeID(object),
+		Name:      object.Name(),
+		Function:  function,
+		TypeID:    d.readings.TypeID(object),
+		MayChange: d.readings.MayChange(object),
 	}
-	if place, exists := d.readings.SettledAt(object); exists {
+	if place, exists := d.usage.ReadableAt[object]; exists {
 		offset := d.code.Offset(place)
-		described.SettledAt = &offset
+		described.ReadableAt = &offset
 	}
 	for _, use := range d.usage.Uses[object] {
 		described.Uses = append(described.Uses, d.span(use.Pos(), use.End()))

@@ -77,8 +77,10 @@ pub data Variable {
   position: Size?,  // among the function's parameters, if it's one
   type_id: Size,    // equal for types that are identical in every build
   uses: List<Span>,
-  // The first place where a new statement could read it, unless it may change after that.
-  settled_at: Size?,
+  may_change: Bool,  // after it gets its first value
+  // The first place where a new statement could read it. One that's declared in the head of an if,
+  // a for or a switch has none.
+  readable_at: Size?,
 }
 
 // A direct call of a declared function or method.

@@ -131,8 +131,11 @@ fn Rewriter.is_taken(self, function: FunctionId, name: Str) -> Bool {
 // Whether the struct that holds these variables can go from one function to another as it is.
 // Through a pointer, the other function would see them change, even after the call has returned.
 fn Rewriter.can_share(self, id: BundleId, carrier: Carrier) -> Bool {
-  not @styles[id].is_pointer
-    or carrier.all(variable => @package.variables[variable].settled_at is not none)
+  not @styles[id].is_pointer or not @may_change(carrier)
+}
+
+fn Rewriter.may_change(self, carrier: Carrier) -> Bool {
+  carrier.any(variable => @package.variables[variable].may_change)
 }
 
 // Points a function's parameter at a copy, so that its changes don't reach the caller's struct.
@@ -174,9 +177,11 @@ fn passed_variables(call: Call, positions: [Size]) -> Carrier? {
 // Builds one struct for several calls, just after the last of its variables is declared. That's
 // only right if none of them changes. Otherwise each call is left to build its own.
 fn Rewriter.build_once(edit self, id: BundleId, carrier: Carrier, call_places: [Size]) {
+  if @may_change(carrier) { return }
+
   var met_at: Size = 0
   for variable in carrier {
-    met_at = max(met_at, @package.variables[variable].settled_at else return)
+    met_at = max(met_at, @package.variables[variable].readable_at else return)
   }
 
   if call_places.any(place => place < met_at) { return }  // as inside a `var (…)`

@@ -141,14 +141,8 @@ func (r *Readings) ObstacleOf(parameter Parameter) Obstacle {
 	return obstacle
 }
 
-// SettledAt returns the first place where a new statement could read a variable. There's none if
-// the variable may change later, or is declared in the head of an if, a for or a switch.
-func (r *Readings) SettledAt(variable *types.Var) (place token.Pos, exists bool) {
-	place, exists = r.WithTests.Usage.readableAt[variable]
-	return place, exists && !r.mayChange(variable)
-}
-
-func (r *Readings) mayChange(variable *types.Var) bool {
+// MayChange reports whether a local variable may get another value after its first.
+func (r *Readings) MayChange(variable *types.Var) bool {
 	twin := twinOf(r, variable)
 	return r.WithTests.Usage.mayChange[variable] || twin != nil && r.withoutTests.Usage.mayChange[twin]
 }

@@ -34,13 +34,14 @@ type Usage struct {
 	Functions []*Function
 	Calls     []Call
 	Uses      map[*types.Var][]*ast.Ident
-	code      *Package
-	platforms *otherPlatforms
+	// ReadableAt holds the first place where a new statement could read each variable that has one.
+	ReadableAt map[*types.Var]token.Pos
+	code       *Package
+	platforms  *otherPlatforms
 	// mayChange holds the local variables that may get another value after their first.
 	mayChange map[*types.Var]bool
 	// obstacleByUse holds the variables that are used in a way that a field couldn't be.
 	obstacleByUse map[*types.Var]Obstacle
-	readableAt    map[*types.Var]token.Pos
 }
 
 func (p *Package) findUsage(platforms *otherPlatforms) *Usage {
@@ -49,7 +50,7 @@ func (p *Package) findUsage(platforms *otherPlatforms) *Usage {
 		platforms:     platforms,
 		Uses:          map[*types.Var][]*ast.Ident{},
 		mayChange:     map[*types.Var]bool{},
-		readableAt:    map[*types.Var]token.Pos{},
+		ReadableAt:    map[*types.Var]token.Pos{},
 		obstacleByUse: map[*types.Var]Obstacle{},
 	}
 	loose, tight := looseHolders(p, platforms), tightHolders(p, platforms)

@@ -93,6 +93,6 @@ func (u *Usage) noteStatements(statements []ast.Stmt) {
 func (u *Usage) noteReadable(target ast.Expr, place token.Pos) {
 	name, _ := target.(*ast.Ident)
 	if variable, isDeclared := u.code.Info.Defs[name].(*types.Var); isDeclared {
-		u.readableAt[variable] = place
+		u.ReadableAt[variable] = place
 	}
 }
