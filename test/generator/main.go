@@ -143,7 +143,7 @@ func main() {
 	}
 
 	if packageName != "main" {
-		addFilesOfHiddenCallers()
+		addFilesOfSymbolCallers()
 		save(folder, "user/main.go", fmt.Sprintf(
 			"package main\nimport (\"fmt\"; \"random\")\nfunc main() {\nrandom.Start()\n%s}\n", &outsideUses))
 	}
@@ -212,7 +212,7 @@ func addChain(id int) {
 			fmt.Fprintf(&outsideUses, "fmt.Printf(\"%%T\\n\", random.%s)\n", f.name)
 		}
 		if packageName != "main" && !hasTwoBuilds && f.receiver == "" && !f.isGeneric && oneIn(8) {
-			addHiddenCaller(f)
+			addSymbolCaller(f)
 		}
 		if hasTwoBuilds && f.receiver == "studio" && oneIn(3) {
 			addOverride(f, pool, chain[i+1:])

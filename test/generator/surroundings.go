@@ -44,12 +44,12 @@ func addImporters(id int) {
 // These callers reach a function by its symbol, so they'd still build if its signature changed.
 var linkedCallers, testCallers, assembly, header strings.Builder
 
-func addHiddenCaller(f function) {
-	hidden := function{name: "hidden" + f.name[1:], parameters: f.parameters, isVariadic: f.isVariadic}
+func addSymbolCaller(f function) {
+	proxy := function{name: "bySymbol" + f.name[1:], parameters: f.parameters, isVariadic: f.isVariadic}
 	declared, _, _ := f.parameterLists()
 	caller := fmt.Sprintf("func %s(%s) int\nfunc init() { %s }\n\n",
-		hidden.name, strings.Join(declared, ", "), call(hidden, nil, nil))
-	link := fmt.Sprintf("//go:linkname %s random.%s\n", hidden.name, f.name)
+		proxy.name, strings.Join(declared, ", "), call(proxy, nil, nil))
+	link := fmt.Sprintf("//go:linkname %s random.%s\n", proxy.name, f.name)
 	jump := "JMP ·" + f.name + "(SB)"
 	switch random.Intn(4) {
 	case 0:
@@ -59,18 +59,18 @@ func addHiddenCaller(f function) {
 		testCallers.WriteString(link + caller)
 		return
 	case 2:
-		fmt.Fprintf(&header, "#define TO_%s %s\n", hidden.name, jump)
-		jump = "TO_" + hidden.name
+		fmt.Fprintf(&header, "#define TO_%s %s\n", proxy.name, jump)
+		jump = "TO_" + proxy.name
 	}
 	linkedCallers.WriteString(caller)
-	fmt.Fprintf(&assembly, "TEXT ·%s(SB),NOSPLIT,$0\n\t%s\n", hidden.name, jump)
+	fmt.Fprintf(&assembly, "TEXT ·%s(SB),NOSPLIT,$0\n\t%s\n", proxy.name, jump)
 }
 
-func addFilesOfHiddenCallers() {
+func addFilesOfSymbolCallers() {
 	imports := "import (\"fmt\"; _ \"unsafe\")\nvar _ fmt.Stringer\n\n"
-	addFile("hidden.go", imports+linkedCallers.String())
+	addFile("by_symbol.go", imports+linkedCallers.String())
 	// The test has the prelude's types too, with the same layouts.
-	wholeFiles["hidden_test.go"] = "package random_test\nimport _ \"random\"\n" + imports + prelude + testCallers.String()
-	wholeFiles["hidden.s"] = "#include \"textflag.h\"\n#include \"hidden.h\"\n" + assembly.String()
-	wholeFiles["hidden.h"] = header.String()
+	wholeFiles["by_symbol_test.go"] = "package random_test\nimport _ \"random\"\n" + imports + prelude + testCallers.String()
+	wholeFiles["by_symbol.s"] = "#include \"textflag.h\"\n#include \"by_symbol.h\"\n" + assembly.String()
+	wholeFiles["by_symbol.h"] = header.String()
 }
