@@ -2,13 +2,10 @@
 # Gives random packages choices whose values needn't travel together, and checks that both builds of
 # each still print the same values in the same order. To try others, set SEEDS.
 set -e
-. "$(dirname "$0")/run_builds"
+. "$(dirname "$0")/helpers"
 
-go build -o generator "$(dirname "$0")"/generator/*.go
 for seed in ${SEEDS:-1 2}; do
-  echo "seed $seed"
-  ./generator "$seed" 40 2 "$seed"
-  run "$seed" 2 > before
+  new_package "$seed" 40 2
   cp -r "$seed" "$seed.original"
 
   # Deletes the line at fault until there's none. A struct's line takes its functions with it.
@@ -26,13 +23,11 @@ for seed in ${SEEDS:-1 2}; do
 
   [ "$(grep -c '^  ' choices)" -ge 15 ]
   [ "$(grep -c ' removes ' report)" = "$(grep -c '^C' choices)" ]
-  run "$seed" 2 > after
-  cmp before after
+  expect_same_output "$seed"
 
   # The same choices have to be accepted with stars, and change nothing that's printed.
   sed 's/^C/*C/' choices > starred
   "$PROGRAM" --choices starred "$seed.original" > starred_report
   sed 's/^C/*C/' report | cmp - starred_report
-  run "$seed.original" 2 > after
-  cmp before after
+  expect_same_output "$seed.original"
 done
