@@ -68,8 +68,11 @@ func (u *Usage) noteObstacles(node ast.Node, tight holders) {
 	switch node := node.(type) {
 	case *ast.AssignStmt:
 		// `date, err := parse()` may reuse date, but a field can't be on the left of :=.
+		if node.Tok != token.DEFINE {
+			return
+		}
 		for _, target := range node.Lhs {
-			if local := u.code.Local(target); local != nil && node.Tok == token.DEFINE {
+			if local := u.code.Local(target); local != nil {
 				u.addObstacle(local, Redeclared)
 			}
 		}

@@ -14,9 +14,10 @@ import (
 type holders struct {
 	code      *Package
 	platforms *otherPlatforms
-	// doubts reports whether t may be another type on some platform. All that's reached through it
-	// then counts as held, and any of its methods as a pointer method.
-	doubts func(t types.Type, use token.Pos) bool
+	// doubtsEveryType takes any type to be another on some platform, if there are any, and not just
+	// one that they may redeclare. All that's reached through a doubted type counts as held, and any
+	// of its methods as a pointer method.
+	doubtsEveryType bool
 	// ignoresEmbedding counts a promoted member as held, even if it's behind an embedded pointer.
 	ignoresEmbedding bool
 }
@@ -24,14 +25,13 @@ type holders struct {
 // looseHolders is for telling whether a variable changes. A false alarm mostly just has a call build
 // its own struct, so if there's any other platform, it doubts every type.
 func looseHolders(code *Package, platforms *otherPlatforms) holders {
-	doubtsAll := func(types.Type, token.Pos) bool { return platforms.exist }
-	return holders{code: code, platforms: platforms, doubts: doubtsAll, ignoresEmbedding: true}
+	return holders{code: code, platforms: platforms, doubtsEveryType: true, ignoresEmbedding: true}
 }
 
 // tightHolders is for finding obstacles. A false alarm keeps a parameter out of every struct, so it
 // doubts only the types that another platform could really declare differently.
 func tightHolders(code *Package, platforms *otherPlatforms) holders {
-	return holders{code: code, platforms: platforms, doubts: platforms.mayRedeclare}
+	return holders{code: code, platforms: platforms}
 }
 
 // assignedBy returns the variables that a node assigns to, or to a part of.
@@ -92,7 +92,12 @@ func (h holders) ofPlace(place ast.Expr) (holder *types.Var, isUnsure bool) {
 	if holder == nil {
 		return nil, false
 	}
-	return holder, isUnsure || h.doubts(h.code.Info.TypeOf(place), place.Pos())
+	return holder, isUnsure || h.doubtsTypeOf(place)
+}
+
+func (h holders) doubtsTypeOf(place ast.Expr) bool {
+	return h.platforms.exist &&
+		(h.doubtsEveryType || h.platforms.mayRedeclare(h.code.Info.TypeOf(place), place.Pos()))
 }
 
 func (h holders) ofElements(container ast.Expr) (holder *types.Var, isUnsure bool) {
@@ -123,7 +128,7 @@ func (h holders) ofMember(selector *ast.SelectorExpr) (holder *types.Var, isUnsu
 	}
 	for _, index := range path[:len(path)-1] {
 		owner = owner.Underlying().(*types.Struct).Field(index).Type()
-		if h.doubts(owner, selector.Pos()) {
+		if h.platforms.mayRedeclare(owner, selector.Pos()) {
 			return holder, true
 		}
 		if isPointer(owner) {
